@@ -1,0 +1,89 @@
+// The judge lines up made rings with ordered rings, much as a diff lines up two files.
+import ./lineups { best_total, is_lineup, total }
+import ./marks { Line, Pair }
+import ./rings { Ring }
+
+spec fn is_best(lines: [Line], made: [Ring], ordered: [Ring]) -> Bool {
+  is_lineup(lines, made, ordered) and total(lines) == best_total(made, ordered)
+}
+
+// Entry j of a row is the best lineup of `made` against the first j ordered rings.
+spec fn is_best_row(row: [List<Line>], made: [Ring], ordered: [Ring]) -> Bool {
+  row.size <= ordered.size + 1 and every j in 0..row.size { is_best(row[j], made, ordered[..j]) }
+}
+
+pub fn line_up(made: [Ring], ordered: [Ring]) -> List<Line> {
+  claim is_lineup(result, made, ordered)
+  claim total(result) == best_total(made, ordered)
+
+  var row = first_row(ordered)
+  for i in 0..made.size {
+    invariant row.size == ordered.size + 1 and is_best_row(row, made[..i], ordered)
+
+    row = next_row(row, made[..i + 1], ordered)
+  }
+
+  row[ordered.size]
+}
+
+// Before any ring is made, every ordered one is missing.
+fn first_row(ordered: [Ring]) -> List<List<Line>> {
+  claim result.size == ordered.size + 1 and is_best_row(result, [], ordered)
+
+  var row: List<List<Line>> = [[]]
+  for j, wanted in ordered {
+    invariant row.size == j + 1 and is_best_row(row, [], ordered)
+
+    row.push(followed_by(row[j], :missing(wanted)))
+  }
+
+  row
+}
+
+// `above` is the row for all of `made` but its last ring.
+fn next_row(above: [List<Line>], made: [Ring], ordered: [Ring]) -> List<List<Line>> {
+  proved require made.size > 0 and above.size == ordered.size + 1
+  proved require is_best_row(above, made[..made.size - 1], ordered)
+  claim result.size == ordered.size + 1 and is_best_row(result, made, ordered)
+
+  var row: List<List<Line>> = [followed_by(above[0], :extra(made[made.size - 1]))]
+  for j in 0..ordered.size {
+    invariant row.size == j + 1 and is_best_row(row, made, ordered)
+
+    row.push(best_lineup(made, ordered[..j + 1], above[j + 1], row[j], above[j]))
+  }
+
+  row
+}
+
+// This is given the best lineups without the outer made ring, without the outer ordered ring, and
+// without either.
+fn best_lineup(
+  made: [Ring],
+  ordered: [Ring],
+  less_made: List<Line>,
+  less_ordered: List<Line>,
+  less_both: List<Line>,
+) -> List<Line> {
+  proved require made.size > 0 and ordered.size > 0
+  proved require is_best(less_made, made[..made.size - 1], ordered)
+  proved require is_best(less_ordered, made, ordered[..ordered.size - 1])
+  proved require is_best(less_both, made[..made.size - 1], ordered[..ordered.size - 1])
+  claim is_best(result, made, ordered)
+
+  (ring, wanted) = (made[made.size - 1], ordered[ordered.size - 1])
+  unmatched =
+    better(followed_by(less_made, :extra(ring)), followed_by(less_ordered, :missing(wanted)))
+  if ring.ice != wanted.ice { return unmatched }
+  better(unmatched, followed_by(less_both, :matched(Pair { made: ring, ordered: wanted })))
+}
+
+fn followed_by(take lines: List<Line>, line: Line) -> List<Line> {
+  lines.push(line)
+  lines
+}
+
+// A tie goes to the first, so that rings are matched as near to the seed as they can be.
+fn better(take first: List<Line>, take second: List<Line>) -> List<Line> {
+  if second.sum(line => line.points()) > first.sum(line => line.points()) { second } else { first }
+}

@@ -1,0 +1,52 @@
+import ./marks
+import ./rings { Ice, clear, cloudy }
+
+const order: List<Ring> = [clear(2000), cloudy(5000), clear(3000), cloudy(1500), clear(6000)]
+
+fn points(made: [Ring]) -> List<Int> { line_up(made, order).map(line => line.points()) }
+
+expect points(order) == [100, 100, 100, 100, 100]
+expect points([]) == [0, 0, 0, 0, 0]
+expect line_up([], []).is_empty()
+
+test "an extra ring at the seed leaves all the later ones right" {
+  expect points([cloudy(400)] + order) == [-20, 100, 100, 100, 100, 100]
+}
+
+test "a slip that splits a ring in two harms only that ring" {
+  made = [clear(2000), cloudy(4400), clear(200), cloudy(400)] + order[2..]
+  expect points(made) == [100, 80, -20, -20, 100, 100, 100]
+}
+
+test "rings that were skipped leave the later ones right" {
+  expect points([clear(2000), cloudy(1500), clear(6000)]) == [100, 0, 0, 100, 100]
+}
+
+test "a ring that fits in two places is matched with the inner one" {
+  lines = line_up([clear(900)], [clear(900), cloudy(900), clear(900)])
+  expect lines.map(line => line.points()) == [100, 0, 0]
+}
+
+// Tries every lineup, working from the seed outward.
+fn most_points(made: [Ring], ordered: [Ring]) -> Int {
+  ring = made.first() else return 0
+  var most = most_points(made[1..], ordered) - 20
+  for j, wanted in ordered {
+    if wanted.ice != ring.ice { continue }
+    rest = most_points(made[1..], ordered[j + 1..])
+    most = max(most, marks.mark(ring.thickness, wanted.thickness) + rest)
+  }
+
+  most
+}
+
+type Sketch = List<(Ice, u8)> where it.size <= 6
+
+fn rings_from(sketch: Sketch) -> List<Ring> {
+  sketch.map(((ice, size)) => Ring { ice, thickness: 1000 + Int(size) * 10 })
+}
+
+test "the judge does as well as trying every lineup" (made: Sketch, ordered: Sketch) {
+  lines = line_up(rings_from(made), rings_from(ordered))
+  expect lines.sum(line => line.points()) == most_points(rings_from(made), rings_from(ordered))
+}

@@ -1,0 +1,25 @@
+// What "the best match" means. Nothing here runs: it's what the judge is proved against.
+import ./marks { Line, extra_ring_fine, mark }
+import ./rings { Ring }
+
+pub spec fn made_in(lines: [Line]) -> [Ring] { lines.filter_map(line => line.made()) }
+pub spec fn ordered_in(lines: [Line]) -> [Ring] { lines.filter_map(line => line.ordered()) }
+
+// A lineup has each made ring and each ordered ring just once, and keeps both in their order.
+pub spec fn is_lineup(lines: [Line], made: [Ring], ordered: [Ring]) -> Bool {
+  made_in(lines) == made and ordered_in(lines) == ordered
+}
+
+pub spec fn total(lines: [Line]) -> Int { lines.sum(line => line.points()) }
+
+// Either the outer made ring is extra, or the outer ordered ring is missing, or the two match.
+pub spec fn best_total(made: [Ring], ordered: [Ring]) -> Int {
+  if made.is_empty() or ordered.is_empty() { return -extra_ring_fine * made.size }
+  (inner_made, outer_made) = (made[..made.size - 1], made[made.size - 1])
+  (inner_ordered, outer_ordered) = (ordered[..ordered.size - 1], ordered[ordered.size - 1])
+  unmatched =
+    max(best_total(inner_made, ordered) - extra_ring_fine, best_total(made, inner_ordered))
+  if outer_made.ice != outer_ordered.ice { return unmatched }
+  points = mark(outer_made.thickness, outer_ordered.thickness)
+  max(unmatched, best_total(inner_made, inner_ordered) + points)
+}
