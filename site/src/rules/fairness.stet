@@ -1,0 +1,74 @@
+// What a player can count on from the judge, for any stone and any order.
+import ./judge { line_up }
+import ./lineups { best_total, is_lineup, made_in, ordered_in, total }
+import ./marks { Line, extra_ring_fine, full_mark }
+import ./rings { Ring }
+
+pub proof fn no_lineup_beats_the_judges(made: [Ring], ordered: [Ring], other: [Line]) {
+  require is_lineup(other, made, ordered)
+  claim total(other) <= total(line_up(made, ordered))
+
+  best_is_a_bound(other)
+}
+
+// The extra ring may be anywhere, and of any ice and thickness.
+pub proof fn an_extra_ring_costs_at_most_its_fine(made: [Ring], extra_at: Size, ordered: [Ring]) {
+  require extra_at < made.size
+  claim total(line_up(made, ordered)) >= best_total(without(made, extra_at), ordered) - 20
+
+  best_survives_an_extra(made, extra_at, ordered)
+}
+
+// If a stone is right but for one extra ring, every ordered ring is matched and gets full marks.
+pub proof fn an_extra_ring_spoils_no_other(made: [Ring], extra_at: Size, ordered: [Ring]) {
+  require extra_at < made.size and without(made, extra_at) == ordered
+  claim is_flawless_but_for_extras(line_up(made, ordered))
+
+  best_survives_an_extra(made, extra_at, ordered)
+  a_copy_gets_full_marks(ordered)
+  only_flawless_lineups_reach_the_limit(line_up(made, ordered))
+}
+
+spec fn without(rings: [Ring], at: Int) -> [Ring] { rings[..at] + rings[at + 1..] }
+
+spec fn is_flawless_but_for_extras(lines: [Line]) -> Bool {
+  every line in lines { line is :extra(_) or line.points() == 100 }
+}
+
+proof fn best_is_a_bound(lines: [Line]) {
+  claim total(lines) <= best_total(made_in(lines), ordered_in(lines))
+
+  if lines.size > 0 { best_is_a_bound(lines[..lines.size - 1]) }
+}
+
+proof fn best_survives_an_extra(made: [Ring], at: Size, ordered: [Ring]) {
+  require at < made.size
+  claim best_total(made, ordered) >= best_total(without(made, at), ordered) - extra_ring_fine
+
+  if at < made.size - 1 and ordered.size > 0 {
+    (inner_made, inner_ordered) = (made[..made.size - 1], ordered[..ordered.size - 1])
+    best_survives_an_extra(inner_made, at, ordered)
+    best_survives_an_extra(made, at, inner_ordered)
+    best_survives_an_extra(inner_made, at, inner_ordered)
+  }
+}
+
+proof fn a_copy_gets_full_marks(rings: [Ring]) {
+  claim best_total(rings, rings) >= full_mark * rings.size
+
+  if rings.size > 0 { a_copy_gets_full_marks(rings[..rings.size - 1]) }
+}
+
+// At best, each ordered ring gets a full mark, and saves one made ring from its fine.
+spec fn limit(lines: [Line]) -> Int {
+  (full_mark + extra_ring_fine) * ordered_in(lines).size - extra_ring_fine * made_in(lines).size
+}
+
+proof fn only_flawless_lineups_reach_the_limit(lines: [Line]) {
+  claim total(lines) <= limit(lines)
+  claim if total(lines) == limit(lines) { is_flawless_but_for_extras(lines) }
+
+  if lines.size > 0 {
+    only_flawless_lineups_reach_the_limit(lines[..lines.size - 1])
+  }
+}
