@@ -8,6 +8,14 @@ pub data Ring { ice: Ice, thickness: Thickness }
 pub fn clear(thickness: Thickness) -> Ring { Ring { ice: :clear, thickness } }
 pub fn cloudy(thickness: Thickness) -> Ring { Ring { ice: :cloudy, thickness } }
 
+// Rings that take turns at being clear and cloudy.
+pub fn alternating(first: Ice, thicknesses: [Thickness]) -> List<Ring> {
+  second = if first == :clear { Ice.cloudy } else { Ice.clear }
+  List.filled_by(thicknesses.size, i => {
+    Ring { ice: if i % 2 == 0 { first } else { second }, thickness: thicknesses[i] }
+  })
+}
+
 // Claims use this in place of `thickness_of`, since it can't overflow.
 pub spec fn ice_in(rings: [Ring]) -> Int { rings.sum(ring => ring.thickness) }
 

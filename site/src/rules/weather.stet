@@ -28,7 +28,7 @@ pub table Weather | frost: Int | thaw: Int | swell: Int | roll: Int | gusts: Int
   cloudburst | 6000 | 2200 | 0    | 0 | 0  | 8
   moonless   | 6000 | 2400 | 500  | 0 | 0  | 5
   rolling    | 6000 | 2700 | 1200 | 5 | 0  | 5
-  supercell  | 5900 | 2900 | 1000 | 3 | 40 | 6
+  supercell  | 5900 | 2900 | 700  | 3 | 40 | 6
 }
 
 const swell_length = 11_000
