@@ -1,0 +1,31 @@
+// Where things go on a canvas that fills the window. The breakpoints match those in style.css.
+import ./brush { Point, point }
+
+pub data Area { left: F64, top: F64, right: F64, bottom: F64 }
+
+pub fn Area.width(self) -> F64 { @right - @left }
+pub fn Area.height(self) -> F64 { @bottom - @top }
+
+// Both shares run from 0 to 1, starting at the top left corner.
+pub fn Area.at(self, across: F64, down: F64) -> Point {
+  point(@left + @width() * across, @top + @height() * down)
+}
+
+pub data Layout { width: F64, height: F64, pixel_ratio: F64 = 1.0 }
+
+pub fn Layout.is_short(self) -> Bool { @height < 520.0 }
+pub fn Layout.is_narrow(self) -> Bool { @width < 760.0 and not @is_short() }
+
+// The citadel stands at this height.
+pub fn Layout.cloud_top(self) -> F64 {
+  if @is_short() { return 62.0 }
+  (@height * 0.27).clamp(190.0, 300.0)
+}
+
+// The inside of the storm, where the stone flies.
+pub fn Layout.field(self) -> Area {
+  margin = if @is_narrow() { 26.0 } else { @width * 0.085 }
+  top = @cloud_top() + if @is_short() { 24.0 } else { 52.0 }
+  footer = if @is_short() { 112.0 } else { 178.0 }
+  Area { left: margin, top, right: @width - margin, bottom: max(@height - footer, top + 40.0) }
+}
