@@ -1,0 +1,64 @@
+// One try at an order, from the waiting seed to the verdict. This turns real time into ticks.
+import ./flight { Flight }
+import ./order { Order }
+import ./weather { ticks_per_second }
+
+// `melted` is like `waiting`, but follows a stone that was lost. `dropped` covers both the fall and
+// the slicing.
+pub type Phase = waiting | flying | paused | melted | dropped | judged
+
+pub const seconds_to_verdict = 3.0
+
+// The trail has the stone's altitude once in this many microns of growth.
+pub const trail_spacing = 60
+
+pub type Round {
+  pub readonly order: Order,
+  pub readonly flight: Flight,
+  pub readonly phase: Phase = :waiting,
+  pub readonly trail: List<Int> = [],
+  pub readonly seconds_since_drop: F64 = 0.0,
+  ticks_owed: F64 = 0.0,
+}
+
+pub fn Round.new(order: Order) -> Round { Round { order, flight: Flight(order) } }
+
+pub fn Round.is_over(self) -> Bool { @phase is :dropped | :judged }
+
+pub fn Round.press(edit self) {
+  if not @is_over() { @phase = :flying }
+}
+
+pub fn Round.pause(edit self) {
+  if @phase == :flying { @phase = :paused }
+}
+
+pub fn Round.pass(edit self, seconds: F64, is_held: Bool) {
+  if @is_over() {
+    @seconds_since_drop += seconds
+    if @seconds_since_drop >= seconds_to_verdict { @phase = :judged }
+  }
+
+  if @phase != :flying { return }
+  @ticks_owed += seconds * F64(ticks_per_second)
+  while @ticks_owed >= 0.5 and @phase == :flying {
+    @ticks_owed -= 1.0
+    @tick(is_held)
+  }
+}
+
+fn Round.tick(edit self, is_held: Bool) {
+  @flight.advance(is_held)
+
+  // Melting takes back the trail along with the ice.
+  length = @flight.stone.thickness().ceil_div(trail_spacing)
+  @trail.truncate(length)
+  if @trail.size < length { @trail.push(@flight.altitude) }
+
+  if @flight.is_too_heavy() { @phase = :dropped }
+  if @flight.has_melted_away() {
+    @flight = Flight(@order)
+    @phase = :melted
+    @ticks_owed = 0.0
+  }
+}

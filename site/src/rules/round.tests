@@ -1,0 +1,42 @@
+import ./order_book { orders }
+
+fn started() -> Round {
+  var round = Round(orders[1])
+  round.press()
+  round
+}
+
+test "nothing moves before the first press, or during a pause" {
+  var round = Round(orders[1])
+  round.pass(5.0, false)
+  round.press()
+  round.pass(1.0, true)
+  round.pause()
+  round.pass(5.0, true)
+  expect round.flight.stone.thickness() == 1200
+}
+
+test "the frame rate makes no difference to the stone" {
+  rate = each(30, 60, 75, 144)
+  var round = started(), at_once = started()
+  for _ in 0..rate * 2 { round.pass(1.0 / F64(rate), true) }
+  at_once.pass(2.0, true)
+  expect round.flight == at_once.flight and round.trail.size == 40
+}
+
+test "a stone that melts away gives way to a new seed, which waits" {
+  var round = started()
+  round.pass(20.0, false)
+  expect round.phase == :melted and round.flight == Flight(orders[1]) and round.trail.is_empty()
+}
+
+test "a heavy stone drops and is judged, whatever is pressed meanwhile" {
+  var round = started()
+  round.pass(10.0, true)
+  round.pause()
+  round.press()
+  round.pass(2.9, true)
+  expect round.phase == :dropped
+  round.pass(0.2, false)
+  expect round.phase == :judged and round.flight.stone.thickness() == 11_500
+}
