@@ -1,9 +1,10 @@
 // The canvas, and the loop that paints it.
 import browser
 import ./paint/brush { Pen }
-import ./paint/cloud
+import ./game
 import ./paint/layout { Layout }
-import ./paint/sky
+import ./paint/picture { Setting }
+import ./paint/scene { Scene }
 
 fn window_layout() -> Layout {
   (width, height) = Window.size()
@@ -21,16 +22,27 @@ fn fit(pen: Pen, layout: Layout) {
   pen.scale(layout.pixel_ratio, layout.pixel_ratio)
 }
 
+fn scene_at(milliseconds: F64, layout: Layout) -> Scene {
+  is_still = Window.matches_media("(prefers-reduced-motion: reduce)")
+  clock = if is_still { 0.0 } else { milliseconds / 1000.0 }
+  Scene { round: game.round, layout, field: layout.field(), clock, is_still }
+}
+
 fn animate(canvas: HTMLCanvasElement) {
   pen = canvas.get_context("2d") else return
+  scenery = document.create_element("canvas").get_context("2d") else return
+  var painted: Setting? = none
   loop {
-    (layout, colors) = (window_layout(), sky.sky_for(:calm))
-    fit(pen, layout)
-    cloud.paint_haze(pen, layout)
-    sky.paint(pen, layout, colors)
-    cloud.paint_far_side(pen, layout, colors)
-    cloud.paint_frame(pen, layout, colors)
-    await Window.wait_for(["resize"])
+    now = await Window.next_frame()
+    setting = Setting { layout: window_layout(), weather: game.round.order.weather }
+    if painted != setting {
+      fit(pen, setting.layout)
+      fit(scenery, setting.layout)
+      picture.paint_scenery(scenery, setting)
+      painted = setting
+    }
+
+    picture.paint(pen, scene_at(now, setting.layout), scenery.canvas)
   }
 }
 

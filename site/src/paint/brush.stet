@@ -48,3 +48,18 @@ pub fn fade(pen: Pen, top: F64, bottom: F64, colors: [Text]) -> CanvasGradient {
   for i, tint in colors { gradient.add_color_stop(F64(i) / F64(colors.size - 1), tint) }
   gradient
 }
+
+pub fn write(
+  pen: Pen,
+  words: Str,
+  at: Point,
+  size: Int,
+  fill: Str,
+  align: CanvasTextAlign = :center,
+) {
+  pen.font = "600 {size}px system-ui, sans-serif"
+  pen.text_align = align
+  pen.text_baseline = :middle
+  pen.fill_style = fill
+  pen.fill_text(words, at.x, at.y)
+}

@@ -1,11 +1,0 @@
-import test_tabs { css, open_tab, wait }
-
-with test_tabs
-
-test "the canvas follows the window's size and sharpness" {
-  tab = open_tab("/")
-  tab.resize(390, 800, pixel_ratio: 2.0)
-  wait(100ms)
-  expect tab.attribute(css(".stage"), "width") == "780"
-  expect tab.attribute(css(".stage"), "height") == "1600"
-}

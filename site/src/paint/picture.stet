@@ -1,0 +1,34 @@
+// Puts the parts of the picture together, from the back to the front.
+import browser
+import ../rules/weather { Weather }
+import ./air
+import ./brush { Pen }
+import ./cloud
+import ./layout { Layout }
+import ./particles
+import ./scene { Scene }
+import ./sky
+
+// What the scenery depends on. It's slow to paint, so it's kept until one of these changes.
+pub data Setting { layout: Layout, weather: Weather }
+
+// The scenery has a hole in the middle, through which the air shows.
+pub fn paint_scenery(pen: Pen, setting: Setting) {
+  (layout, colors) = (setting.layout, sky.sky_for(setting.weather))
+  cloud.paint_haze(pen, layout)
+  sky.paint(pen, layout, colors)
+  cloud.paint_far_side(pen, layout, colors)
+  cloud.paint_frame(pen, layout, colors)
+}
+
+pub fn paint(pen: Pen, scene: Scene, scenery: HTMLCanvasElement) {
+  air.paint_layers(pen, scene)
+  air.paint_lanes(pen, scene)
+  particles.paint_snow(pen, scene)
+  particles.paint_rain(pen, scene)
+  particles.paint_gusts(pen, scene)
+  particles.paint_updraft(pen, scene)
+  pen.draw_image(scenery, 0, 0, scene.layout.width, scene.layout.height)
+  air.paint_labels(pen, scene)
+  particles.paint_spray(pen, scene)
+}

@@ -1,0 +1,24 @@
+import test_tabs { css, open_tab, wait }
+
+with test_tabs
+
+test "the canvas follows the window's size and sharpness" {
+  tab = open_tab("/")
+  tab.resize(390, 800, pixel_ratio: 2.0)
+  wait(100ms)
+  expect tab.attribute(css(".stage"), "width") == "780"
+  expect tab.attribute(css(".stage"), "height") == "1600"
+}
+
+// In a window of 1280 by 800, the field runs from x = 109 to 1171, and from y = 268 to 622. So
+// calm weather has its frost line at y = 410, and its thaw line at 551.
+test "the lanes are lit where the order's rings are to be grown" {
+  tab = open_tab("/")
+  wait(100ms)
+
+  // The first order changes from 4 mm of clear ice to 5 mm of cloudy, at x = 581.
+  expect tab.color_at(css(".stage"), 570.0, 425.0).b
+    > tab.color_at(css(".stage"), 592.0, 425.0).b + 30
+  expect tab.color_at(css(".stage"), 592.0, 395.0).r
+    > tab.color_at(css(".stage"), 570.0, 395.0).r + 30
+}
