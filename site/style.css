@@ -14,4 +14,4 @@ body { background: var(--night) }
 
 main { position: fixed; inset: 0; overflow: hidden; color: #f1f4ff }
 
-.stage { position: absolute; inset: 0; width: 100%; height: 100%; touch-action: none }
+.stage { position: absolute; inset: 0; width: 100%; height: 100% }

@@ -1,5 +1,57 @@
-// The game's state.
+// The game's state, and the things that a player can do to it.
+import ./rules/order { Order }
 import ./rules/order_book { orders }
 import ./rules/round { Round }
 
+// Several keys and fingers may be down at once, and the updraft is fed until the last one lifts.
+pub type Grip = key(code: Text) | pointer(id: Int)
+
+// A longer gap between frames, in milliseconds, slows the game rather than skipping part of it.
+const longest_frame = 125.0
+
 pub var round = Round(orders[0])
+var grips = Set<Grip>()
+
+pub live is_held = @grips.size > 0
+
+pub fn hold(grip: Grip) {
+  if @round.is_over() { return }
+  @grips.add(grip)
+  @round.press()
+}
+
+// Returns whether that grip was holding the button.
+pub fn release(grip: Grip) -> Bool {
+  was_holding = @grips.has(grip)
+  @grips.swap_remove(grip)
+  was_holding
+}
+
+// This lets go of everything too, since the page may not hear of a release while it's paused.
+pub fn pause() {
+  @grips = Set<Grip>()
+  @round.pause()
+}
+
+pub fn begin(order: Order) {
+  @grips = Set<Grip>()
+  @round = Round(order)
+}
+
+pub fn start_over() { begin(@round.order) }
+
+task keep_time {
+  var last_frame = await Window.next_frame()
+  loop {
+    now = await Window.next_frame()
+    @round.pass(min(now - last_frame, longest_frame) / 1000.0, @is_held)
+    last_frame = now
+  }
+}
+
+task pause_when_away {
+  loop {
+    await Window.wait_for(["blur", "visibilitychange"])
+    pause()
+  }
+}

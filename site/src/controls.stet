@@ -1,0 +1,54 @@
+// The game has one button, which can be held with a key, or with a pointer anywhere on the storm.
+import icons { Icon }
+import ./game
+import ./words
+
+// Returns whether the key was one of the updraft's. Once there's a verdict, Space goes back to
+// pressing buttons, though not if it has been held down since the flight.
+pub fn press_key(event: KeyEvent) -> Bool {
+  if event.key is not " " | "ArrowUp" { return false }
+  if game.round.phase == :judged and not event.repeat { return false }
+  event.prevent_default()
+  if not event.repeat { game.hold(:key(event.key)) }
+  true
+}
+
+pub fn release_key(event: KeyEvent) {
+  // Some browsers would click the focused button as Space comes up.
+  if game.release(:key(event.key)) { event.prevent_default() }
+}
+
+// With a handler for moves, this hears a release even if the pointer has left it.
+pub view HoldArea(children: view()) {
+  <div
+    class="hold-area"
+    on.pointerdown={if event.button == 0 { game.hold(:pointer(event.id)) }}
+    on.pointermove={}
+    on.pointerup={_ = game.release(:pointer(event.id))}
+    on.pointercancel={_ = game.release(:pointer(event.id))}
+    on.contextmenu.prevent={}
+  >
+    children()
+  </div>
+}
+
+pub view Bellows() {
+  live flight = game.round.flight
+
+  <footer class="bellows">
+    <p class="advice" role="status">{words.advice(game.round)}</p>
+    <button
+      id="updraft"
+      class="plain updraft"
+      aria-pressed={game.is_held}
+      on.keydown.enter={if not event.repeat { game.hold(:key(event.key)) }}
+    >
+      <Icon name={icons.wind}/>
+      "Hold to lift"
+    </button>
+    <p class="size number">
+      <strong>{words.millimeters(@flight.stone.thickness())}</strong>
+      " of {words.millimeters(@flight.limit)} mm"
+    </p>
+  </footer>
+}

@@ -1,0 +1,21 @@
+// Steps that the page tests share.
+import test_tabs { BrowserTab, css, open_blank_tab, wait }
+
+// Ten frames a second make the same stone as sixty do, and are much quicker to paint.
+pub fn open_game() -> BrowserTab {
+  tab = open_blank_tab()
+  tab.set_frame_rate(10)
+  tab.visit("/")
+  wait(200ms)
+  tab
+}
+
+pub fn hold_space(tab: BrowserTab, time: Duration) {
+  tab.key_down("space")
+  wait(time)
+  tab.key_up("space")
+}
+
+pub fn text_of(tab: BrowserTab, selector: Str) -> Text { tab.texts(css(selector)).join(" | ") }
+pub fn advice(tab: BrowserTab) -> Text { text_of(tab, ".advice") }
+pub fn size(tab: BrowserTab) -> Text { text_of(tab, ".size") }

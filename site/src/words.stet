@@ -1,0 +1,31 @@
+// What the page says.
+import ./rules/rings { Ice }
+import ./rules/round { Round }
+import ./rules/weather { Air, ticks_per_second }
+
+pub fn millimeters(microns: Int, places: Int = 1) -> Text {
+  (F64(microns) / 1000.0).to_fixed(places)
+}
+
+pub fn advice(round: Round) -> Text {
+  (flight, order) = (round.flight, round.order)
+  place = flight.stone.thickness()
+  in_a_second = place + order.weather.growth * ticks_per_second
+  match round.phase {
+    :waiting => "Hold to rise, let go to sink, tap to hover. Space works too."
+    :paused => "Paused. Hold to carry on."
+    :melted => "It melted to a raindrop! Hold to launch a new seed."
+    :flying => coaching(flight.air(), order.ice_at(place), order.ice_at(in_a_second))
+    :dropped | :judged => "Too heavy to lift. Down it goes!"
+  }
+}
+
+table coaching(air: Air, wanted_now: Ice?, wanted_soon: Ice?) -> Str {
+  :warm | _             | _             => "Melting! The newest ring goes first."
+  :cold | some(:cloudy) | some(:clear)  => "Clear ice is next. Get ready to sink."
+  :wet  | some(:clear)  | some(:cloudy) => "Cloudy ice is next. Get ready to rise."
+  :cold | some(:clear)  | some(:clear)  => "Too high. Let go for clear ice."
+  :wet  | some(:cloudy) | some(:cloudy) => "Too low. Hold for cloudy ice."
+  :cold | _             | _             => "Gathering cloudy ice."
+  :wet  | _             | _             => "Gathering clear ice."
+}
