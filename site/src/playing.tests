@@ -19,3 +19,9 @@ pub fn hold_space(tab: BrowserTab, time: Duration) {
 pub fn text_of(tab: BrowserTab, selector: Str) -> Text { tab.texts(css(selector)).join(" | ") }
 pub fn advice(tab: BrowserTab) -> Text { text_of(tab, ".advice") }
 pub fn size(tab: BrowserTab) -> Text { text_of(tab, ".size") }
+
+// What the canvas shows at a point: "clear" or "cloudy" ice, or "none".
+pub fn ice_shown(tab: BrowserTab, x: F64, y: F64) -> Text {
+  pixel = tab.color_at(css(".stage"), x, y)
+  if pixel.b < 150 { "none" } else if pixel.r > 170 { "cloudy" } else { "clear" }
+}

@@ -1,4 +1,5 @@
 import test_tabs { css, open_tab, wait }
+import ./playing { hold_space, ice_shown, open_game }
 
 with test_tabs
 
@@ -21,4 +22,15 @@ test "the lanes are lit where the order's rings are to be grown" {
     > tab.color_at(css(".stage"), 592.0, 425.0).b + 30
   expect tab.color_at(css(".stage"), 592.0, 395.0).r
     > tab.color_at(css(".stage"), 570.0, 395.0).r + 30
+}
+
+test "the gauge shows the ordered rings, and under them the rings made so far" {
+  tab = open_game()
+  hold_space(tab, 2s)
+
+  // A millimeter is 118 pixels. The stone has 2.4, and it left the wet air within the first.
+  across = [150.0, 380.0, 400.0, 575.0, 587.0, 1160.0]
+  expect across.map(x => ice_shown(tab, x, 673.0)).join(" ")
+    == "clear clear clear clear cloudy cloudy"
+  expect across.map(x => ice_shown(tab, x, 695.0)).join(" ") == "clear cloudy none none none none"
 }

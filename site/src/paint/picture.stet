@@ -4,6 +4,7 @@ import ../rules/weather { Weather }
 import ./air
 import ./brush { Pen }
 import ./cloud
+import ./gauge
 import ./hailstone
 import ./layout { Layout }
 import ./particles
@@ -31,6 +32,7 @@ pub fn paint(pen: Pen, scene: Scene, scenery: HTMLCanvasElement) {
   particles.paint_updraft(pen, scene)
   pen.draw_image(scenery, 0, 0, scene.layout.width, scene.layout.height)
   air.paint_labels(pen, scene)
+  gauge.paint(pen, scene)
   hailstone.paint_trail(pen, scene)
   if not scene.round.is_over() { hailstone.paint_in_flight(pen, scene) }
   particles.paint_spray(pen, scene)
