@@ -34,3 +34,16 @@ test "the gauge shows the ordered rings, and under them the rings made so far" {
     == "clear clear clear clear cloudy cloudy"
   expect across.map(x => ice_shown(tab, x, 695.0)).join(" ") == "clear cloudy none none none none"
 }
+
+// On the bench, the order is centered at (239, 283) and the stone at (601, 283). Each has a radius
+// of 152 pixels.
+test "the fallen stone lands whole, and is then sliced open beside the order" {
+  tab = open_game()
+  hold_space(tab, 7500ms)
+  wait(1700ms)
+  outward = [15.0, 50.0, 110.0, 190.0]
+  expect outward.map(x => ice_shown(tab, 601.0 + x, 283.0)).join(" ") == "cloudy cloudy cloudy none"
+  wait(1500ms)
+  expect outward.map(x => ice_shown(tab, 601.0 + x, 283.0)).join(" ") == "clear cloudy cloudy none"
+  expect outward.map(x => ice_shown(tab, 239.0 + x, 283.0)).join(" ") == "clear clear cloudy none"
+}

@@ -29,3 +29,14 @@ pub fn Layout.field(self) -> Area {
   footer = if @is_short() { 112.0 } else { 178.0 }
   Area { left: margin, top, right: @width - margin, bottom: max(@height - footer, top + 40.0) }
 }
+
+// Where the stone is sliced. It leaves room for the verdict, which is below it or beside it.
+pub fn Layout.bench(self) -> Area {
+  if @is_narrow() {
+    return Area { left: 20.0, top: 56.0, right: @width - 20.0, bottom: @height * 0.48 - 8.0 }
+  }
+
+  room = @width - min(@width * 0.46, 440.0)
+  margin = if @is_short() { 16.0 } else { @height * 0.1 }
+  Area { left: room * 0.07, top: margin + 24.0, right: room * 0.93, bottom: @height - margin }
+}

@@ -2,6 +2,7 @@
 import browser
 import ../rules/weather { Weather }
 import ./air
+import ./bench
 import ./brush { Pen }
 import ./cloud
 import ./gauge
@@ -24,6 +25,20 @@ pub fn paint_scenery(pen: Pen, setting: Setting) {
 }
 
 pub fn paint(pen: Pen, scene: Scene, scenery: HTMLCanvasElement) {
+  descent = bench.descent(scene)
+  pen.save()
+  pen.translate(0, -descent)
+  if descent < scene.layout.height { paint_storm(pen, scene, scenery) }
+  if scene.round.is_over() {
+    pen.translate(0, scene.layout.height)
+    bench.paint_room(pen, scene)
+    bench.paint_stone(pen, scene)
+  }
+
+  pen.restore()
+}
+
+fn paint_storm(pen: Pen, scene: Scene, scenery: HTMLCanvasElement) {
   air.paint_layers(pen, scene)
   air.paint_lanes(pen, scene)
   particles.paint_snow(pen, scene)

@@ -7,6 +7,9 @@ import ./weather { ticks_per_second }
 // the slicing.
 pub type Phase = waiting | flying | paused | melted | dropped | judged
 
+// These count from the moment that the stone is too heavy.
+pub const seconds_to_landing = 1.4
+pub const seconds_to_slice = 2.0
 pub const seconds_to_verdict = 3.0
 
 // The trail has the stone's altitude once in this many microns of growth.
