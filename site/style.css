@@ -15,3 +15,14 @@ body { background: var(--night) }
 main { position: fixed; inset: 0; overflow: hidden; color: #f1f4ff }
 
 .stage { position: absolute; inset: 0; width: 100%; height: 100% }
+
+.too-heavy {
+  position: absolute;
+  inset: auto 16px 32px;
+  font: italic 1.5rem var(--font-heading);
+  text-align: center;
+  color: var(--gold);
+  animation: appear 300ms;
+}
+
+@keyframes appear { from { opacity: 0 } }

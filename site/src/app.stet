@@ -1,5 +1,8 @@
 import ./controls { Bellows, HoldArea }
+import ./game
 import ./stage { Stage }
+import ./verdict { Verdict }
+import ./words
 
 view Page() {
   <main
@@ -9,7 +12,11 @@ view Page() {
   >
     <HoldArea>
       <Stage/>
-      <Bellows/>
+      if not game.round.is_over() { <Bellows/> }
     </HoldArea>
+    if game.round.phase == :dropped {
+      <p class="too-heavy" role="status">{words.advice(game.round)}</p>
+    }
+    if game.round.phase == :judged { <Verdict lines={game.round.verdict}/> }
   </main>
 }

@@ -1,6 +1,6 @@
 // The game's state, and the things that a player can do to it.
 import ./rules/order { Order }
-import ./rules/order_book { orders }
+import ./rules/order_book { order_after, orders }
 import ./rules/round { Round }
 
 // Several keys and fingers may be down at once, and the updraft is fed until the last one lifts.
@@ -13,6 +13,7 @@ pub var round = Round(orders[0])
 var grips = Set<Grip>()
 
 pub live is_held = @grips.size > 0
+pub live next_order = order_after(@round.order.id)
 
 pub fn hold(grip: Grip) {
   if @round.is_over() { return }

@@ -25,3 +25,17 @@ pub fn ice_shown(tab: BrowserTab, x: F64, y: F64) -> Text {
   pixel = tab.color_at(css(".stage"), x, y)
   if pixel.b < 150 { "none" } else if pixel.r > 170 { "cloudy" } else { "clear" }
 }
+
+// Holds or releases Space for a tenth of a second at a time, and then waits for the verdict.
+pub fn play(tab: BrowserTab, presses: [Bool]) {
+  tab.press("space")
+  var was_held = false
+  for is_held in presses + [false] {
+    if is_held and not was_held { tab.key_down("space") }
+    if was_held and not is_held { tab.key_up("space") }
+    was_held = is_held
+    wait(100ms)
+  }
+
+  wait(3100ms)
+}

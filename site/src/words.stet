@@ -1,4 +1,5 @@
 // What the page says.
+import ./rules/marks { Score, star_scores, stars }
 import ./rules/rings { Ice }
 import ./rules/round { Round }
 import ./rules/weather { Air, ticks_per_second }
@@ -28,4 +29,23 @@ table coaching(air: Air, wanted_now: Ice?, wanted_soon: Ice?) -> Str {
   :wet  | some(:cloudy) | some(:cloudy) => "Too low. Hold for cloudy ice."
   :cold | _             | _             => "Gathering cloudy ice."
   :wet  | _             | _             => "Gathering clear ice."
+}
+
+pub fn judgment(score: Score) -> Str {
+  if score == 100 { return "Flawless" }
+  match stars(score) {
+    0 => "Back to the cloud"
+    1 => "It will do"
+    2 => "Fine work"
+    else => "A masterpiece"
+  }
+}
+
+pub fn next_goal(score: Score) -> Text {
+  needed = star_scores.first_where(bar => bar > score) else return "That's all three stars."
+  if stars(score) == 0 {
+    "It takes {needed} to fill the order."
+  } else {
+    "The next star is at {needed}."
+  }
 }

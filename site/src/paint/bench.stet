@@ -11,7 +11,7 @@ import ./scene { Scene }
 import ./section
 
 // How far the scene is through one part of the ending, from 0 to 1.
-fn progress(scene: Scene, from: F64, lasting: F64) -> F64 {
+pub fn progress(scene: Scene, from: F64, lasting: F64) -> F64 {
   seconds = scene.round.seconds_since_drop - from
   if scene.is_still {
     return if seconds > 0.0 { 1.0 } else { 0.0 }

@@ -9,6 +9,7 @@ import ./gauge
 import ./hailstone
 import ./layout { Layout }
 import ./particles
+import ./ribbons
 import ./scene { Scene }
 import ./sky
 
@@ -33,6 +34,7 @@ pub fn paint(pen: Pen, scene: Scene, scenery: HTMLCanvasElement) {
     pen.translate(0, scene.layout.height)
     bench.paint_room(pen, scene)
     bench.paint_stone(pen, scene)
+    ribbons.paint(pen, scene)
   }
 
   pen.restore()

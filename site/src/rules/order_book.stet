@@ -100,3 +100,8 @@ pub const orders: List<Order> = [
     rings: alternating(:clear, [3000, 2500, 2500, 3500, 3000, 3000, 3500, 4000, 4000]),
   },
 ]
+
+pub fn order_after(id: Str) -> Order? {
+  at = try orders.find_where(order => order.id == id)
+  orders.get(at + 1)
+}

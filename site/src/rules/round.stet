@@ -1,5 +1,7 @@
 // One try at an order, from the waiting seed to the verdict. This turns real time into ticks.
 import ./flight { Flight }
+import ./judge { line_up }
+import ./marks { Line }
 import ./order { Order }
 import ./weather { ticks_per_second }
 
@@ -21,6 +23,8 @@ pub type Round {
   pub readonly phase: Phase = :waiting,
   pub readonly trail: List<Int> = [],
   pub readonly seconds_since_drop: F64 = 0.0,
+  // This is empty until the stone drops.
+  pub readonly verdict: List<Line> = [],
   ticks_owed: F64 = 0.0,
 }
 
@@ -58,7 +62,11 @@ fn Round.tick(edit self, is_held: Bool) {
   @trail.truncate(length)
   if @trail.size < length { @trail.push(@flight.altitude) }
 
-  if @flight.is_too_heavy() { @phase = :dropped }
+  if @flight.is_too_heavy() {
+    @phase = :dropped
+    @verdict = line_up(@flight.stone.rings, @order.rings)
+  }
+
   if @flight.has_melted_away() {
     @flight = Flight(@order)
     @phase = :melted

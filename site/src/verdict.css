@@ -1,0 +1,42 @@
+/* Layout.bench leaves this much of the canvas free. */
+.verdict {
+  position: absolute;
+  top: 50%;
+  right: 24px;
+  translate: 0 calc(-50% + 18px);
+  display: flex;
+  flex-direction: column;
+  gap: 16px;
+  width: calc(min(46%, 440px) - 24px);
+  max-height: calc(100% - 96px);
+  padding: 24px;
+  border: 1px solid #ffffff24;
+  border-radius: 20px;
+  background: #0d1029d9;
+  box-shadow: 0 20px 60px #0006;
+  animation: appear 400ms;
+}
+
+p, h2 { margin: 0 }
+h2 { font-size: 1.55rem; line-height: 1.15 }
+.summary { display: flex; align-items: center; gap: 20px; font-size: 1.4rem; line-height: 1.2 }
+.score { display: grid; text-align: center }
+.score strong { font: 700 4rem / 1 var(--font-heading); color: var(--gold) }
+.score small, .goal, .sum { color: var(--mist); font-size: 0.8rem }
+.goal { margin-top: 4px }
+.marks { min-height: 0; overflow-y: auto }
+.sum { margin-top: 8px; text-align: right }
+.fault { color: #ff9378 }
+.choices { display: flex; gap: 10px; margin-top: auto }
+.choices button { flex: 1; min-height: 44px }
+
+@media (width < 760px) and (height >= 520px) {
+  .verdict { inset: 48% 10px 10px; translate: none; width: auto }
+}
+
+@media (width < 760px) or (height < 520px) {
+  .verdict { gap: 8px; padding: 12px }
+  .summary { font-size: 1rem }
+  .score strong { font-size: 2.6rem }
+  h2 { font-size: 1.2rem }
+}

@@ -1,0 +1,48 @@
+import test_tabs { css, wait }
+import ./playing { hold_space, open_game, play, size, text_of }
+import ./rules/order_book { orders }
+import ./rules/pilot
+import ./rules/rings { clear, cloudy }
+
+test "extra and missing rings are named as such" {
+  rows = rows_for([:extra(cloudy(250)), :missing(clear(3000))])
+  expect rows.map(row => "{row.ordered}, {row.made}, {row.mark}")
+    == ["extra, 0.25 cloudy, -20", "3.00 clear, missing, 0"]
+}
+
+test "a well flown stone fills the order, and leads on to the next" with test_tabs {
+  set_time_limit(120s)
+  tab = open_game()
+  play(tab, pilot.best_attempt(orders[0]).presses)
+  expect text_of(tab, ".summary") == "100 of 100 Flawless That's all three stars."
+  expect tab.name_of(css(".verdict .stars")) == "3 of 3 stars"
+  tab.press("space")
+  expect size(tab) == "0.0 of 11.5 mm"
+}
+
+test "Space that's still held from the flight doesn't dismiss the verdict" with test_tabs {
+  set_time_limit(120s)
+  tab = open_game()
+  tab.key_down("space")
+  wait(11s)
+  tab.key_repeat("space")
+  tab.key_up("space")
+  expect text_of(tab, ".summary") == "0 of 100 Back to the cloud It takes 50 to fill the order."
+  expect tab.is_focused("Try again")
+  tab.click("Try again")
+  expect size(tab) == "0.0 of 9.0 mm"
+}
+
+test "the table gives each ring's mark, and the score is their average" with test_tabs {
+  set_time_limit(120s)
+  tab = open_game()
+  play(tab, List.filled_by(75, tenth => tenth >= 24 or tenth % 4 < 2))
+
+  // Each ring is out by 1.88 mm, or 1.78 past the tolerance. That's 44.5% of 4, and 35.6% of 5.
+  expect text_of(tab, "tbody tr") == "4.00 clear 2.12 clear 11 | 5.00 cloudy 6.88 cloudy 29"
+  expect text_of(tab, ".sum") == "40 in marks, over 2 ordered rings"
+  expect text_of(tab, ".score") == "20 of 100"
+
+  // At 3 mm, the lineup's ordered strip is still clear, and its made strip is already cloudy.
+  expect [558.0, 680.0].map(y => playing.ice_shown(tab, 300.0, y)) == ["clear", "cloudy"]
+}
