@@ -1,7 +1,10 @@
 // The game's state, and the things that a player can do to it.
+import storage
+import ./rules/marks
 import ./rules/order { Order }
 import ./rules/order_book { order_after, orders }
 import ./rules/round { Round }
+import ./rules/vault { Keepsake, Vault }
 
 // Several keys and fingers may be down at once, and the updraft is fed until the last one lifts.
 pub type Grip = key(code: Text) | pointer(id: Int)
@@ -9,7 +12,10 @@ pub type Grip = key(code: Text) | pointer(id: Int)
 // A longer gap between frames, in milliseconds, slows the game rather than skipping part of it.
 const longest_frame = 125.0
 
-pub var round = Round(orders[0])
+live saved = storage.slot("vault", Vault())
+pub live kept = @saved.value
+
+pub var round = Round(@kept.first_unfilled(orders) else orders[0])
 var grips = Set<Grip>()
 
 pub live is_held = @grips.size > 0
@@ -41,11 +47,23 @@ pub fn begin(order: Order) {
 
 pub fn start_over() { begin(@round.order) }
 
+fn pass(seconds: F64) {
+  was_over = @round.is_over()
+  @round.pass(seconds, @is_held)
+
+  // The stone is kept as soon as it drops, in case the player leaves before the verdict.
+  if @round.is_over() and not was_over {
+    id = copy @round.order.id
+    stone = Keepsake { score: marks.score(@round.verdict), rings: @round.flight.stone.rings }
+    @saved.change(it => it.offer(id, stone))
+  }
+}
+
 task keep_time {
   var last_frame = await Window.next_frame()
   loop {
     now = await Window.next_frame()
-    @round.pass(min(now - last_frame, longest_frame) / 1000.0, @is_held)
+    pass(min(now - last_frame, longest_frame) / 1000.0)
     last_frame = now
   }
 }

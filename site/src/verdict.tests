@@ -10,13 +10,16 @@ test "extra and missing rings are named as such" {
     == ["extra, 0.25 cloudy, -20", "3.00 clear, missing, 0"]
 }
 
-test "a well flown stone fills the order, and leads on to the next" with test_tabs {
+test "a well flown stone fills the order, and leads on to the next, even after a reload"
+    with test_tabs {
   set_time_limit(120s)
   tab = open_game()
   play(tab, pilot.best_attempt(orders[0]).presses)
   expect text_of(tab, ".summary") == "100 of 100 Flawless That's all three stars."
   expect tab.name_of(css(".verdict .stars")) == "3 of 3 stars"
   tab.press("space")
+  expect size(tab) == "0.0 of 11.5 mm"
+  tab.reload()
   expect size(tab) == "0.0 of 11.5 mm"
 }
 

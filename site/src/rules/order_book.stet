@@ -4,10 +4,10 @@ import ./rings { alternating }
 
 pub const orders: List<Order> = [
   Order {
-    id: "paperweight",
-    title: "A Paperweight",
-    patron: "the Under-Clerk of Sleet",
-    note: "Two rings will do. My papers keep blowing away.",
+    id: "eye",
+    title: "A Glass Eye",
+    patron: "the Snowman on Watch",
+    note: "Two rings will do. Just keep to the lit lanes.",
     weather: :calm,
     rings: alternating(:clear, [4000, 5000]),
   },

@@ -1,9 +1,12 @@
 // The rings that stones and orders are made of. Every thickness is a whole number of microns, and
 // every list of rings runs from the seed outward.
 
+import json { Json }
+
 pub type Ice = clear | cloudy
 pub type Thickness = Int where it > 0
 pub data Ring { ice: Ice, thickness: Thickness }
+pub Ring is Json
 
 pub fn clear(thickness: Thickness) -> Ring { Ring { ice: :clear, thickness } }
 pub fn cloudy(thickness: Thickness) -> Ring { Ring { ice: :cloudy, thickness } }

@@ -1,0 +1,32 @@
+// The vault keeps the best stone that has been made for each order.
+import json { Json }
+import ./marks { Score }
+import ./order { Order }
+import ./rings { Ring }
+
+pub data Keepsake { score: Score, rings: List<Ring> }
+pub Keepsake is Json
+
+pub type Vault { best: Map<Text, Keepsake> = Map() }
+pub Vault is Json
+
+pub fn Vault.new() -> Vault { Vault {} }
+
+pub fn Vault.best_for(self, id: Str) -> Keepsake? { @best.get(id) }
+
+pub fn Vault.stars_for(self, id: Str) -> Int { marks.stars(@best.get(id)?.score else 0) }
+
+pub fn Vault.first_unfilled(self, orders: [Order]) -> Order? {
+  orders.first_where(order => @stars_for(order.id) == 0)
+}
+
+pub fn Vault.offer(edit self, id: Str, stone: Keepsake) {
+  claim @best.get(id) == stone or ((old @best).get(id) is some(kept) and kept.score >= stone.score)
+  claim every other, kept in old @best { other == id or @best.get(other) == kept }
+
+  // Playing again never costs a player anything that they've earned.
+  claim every other, kept in old @best { @best.get(other) is some(now) and now.score >= kept.score }
+
+  if @best.get(id) is some(kept) and kept.score >= stone.score { return }
+  @best[id] = stone
+}
