@@ -39,3 +39,11 @@ pub fn play(tab: BrowserTab, presses: [Bool]) {
 
   wait(3100ms)
 }
+
+// Saves a plain clear stone with this score for each order, as another tab might.
+pub fn save_stones(tab: BrowserTab, scores: [(Text, Int)]) {
+  rings = `[{"ice": "clear", "thickness": 9000}]`
+  entries = scores.map(((id, score)) => "\"{id}\": \{\"score\": {score}, \"rings\": {rings}}")
+  tab.store(:local, "vault", "\{\"best\": \{{entries.join(", ")}}}")
+  wait(200ms)
+}

@@ -5,6 +5,7 @@ import ./game
 import ./paint/layout { Layout }
 import ./paint/picture { Setting }
 import ./paint/scene { Scene }
+import ./rules/order_book { orders }
 
 fn window_layout() -> Layout {
   (width, height) = Window.size()
@@ -34,7 +35,8 @@ fn animate(canvas: HTMLCanvasElement) {
   var painted: Setting? = none
   loop {
     now = await Window.next_frame()
-    setting = Setting { layout: window_layout(), weather: game.round.order.weather }
+    beacons = orders.map(order => game.kept.stars_for(order.id) > 0)
+    setting = Setting { layout: window_layout(), weather: game.round.order.weather, beacons }
     if painted != setting {
       fit(pen, setting.layout)
       fit(scenery, setting.layout)

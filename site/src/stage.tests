@@ -47,3 +47,11 @@ test "the fallen stone lands whole, and is then sliced open beside the order" {
   expect outward.map(x => ice_shown(tab, 601.0 + x, 283.0)).join(" ") == "clear cloudy cloudy none"
   expect outward.map(x => ice_shown(tab, 239.0 + x, 283.0)).join(" ") == "clear clear cloudy none"
 }
+
+test "a tower's beacon is lit only once its order is filled" {
+  tab = open_game()
+  expect tab.color_at(css(".stage"), 465.0, 139.0).g < 150
+  playing.save_stones(tab, [("eye", 50), ("doorknob", 49)])
+  expect tab.color_at(css(".stage"), 465.0, 139.0).g > 220
+  expect tab.color_at(css(".stage"), 819.0, 143.0).g < 150
+}

@@ -63,3 +63,12 @@ pub fn write(
   pen.fill_style = fill
   pen.fill_text(words, at.x, at.y)
 }
+
+// A pointed arch, which stands on the middle of its sill.
+pub fn trace_arch(pen: Pen, sill: Point, half_width: F64, height: F64) {
+  (left, right, top) = (sill.x - half_width, sill.x + half_width, sill.y - height)
+  trace_path(pen, [point(left, sill.y), point(left, top + half_width * 1.8)])
+  pen.quadratic_curve_to(left, top + half_width * 0.5, sill.x, top)
+  pen.quadratic_curve_to(right, top + half_width * 0.5, right, top + half_width * 1.8)
+  pen.line_to(right, sill.y)
+}

@@ -22,6 +22,13 @@ pub fn Layout.cloud_top(self) -> F64 {
   (@height * 0.27).clamp(190.0, 300.0)
 }
 
+// The citadel's middle and its scale. It moves aside and shrinks to leave room for the order.
+pub fn Layout.citadel(self) -> (F64, F64) {
+  if @is_narrow() { return (@width - 72.0, 0.36) }
+  scale = min((@cloud_top() - 8.0) / 200.0, (@width - 400.0) / 520.0)
+  (max(@width / 2.0, 430.0 + 185.0 * scale), max(scale, 0.2))
+}
+
 // The inside of the storm, where the stone flies.
 pub fn Layout.field(self) -> Area {
   margin = if @is_narrow() { 26.0 } else { @width * 0.085 }

@@ -4,6 +4,7 @@ import ../rules/weather { Weather }
 import ./air
 import ./bench
 import ./brush { Pen }
+import ./citadel
 import ./cloud
 import ./gauge
 import ./hailstone
@@ -14,14 +15,16 @@ import ./scene { Scene }
 import ./sky
 
 // What the scenery depends on. It's slow to paint, so it's kept until one of these changes.
-pub data Setting { layout: Layout, weather: Weather }
+pub data Setting { layout: Layout, weather: Weather, beacons: List<Bool> }
 
 // The scenery has a hole in the middle, through which the air shows.
 pub fn paint_scenery(pen: Pen, setting: Setting) {
   (layout, colors) = (setting.layout, sky.sky_for(setting.weather))
   cloud.paint_haze(pen, layout)
   sky.paint(pen, layout, colors)
+  if not setting.beacons.has(false) { sky.paint_aurora(pen, layout) }
   cloud.paint_far_side(pen, layout, colors)
+  citadel.paint(pen, layout, colors, setting.beacons)
   cloud.paint_frame(pen, layout, colors)
 }
 
