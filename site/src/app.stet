@@ -1,22 +1,33 @@
+import widgets/tooltips { Tooltips }
 import ./controls { Bellows, HoldArea }
+import ./docket { Docket }
 import ./game
 import ./stage { Stage }
+import ./toolbar { Toolbar }
 import ./verdict { Verdict }
 import ./words
 
 view Page() {
   <main
     class="dark"
-    on.keydown={_ = controls.press_key(event)}
+    on.keydown={if not controls.press_key(event) { toolbar.press_key(event) }}
     on.keyup={controls.release_key(event)}
   >
+    <h1>"The Hailstone Foundry"</h1>
     <HoldArea>
       <Stage/>
-      if not game.round.is_over() { <Bellows/> }
+      if not game.round.is_over() {
+        <Docket order={game.round.order}/>
+        <Bellows/>
+      }
     </HoldArea>
     if game.round.phase == :dropped {
       <p class="too-heavy" role="status">{words.advice(game.round)}</p>
     }
-    if game.round.phase == :judged { <Verdict lines={game.round.verdict}/> }
+    if game.round.phase == :judged {
+      <Verdict lines={game.round.verdict} on.browse={toolbar.browse()}/>
+    }
+    <Toolbar/>
+    <Tooltips/>
   </main>
 }

@@ -12,7 +12,7 @@
   padding: 24px;
   border: 1px solid #ffffff24;
   border-radius: 20px;
-  background: #0d1029d9;
+  background: var(--card);
   box-shadow: 0 20px 60px #0006;
   animation: appear 400ms;
 }

@@ -23,7 +23,7 @@ fn rows_for(lines: [Line]) -> List<Row> {
   })
 }
 
-pub view Verdict(lines: List<Line>) {
+pub view Verdict(lines: List<Line>, on.browse) {
   live score = marks.score(lines)
 
   <section class="verdict" aria-label="The verdict">
@@ -36,7 +36,7 @@ pub view Verdict(lines: List<Line>) {
       </div>
     </div>
     <Marks lines={lines}/>
-    <Choices is_filled={marks.stars(@score) > 0}/>
+    <Choices is_filled={marks.stars(@score) > 0} on.browse={on.browse()}/>
   </section>
 }
 
@@ -66,7 +66,7 @@ view Marks(lines: List<Line>) {
   </div>
 }
 
-view Choices(is_filled: Bool) {
+view Choices(is_filled: Bool, on.browse) {
   <div class="choices">
     <button class.primary={not is_filled} autofocus={not is_filled} on.click={game.start_over()}>
       "Try again"
@@ -74,6 +74,10 @@ view Choices(is_filled: Bool) {
     if game.next_order is some(next) {
       <button class.primary={is_filled} autofocus={is_filled} on.click={game.begin(next)}>
         "Next order"
+      </button>
+    } else {
+      <button class.primary={is_filled} autofocus={is_filled} on.click={on.browse()}>
+        "See all orders"
       </button>
     }
   </div>

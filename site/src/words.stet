@@ -1,11 +1,23 @@
 // What the page says.
 import ./rules/marks { Score, star_scores, stars }
-import ./rules/rings { Ice }
+import ./rules/order { Order }
+import ./rules/order_book { orders, position_of }
+import ./rules/rings { Ice, Ring }
 import ./rules/round { Round }
 import ./rules/weather { Air, ticks_per_second }
 
 pub fn millimeters(microns: Int, places: Int = 1) -> Text {
   (F64(microns) / 1000.0).to_fixed(places)
+}
+
+pub fn pattern(rings: [Ring]) -> Text {
+  rings.map(ring => "{millimeters(ring.thickness)} mm {ring.ice.name}").join(", then ")
+}
+
+pub fn docket(order: Order) -> Text {
+  number =
+    position_of(order.id).map(at => "Order {at + 1} of {orders.size}") else "Order of the day"
+  "{number} · {order.weather.name}"
 }
 
 pub fn advice(round: Round) -> Text {

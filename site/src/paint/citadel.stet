@@ -50,7 +50,8 @@ pub fn paint(pen: Pen, layout: Layout, sky: Sky, beacons: [Bool]) {
 }
 
 fn paint_wall(pen: Pen, sky: Sky) {
-  pen.fill_style = fade(pen, -38.0, 0.0, [ice.toward(deep_ice, 0.4).css(), deep_ice.toward(sky.middle, 0.4).css()])
+  pen.fill_style =
+    fade(pen, -38.0, 0.0, [ice.toward(deep_ice, 0.4).css(), deep_ice.toward(sky.middle, 0.4).css()])
   pen.fill_rect(-168, -32, 340, 32)
   for x in -164..168 by 10 { pen.fill_rect(x, -37, 6, 6) }
 }
@@ -67,7 +68,13 @@ fn paint_tower(pen: Pen, tower: Tower, sky: Sky, is_lit: Bool) {
     pen.fill_rect(x + from * half, top, (to - from) * half, tower.height)
     pen.fill_style = white.toward(deep_ice, shade * 0.9).toward(sky.middle, haze).css()
     (left, right) = (x + from * half * 1.3, x + to * half * 1.3)
-    polygon(pen, [tip, point(right, top), point(x + to * half, top + 5.0), point(x + from * half, top + 5.0), point(left, top)])
+    polygon(pen, [
+      tip,
+      point(right, top),
+      point(x + to * half, top + 5.0),
+      point(x + from * half, top + 5.0),
+      point(left, top),
+    ])
   }
 
   pane = if is_lit { gold } else { deep_ice.toward(night, 0.55) }

@@ -68,7 +68,13 @@ pub fn paint_aurora(pen: Pen, layout: Layout) {
     x = F64(column) * 3.0
     hem = layout.cloud_top() * (0.5 + (x / 130.0).sin() * 0.13 + (x / 47.0).sin() * 0.04)
     strength = (0.45 + scatter(column, 1) * 0.15) * x / layout.width
-    colors = [rgb(0x9a6bff).css(0.0), rgb(0x6b9bff).css(strength * 0.3), rgb(0x4fe0d0).css(strength * 0.7), rgb(0x7dffb5).css(strength * 1.3), rgb(0x7dffb5).css(0.0)]
+    colors = [
+      rgb(0x9a6bff).css(0.0),
+      rgb(0x6b9bff).css(strength * 0.3),
+      rgb(0x4fe0d0).css(strength * 0.7),
+      rgb(0x7dffb5).css(strength * 1.3),
+      rgb(0x7dffb5).css(0.0),
+    ]
     pen.fill_style = fade(pen, hem - layout.cloud_top() * 0.6, hem, colors)
     pen.fill_rect(x, 0, 3, hem)
   }

@@ -101,7 +101,10 @@ pub const orders: List<Order> = [
   },
 ]
 
+// This is none for an order of the day.
+pub fn position_of(id: Str) -> Int? { orders.find_where(order => order.id == id) }
+
 pub fn order_after(id: Str) -> Order? {
-  at = try orders.find_where(order => order.id == id)
+  at = try position_of(id)
   orders.get(at + 1)
 }

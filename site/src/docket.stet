@@ -1,0 +1,16 @@
+// The order that's being worked on, which is written in the sky.
+import ./rules/order { Order }
+import ./slice { Slice }
+import ./words
+
+pub view Docket(order: Order) {
+  <section class="docket" aria-label="The order">
+    <Slice rings={order.rings}/>
+    <div>
+      <p class="eyebrow">{words.docket(order)}</p>
+      <h2>{order.title}</h2>
+      <p class="patron">"for {order.patron}"</p>
+    </div>
+    <p class="note">"“{order.note}”"</p>
+  </section>
+}

@@ -1,0 +1,84 @@
+// The buttons along the top, their shortcuts, and the dialogs that they open.
+import icons { Icon }
+import widgets/dialog
+import widgets/shortcuts { Command }
+import ./game
+import ./shelves { Shelves }
+
+type Errand = pause | start_over | browse
+type Panel = | order_book
+
+const commands: List<Command<Errand>> = [
+  Command { id: Errand.pause, label: "Pause", keys: "p" },
+  Command { id: Errand.start_over, label: "Start over", keys: "r" },
+  Command { id: Errand.browse, label: "Order book", keys: "o" },
+]
+
+var open_panel: Panel? = none
+var listener = shortcuts.Listener()
+
+pub fn browse() { open(:order_book) }
+
+fn open(panel: Panel) {
+  game.pause()
+  @open_panel = panel
+}
+
+fn run(errand: Errand) {
+  match errand {
+    :pause => game.pause()
+    :start_over => game.start_over()
+    :browse => browse()
+  }
+}
+
+fn icon_for(errand: Errand) -> icons.Drawing {
+  match errand {
+    :pause => icons.pause
+    :start_over => icons.rotate_ccw
+    :browse => icons.book_open
+  }
+}
+
+pub fn press_key(event: KeyEvent) {
+  if @listener.press(event, commands) is some(errand) { run(errand) }
+}
+
+pub view Toolbar() {
+  <nav class="tools" aria-label="Game">
+    for command in commands key command.id {
+      <button
+        class="ghost"
+        aria-label={command.label}
+        data-tip={command.label}
+        data-tip-keys={command.keys.upper_ascii()}
+        on.click={run(command.id)}
+      >
+        <Icon name={icon_for(command.id)}/>
+        if command.id == :browse { <span class="wide-only">{command.label}</span> }
+      </button>
+    }
+  </nav>
+  if @open_panel == :order_book {
+    <Titled title="The order book">
+      <Shelves
+        on.choose={
+          game.begin(value)
+          @open_panel = none
+        }
+      />
+    </Titled>
+  }
+}
+
+view Titled(title: Str, children: view()) {
+  <dialog.Dialog aria-label={title} on.close={@open_panel = none}>
+    <div class="dialog-title">
+      <h2>{title}</h2>
+      <button class="ghost icon" aria-label="Close" on.click={@open_panel = none}>
+        <Icon name={icons.x}/>
+      </button>
+    </div>
+    <div>children()</div>
+  </dialog.Dialog>
+}

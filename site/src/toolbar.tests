@@ -1,0 +1,66 @@
+import test_tabs { css, wait }
+import ./playing { advice, hold_space, open_game, save_stones, size, text_of }
+
+with test_tabs
+
+test "P pauses, a press carries on, and R starts over" {
+  tab = open_game()
+  hold_space(tab, 500ms)
+  tab.press("p")
+  wait(1s)
+  hold_space(tab, 500ms)
+  expect size(tab) == "1.2 of 9.0 mm"
+  tab.press("r")
+  wait(500ms)
+  expect size(tab) == "0.0 of 9.0 mm"
+}
+
+test "Space lifts the stone, and doesn't press the button that was last clicked" {
+  tab = open_game()
+  tab.click("Start over")
+  hold_space(tab, 1s)
+  expect size(tab) == "1.2 of 9.0 mm"
+}
+
+test "opening the order book pauses a flight" {
+  tab = open_game()
+  tab.key_down("space")
+  wait(1s)
+  tab.press("o")
+  tab.key_up("space")
+  wait(1s)
+  expect text_of(tab, ".tally") == "0 of 12 beacons lit · 0 of 36 stars"
+  tab.press("escape")
+  expect advice(tab) == "Paused. Hold to carry on." and size(tab) == "1.2 of 9.0 mm"
+}
+
+test "the order book shows each best stone, and any order can be taken up" {
+  tab = open_game()
+  save_stones(tab, [("eye", 91), ("doorknob", 49), ("marble", 75), ("daily-2027-03-01", 60)])
+  tab.click("Order book")
+  expect text_of(tab, ".tally") == "2 of 12 beacons lit · 5 of 36 stars"
+  records = tab.texts(css(".record"))
+  expect records[..4] == ["Best 91", "Best 49", "Best 75", "Not yet made"]
+    and records[12] == "Best 60"
+  expect tab.name_of(css("li:nth-child(3) .slice")) == "9.0 mm clear"
+  expect tab.name_of(css("li:nth-child(3) .stars")) == "2 of 3 stars"
+
+  tab.click(css(".shelf", showing: "A Doorknob"))
+  expect text_of(tab, ".docket div")
+    == "Order 2 of 12 · calm A Doorknob for the Porter of the North Gate"
+  expect tab.name_of(css(".slice")) == "3.5 mm clear, then 4.0 mm cloudy, then 4.0 mm clear"
+}
+
+test "the order of the day can be taken up" {
+  tab = open_game()
+  tab.click("Order book")
+  tab.click(css(".shelf", showing: "Order of the day"))
+  expect text_of(tab, ".eyebrow").starts_with("Order of the day")
+}
+
+test "a damaged save leaves a game that can be played" {
+  tab = open_game()
+  tab.store(:local, "vault", `{"best": {"eye": {"score": 900, "rings": []}}}`)
+  tab.reload()
+  expect text_of(tab, ".docket h2") == "A Glass Eye"
+}
