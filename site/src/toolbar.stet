@@ -3,15 +3,17 @@ import icons { Icon }
 import widgets/dialog
 import widgets/shortcuts { Command }
 import ./game
+import ./help { Help }
 import ./shelves { Shelves }
 
-type Errand = pause | start_over | browse
-type Panel = | order_book
+type Errand = pause | start_over | browse | explain
+type Panel = order_book | help
 
 const commands: List<Command<Errand>> = [
   Command { id: Errand.pause, label: "Pause", keys: "p" },
   Command { id: Errand.start_over, label: "Start over", keys: "r" },
   Command { id: Errand.browse, label: "Order book", keys: "o" },
+  Command { id: Errand.explain, label: "How to play", keys: "h" },
 ]
 
 var open_panel: Panel? = none
@@ -29,6 +31,7 @@ fn run(errand: Errand) {
     :pause => game.pause()
     :start_over => game.start_over()
     :browse => browse()
+    :explain => open(:help)
   }
 }
 
@@ -37,6 +40,7 @@ fn icon_for(errand: Errand) -> icons.Drawing {
     :pause => icons.pause
     :start_over => icons.rotate_ccw
     :browse => icons.book_open
+    :explain => icons.circle_question_mark
   }
 }
 
@@ -68,6 +72,9 @@ pub view Toolbar() {
         }
       />
     </Titled>
+  }
+  if @open_panel == :help {
+    <Titled title="How to play"><Help><shortcuts.Sheet commands={commands}/></Help></Titled>
   }
 }
 

@@ -64,3 +64,13 @@ test "a damaged save leaves a game that can be played" {
   tab.reload()
   expect text_of(tab, ".docket h2") == "A Glass Eye"
 }
+
+test "the stone can't be launched from behind the help" {
+  tab = open_game()
+  tab.press("h")
+  expect tab.has_text(css("dialog"), "Stars come at 50, 75 and 90.")
+  tab.press("up")
+  wait(500ms)
+  tab.click("Close")
+  expect size(tab) == "0.0 of 9.0 mm"
+}
