@@ -2,6 +2,7 @@ import widgets/tooltips { Tooltips }
 import ./controls { Bellows, HoldArea }
 import ./docket { Docket }
 import ./game
+import ./sound
 import ./stage { Stage }
 import ./toolbar { Toolbar }
 import ./verdict { Verdict }
@@ -10,8 +11,13 @@ import ./words
 view Page() {
   <main
     class="dark"
-    on.keydown={if not controls.press_key(event) { toolbar.press_key(event) }}
+    on.keydown={
+      sound.wake()
+      if not controls.press_key(event) { toolbar.press_key(event) }
+    }
     on.keyup={controls.release_key(event)}
+    on.pointerdown={sound.wake()}
+    on.pointerup={sound.wake()}
   >
     <h1>"The Hailstone Foundry"</h1>
     <HoldArea>

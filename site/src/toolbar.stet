@@ -5,13 +5,15 @@ import widgets/shortcuts { Command }
 import ./game
 import ./help { Help }
 import ./shelves { Shelves }
+import ./sound
 
-type Errand = pause | start_over | browse | explain
+type Errand = pause | start_over | mute | browse | explain
 type Panel = order_book | help
 
 const commands: List<Command<Errand>> = [
   Command { id: Errand.pause, label: "Pause", keys: "p" },
   Command { id: Errand.start_over, label: "Start over", keys: "r" },
+  Command { id: Errand.mute, label: "Mute", keys: "m" },
   Command { id: Errand.browse, label: "Order book", keys: "o" },
   Command { id: Errand.explain, label: "How to play", keys: "h" },
 ]
@@ -30,6 +32,7 @@ fn run(errand: Errand) {
   match errand {
     :pause => game.pause()
     :start_over => game.start_over()
+    :mute => sound.toggle()
     :browse => browse()
     :explain => open(:help)
   }
@@ -39,6 +42,7 @@ fn icon_for(errand: Errand) -> icons.Drawing {
   match errand {
     :pause => icons.pause
     :start_over => icons.rotate_ccw
+    :mute => if sound.is_muted { icons.volume_x } else { icons.volume_2 }
     :browse => icons.book_open
     :explain => icons.circle_question_mark
   }
@@ -54,6 +58,7 @@ pub view Toolbar() {
       <button
         class="ghost"
         aria-label={command.label}
+        aria-pressed={if command.id == :mute { sound.is_muted } else { none }}
         data-tip={command.label}
         data-tip-keys={command.keys.upper_ascii()}
         on.click={run(command.id)}
