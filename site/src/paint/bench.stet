@@ -4,8 +4,9 @@ import browser
 import math { tau }
 import ../rules/round { seconds_to_landing, seconds_to_slice }
 import ./brush { Pen, Point, fade, glow, point, polar, polygon, scatter, write }
-import ./color { gold, mist, night, rgb, white }
+import ./color { gold, mist, rgb, white }
 import ./hailstone
+import ./hall
 import ./layout { Area }
 import ./scene { Scene }
 import ./section
@@ -36,18 +37,19 @@ fn places_on(bench: Area) -> Places {
 
 pub fn paint_room(pen: Pen, scene: Scene) {
   (layout, places) = (scene.layout, places_on(scene.layout.bench()))
-  pen.fill_style = fade(pen, 0.0, layout.height, [night.css(), "#1a2152", "#10143a"])
-  pen.fill_rect(0, -1, layout.width, layout.height + 1.0)
+  hall.paint(pen, layout, places.made.y + places.radius * 0.97 + stand_height(places.radius))
   for (center, label) in [(places.ordered, "ORDERED"), (places.made, "MADE")] {
-    glow(pen, center, places.radius * 2.0, rgb(0x6f9bff), 0.6)
+    glow(pen, center, places.radius * 2.0, rgb(0x6f9bff), 0.45)
     paint_stand(pen, center + point(0.0, places.radius * 0.97), places.radius, label)
   }
 
   section.paint(pen, places.ordered, places.radius, scene.round.order.rings)
 }
 
+fn stand_height(radius: F64) -> F64 { max(radius * 0.2, 20.0) }
+
 fn paint_stand(pen: Pen, top: Point, radius: F64, label: Str) {
-  (half, height) = (max(radius * 0.42, 36.0), max(radius * 0.2, 20.0))
+  (half, height) = (max(radius * 0.42, 36.0), stand_height(radius))
   pen.fill_style = fade(pen, top.y, top.y + height, [gold.css(), "#c48a3a"])
   corners = [
     point(-half, 0.0),

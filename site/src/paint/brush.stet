@@ -67,8 +67,9 @@ pub fn write(
 // A pointed arch, which stands on the middle of its sill.
 pub fn trace_arch(pen: Pen, sill: Point, half_width: F64, height: F64) {
   (left, right, top) = (sill.x - half_width, sill.x + half_width, sill.y - height)
-  trace_path(pen, [point(left, sill.y), point(left, top + half_width * 1.8)])
-  pen.quadratic_curve_to(left, top + half_width * 0.5, sill.x, top)
-  pen.quadratic_curve_to(right, top + half_width * 0.5, right, top + half_width * 1.8)
+  rise = min(half_width * 1.8, height)
+  trace_path(pen, [point(left, sill.y), point(left, top + rise)])
+  pen.quadratic_curve_to(left, top + rise * 0.28, sill.x, top)
+  pen.quadratic_curve_to(right, top + rise * 0.28, right, top + rise)
   pen.line_to(right, sill.y)
 }

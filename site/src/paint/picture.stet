@@ -9,6 +9,7 @@ import ./cloud
 import ./gauge
 import ./hailstone
 import ./layout { Layout }
+import ./lightning
 import ./particles
 import ./ribbons
 import ./scene { Scene }
@@ -46,6 +47,7 @@ pub fn paint(pen: Pen, scene: Scene, scenery: HTMLCanvasElement) {
 fn paint_storm(pen: Pen, scene: Scene, scenery: HTMLCanvasElement) {
   air.paint_layers(pen, scene)
   air.paint_lanes(pen, scene)
+  lightning.paint(pen, scene)
   particles.paint_snow(pen, scene)
   particles.paint_rain(pen, scene)
   particles.paint_gusts(pen, scene)
