@@ -1,8 +1,9 @@
 // The storm's three layers of air, and the lanes that show the order in them.
 import browser
+import math { pi }
 import ../rules/rings { Ring }
 import ./brush { Pen, Point, fade, point, polygon, trace_path, write }
-import ./color { Color, ember, ice_color, rgb, white }
+import ./color { Color, ember, gold, ice_color, rgb, white }
 import ./scene { Scene }
 
 fn curve(from: F64, to: F64, y_at: fn(F64) -> F64) -> List<Point> {
@@ -52,7 +53,7 @@ pub fn paint_lanes(pen: Pen, scene: Scene) {
 fn paint_lane(pen: Pen, scene: Scene, ring: Ring, start: Int) {
   (left, right) = (scene.x_of(start), scene.x_of(start + ring.thickness))
   is_current = start <= scene.round.flight.stone.thickness() < start + ring.thickness
-  strength = if is_current { 0.52 } else { 0.36 }
+  strength = (if ring.ice == :clear { 0.6 } else { 0.42 }) + (if is_current { 0.12 } else { 0.0 })
   tint = ice_color(ring.ice)
   near_edge = curve(left, right, x => scene.frost_y(x))
   far_edge = match ring.ice {
@@ -61,11 +62,26 @@ fn paint_lane(pen: Pen, scene: Scene, ring: Ring, start: Int) {
   }
 
   (near, far) = (near_edge[near_edge.size / 2].y, far_edge[far_edge.size / 2].y)
-  pen.fill_style = fade(pen, near, far, [tint.css(strength), tint.css(strength * 0.2)])
+  pen.fill_style = fade(pen, near, far, [tint.css(strength), tint.css(strength * 0.35)])
   polygon(pen, near_edge + far_edge)
   pen.stroke_style = fade(pen, near, far, [tint.css(0.9), tint.css(0.0)])
   pen.line_width = 1.5
+  pen.close_path()
   pen.stroke()
+}
+
+// The stone falls when it reaches the right side of the field.
+pub fn paint_limit(pen: Pen, scene: Scene) {
+  pen.save()
+  pen.stroke_style = gold.css(0.9)
+  pen.line_width = 2
+  pen.set_line_dash([6, 6])
+  trace_path(pen, [scene.field.at(1.0, 0.0), scene.field.at(1.0, 1.0)])
+  pen.stroke()
+  pen.translate(scene.field.right + 12.0, scene.field.at(1.0, 0.5).y)
+  pen.rotate(pi / 2.0)
+  write(pen, "TOO HEAVY", Point {}, 11, gold.css())
+  pen.restore()
 }
 
 pub fn paint_labels(pen: Pen, scene: Scene) {
@@ -76,7 +92,7 @@ pub fn paint_labels(pen: Pen, scene: Scene) {
   write(
     pen,
     "WET AIR · clear ice",
-    point(x, scene.thaw_y(x) * 0.7 + scene.frost_y(x) * 0.3),
+    point(x, scene.thaw_y(x) * 0.6 + scene.frost_y(x) * 0.4),
     size,
     rgb(0xa5e6ff).css(),
   )

@@ -53,6 +53,7 @@ fn paint_storm(pen: Pen, scene: Scene, scenery: HTMLCanvasElement) {
   particles.paint_gusts(pen, scene)
   particles.paint_updraft(pen, scene)
   pen.draw_image(scenery, 0, 0, scene.layout.width, scene.layout.height)
+  air.paint_limit(pen, scene)
   air.paint_labels(pen, scene)
   gauge.paint(pen, scene)
   hailstone.paint_trail(pen, scene)
