@@ -72,6 +72,8 @@ dialog { width: min(960px, 100% - 20px); max-width: none }
 @media (width < 760px) {
   h1 { top: 14px; left: 14px; font-size: min(3.8vw, 0.95rem); letter-spacing: 0; text-transform: none }
   .tools { top: 4px; right: 4px }
+  .tools button { width: 10.5vw; min-width: 0; max-width: 44px; padding-inline: 0 }
+  .tools span { display: none }
 }
 
 @media (height < 520px) {

@@ -30,7 +30,7 @@ h2 { font-size: 1.75rem }
 }
 
 @media (height < 520px) {
-  .docket { top: 3px; grid-template-columns: 32px 1fr; gap: 8px }
+  .docket { top: 3px; width: 320px; grid-template-columns: 32px 1fr; gap: 8px }
   h2 { font-size: 1rem }
   .patron, .note { display: none }
 }

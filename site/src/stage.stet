@@ -1,11 +1,12 @@
 // The canvas, and the loop that paints it.
 import browser
-import ./paint/brush { Pen }
 import ./game
+import ./paint/brush { Pen }
 import ./paint/layout { Layout }
 import ./paint/picture { Setting }
 import ./paint/scene { Scene }
 import ./rules/order_book { orders }
+import ./words
 
 fn window_layout() -> Layout {
   (width, height) = Window.size()
@@ -32,7 +33,7 @@ fn scene_at(milliseconds: F64, layout: Layout) -> Scene {
 fn animate(canvas: HTMLCanvasElement) {
   pen = canvas.get_context("2d") else return
   scenery = document.create_element("canvas").get_context("2d") else return
-  var painted: Setting? = none
+  var painted: Setting? = none, shows_verdict = false
   loop {
     now = await Window.next_frame()
     beacons = orders.map(order => game.kept.stars_for(order.id) > 0)
@@ -42,9 +43,13 @@ fn animate(canvas: HTMLCanvasElement) {
       fit(scenery, setting.layout)
       picture.paint_scenery(scenery, setting)
       painted = setting
+    } else if shows_verdict and game.round.phase == :judged {
+      // Nothing moves once the verdict is up.
+      continue
     }
 
     picture.paint(pen, scene_at(now, setting.layout), scenery.canvas)
+    shows_verdict = game.round.phase == :judged
   }
 }
 
@@ -52,7 +57,7 @@ pub view Stage() {
   <canvas
     class="stage"
     role="img"
-    aria-label="The storm"
+    aria-label={words.picture(game.round)}
     on.mount={await animate(element)}
   ></canvas>
 }

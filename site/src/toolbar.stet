@@ -64,7 +64,7 @@ pub view Toolbar() {
         on.click={run(command.id)}
       >
         <Icon name={icon_for(command.id)}/>
-        if command.id == :browse { <span class="wide-only">{command.label}</span> }
+        if command.id == :browse { <span>{command.label}</span> }
       </button>
     }
   </nav>

@@ -23,6 +23,8 @@ h2 { font-size: 1.55rem; line-height: 1.15 }
 .score { display: grid; text-align: center }
 .score strong { font: 700 4rem / 1 var(--font-heading); color: var(--gold) }
 .score small, .goal, .sum { color: var(--mist); font-size: 0.8rem }
+.subject { display: flex; justify-content: space-between; color: var(--mist) }
+.marks :global(:is(td, th)) { height: auto; padding-block: 6px; background: var(--card) }
 .goal { margin-top: 4px }
 .marks { min-height: 0; overflow-y: auto }
 .sum { margin-top: 8px; text-align: right }
@@ -31,7 +33,7 @@ h2 { font-size: 1.55rem; line-height: 1.15 }
 .choices button { flex: 1; min-height: 44px }
 
 @media (width < 760px) and (height >= 520px) {
-  .verdict { inset: 48% 10px 10px; translate: none; width: auto }
+  .verdict { inset: 53% 10px 10px; translate: none; width: auto }
 }
 
 @media (width < 760px) or (height < 520px) {

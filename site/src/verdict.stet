@@ -27,6 +27,12 @@ pub view Verdict(lines: List<Line>, on.browse) {
   live score = marks.score(lines)
 
   <section class="verdict" aria-label="The verdict">
+    <p class="subject">
+      <span>{game.round.order.title}</span>
+      if game.kept.best_for(game.round.order.id) is some(best) {
+        <span>"Your best: {best.score}"</span>
+      }
+    </p>
     <div class="summary" role="status">
       <p class="score"><strong>"{@score}"</strong> <small>" of 100"</small></p>
       <div>
@@ -41,6 +47,8 @@ pub view Verdict(lines: List<Line>, on.browse) {
 }
 
 view Marks(lines: List<Line>) {
+  live total = lines.sum(line => line.points())
+  live ordered_count = lines.count(line => line is not :extra(_))
   live columns = [
     data_table.column("ordered", "Ordered, mm", sortable: false),
     data_table.column("made", "Made, mm", sortable: false),
@@ -60,9 +68,7 @@ view Marks(lines: List<Line>) {
         <span class.fault={text is "extra" | "missing" or text.starts_with("-")}>{text}</span>
       }
     </data_table.Table>
-    <p class="sum">
-      "{lines.sum(line => line.points())} in marks, over {lines.count(line => line is not :extra(_))} ordered rings"
-    </p>
+    <p class="sum">"{@total} in marks, over {@ordered_count} ordered rings"</p>
   </div>
 }
 

@@ -45,6 +45,8 @@ test "the table gives each ring's mark, and the score is their average" with tes
   expect text_of(tab, "tbody tr") == "4.00 clear 2.12 clear 11 | 5.00 cloudy 6.88 cloudy 29"
   expect text_of(tab, ".sum") == "40 in marks, over 2 ordered rings"
   expect text_of(tab, ".score") == "20 of 100"
+  expect text_of(tab, ".subject span") == "A Glass Eye | Your best: 20"
+  expect tab.name_of(css(".stage")) == "The sliced stone has 2.1 mm clear, then 6.9 mm cloudy."
 
   // At 3 mm, the lineup's ordered strip is still clear, and its made strip is already cloudy.
   expect [558.0, 680.0].map(y => playing.ice_shown(tab, 300.0, y)) == ["clear", "cloudy"]

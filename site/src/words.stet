@@ -14,6 +14,12 @@ pub fn pattern(rings: [Ring]) -> Text {
   rings.map(ring => "{millimeters(ring.thickness)} mm {ring.ice.name}").join(", then ")
 }
 
+// What the canvas shows, for a screen reader.
+pub fn picture(round: Round) -> Text {
+  if round.phase != :judged { return "A hailstone in a thundercloud, under an ice citadel" }
+  "The sliced stone has {pattern(round.flight.stone.rings)}."
+}
+
 pub fn docket(order: Order) -> Text {
   number =
     position_of(order.id).map(at => "Order {at + 1} of {orders.size}") else "Order of the day"

@@ -40,7 +40,7 @@ pub fn Layout.field(self) -> Area {
 // Where the stone is sliced. It leaves room for the verdict, which is below it or beside it.
 pub fn Layout.bench(self) -> Area {
   if @is_narrow() {
-    return Area { left: 20.0, top: 56.0, right: @width - 20.0, bottom: @height * 0.48 - 8.0 }
+    return Area { left: 20.0, top: 56.0, right: @width - 20.0, bottom: @height * 0.53 - 8.0 }
   }
 
   room = @width - min(@width * 0.46, 440.0)

@@ -64,7 +64,7 @@ fn paint_moon(pen: Pen, layout: Layout, sky: Sky) {
 
 // This is the reward for filling every order.
 pub fn paint_aurora(pen: Pen, layout: Layout) {
-  for column in 0..(layout.width / 3.0).to_int_clamped(0, 2000) {
+  for column in 0..=(layout.width / 3.0).to_int_clamped(0, 2000) {
     x = F64(column) * 3.0
     hem = layout.cloud_top() * (0.5 + (x / 130.0).sin() * 0.13 + (x / 47.0).sin() * 0.04)
     strength = (0.45 + scatter(column, 1) * 0.15) * x / layout.width
