@@ -3,13 +3,17 @@ import icons { Icon }
 import ./game
 import ./words
 
-// Returns whether the key was one of the updraft's. Once there's a verdict, Space goes back to
-// pressing buttons, though not if it has been held down since the flight.
+// Returns whether the key has been dealt with.
 pub fn press_key(event: KeyEvent) -> Bool {
-  if event.key is not " " | "ArrowUp" { return false }
-  if game.round.phase == :judged and not event.repeat { return false }
+  // A key that has been down since the flight mustn't press one of the verdict's buttons.
+  if event.repeat {
+    if event.key is " " | "Enter" { event.prevent_default() }
+    return true
+  }
+
+  if event.key is not " " | "ArrowUp" or game.round.phase == :judged { return false }
   event.prevent_default()
-  if not event.repeat { game.hold(:key(event.key)) }
+  game.hold(:key(event.key))
   true
 }
 
@@ -38,7 +42,6 @@ pub view Bellows() {
   <footer class="bellows">
     <p class="advice" role="status">{words.advice(game.round)}</p>
     <button
-      id="updraft"
       class="plain updraft"
       aria-pressed={game.is_held}
       on.keydown.enter={if not event.repeat { game.hold(:key(event.key)) }}

@@ -40,6 +40,10 @@ pub fn pause() {
   @round.pause()
 }
 
+pub fn toggle_pause() {
+  if @round.phase == :paused { @round.press() } else { pause() }
+}
+
 pub fn begin(order: Order) {
   @grips = Set<Grip>()
   @round = Round(order)

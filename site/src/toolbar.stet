@@ -30,7 +30,7 @@ fn open(panel: Panel) {
 
 fn run(errand: Errand) {
   match errand {
-    :pause => game.pause()
+    :pause => game.toggle_pause()
     :start_over => game.start_over()
     :mute => sound.toggle()
     :browse => browse()
@@ -40,11 +40,20 @@ fn run(errand: Errand) {
 
 fn icon_for(errand: Errand) -> icons.Drawing {
   match errand {
-    :pause => icons.pause
+    :pause => if game.round.phase == :paused { icons.play } else { icons.pause }
     :start_over => icons.rotate_ccw
     :mute => if sound.is_muted { icons.volume_x } else { icons.volume_2 }
     :browse => icons.book_open
     :explain => icons.circle_question_mark
+  }
+}
+
+// This is none for a button that isn't a switch.
+fn is_switched_on(errand: Errand) -> Bool? {
+  match errand {
+    :pause => game.round.phase == :paused
+    :mute => sound.is_muted
+    else => none
   }
 }
 
@@ -58,7 +67,7 @@ pub view Toolbar() {
       <button
         class="ghost"
         aria-label={command.label}
-        aria-pressed={if command.id == :mute { sound.is_muted } else { none }}
+        aria-pressed={is_switched_on(command.id)}
         data-tip={command.label}
         data-tip-keys={command.keys.upper_ascii()}
         on.click={run(command.id)}

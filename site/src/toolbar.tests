@@ -15,6 +15,16 @@ test "P pauses, a press carries on, and R starts over" {
   expect size(tab) == "0.0 of 9.0 mm"
 }
 
+test "pausing a second time carries on" {
+  tab = open_game()
+  hold_space(tab, 500ms)
+  tab.click("Pause")
+  expect tab.attribute("Pause", "aria-pressed") == "true"
+  tab.click("Pause")
+  wait(500ms)
+  expect size(tab) == "1.2 of 9.0 mm"
+}
+
 test "Space lifts the stone, and doesn't press the button that was last clicked" {
   tab = open_game()
   tab.click("Start over")

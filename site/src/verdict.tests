@@ -23,13 +23,15 @@ test "a well flown stone fills the order, and leads on to the next, even after a
   expect size(tab) == "0.0 of 11.5 mm"
 }
 
-test "Space that's still held from the flight doesn't dismiss the verdict" with test_tabs {
+test "a key that's still held from the flight doesn't dismiss the verdict" with test_tabs {
   set_time_limit(120s)
   tab = open_game()
-  tab.key_down("space")
+  key = each("space", "enter")
+  tab.focus("Hold to lift")
+  tab.key_down(key)
   wait(11s)
-  tab.key_repeat("space")
-  tab.key_up("space")
+  tab.key_repeat(key)
+  tab.key_up(key)
   expect text_of(tab, ".summary") == "0 of 100 Back to the cloud It takes 50 to fill the order."
   expect tab.is_focused("Try again")
   tab.click("Try again")
