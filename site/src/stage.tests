@@ -55,3 +55,13 @@ test "a tower's beacon is lit only once its order is filled" {
   expect tab.color_at(css(".stage"), 465.0, 139.0).g > 220
   expect tab.color_at(css(".stage"), 819.0, 143.0).g < 150
 }
+
+test "the stone and its trail are drawn where it has flown" {
+  tab = open_game()
+  hold_space(tab, 3s)
+
+  // It has grown 3.6 mm, and has run along the top of the field for the last of that.
+  expect tab.color_at(css(".stage"), 530.0, 263.0).b > 230
+  trail = tab.color_at(css(".stage"), 450.0, 268.0)
+  expect trail.r > 220 and trail.b < 160
+}

@@ -3,6 +3,7 @@ import browser
 import math { tau }
 import ../rules/rings { Ice }
 import ../rules/round { trail_spacing }
+import ../rules/weather { ceiling }
 import ./brush { Pen, Point, disc, glow, point, polar, polygon, scatter, trace_path }
 import ./color { gold, ice_color, rgb, white }
 import ./scene { Scene }
@@ -56,11 +57,13 @@ pub fn paint_in_flight(pen: Pen, scene: Scene) {
 }
 
 pub fn paint_trail(pen: Pen, scene: Scene) {
-  trail = scene.round.trail
-  trace_path(
-    pen,
-    List.filled_by(trail.size, i => point(scene.x_of(i * trail_spacing), scene.y_of(trail[i]))),
-  )
+  points = List.filled_by(scene.round.trail.size, i => {
+    place = i * trail_spacing
+    frost_line = scene.round.order.weather.frost_line(place, scene.round.flight.tick)
+    point(scene.x_of(place), scene.y_of((frost_line + scene.round.trail[i]).clamp(0, ceiling)))
+  })
+
+  trace_path(pen, points)
   pen.line_join = :round
   for (width, alpha) in [(8.0, 0.14), (2.2, 0.9)] {
     pen.line_width = width

@@ -14,7 +14,8 @@ pub const seconds_to_landing = 1.4
 pub const seconds_to_slice = 2.0
 pub const seconds_to_verdict = 3.0
 
-// The trail has the stone's altitude once in this many microns of growth.
+// The trail has the stone's height above the frost line, once in this many microns of growth. So it
+// can ride on a moving swell, and still show which air made each ring.
 pub const trail_spacing = 60
 
 pub type Round {
@@ -58,9 +59,12 @@ fn Round.tick(edit self, is_held: Bool) {
   @flight.advance(is_held)
 
   // Melting takes back the trail along with the ice.
-  length = @flight.stone.thickness().ceil_div(trail_spacing)
+  place = @flight.stone.thickness()
+  length = place.ceil_div(trail_spacing)
   @trail.truncate(length)
-  if @trail.size < length { @trail.push(@flight.altitude) }
+  if @trail.size < length {
+    @trail.push(@flight.altitude - @order.weather.frost_line(place, @flight.tick))
+  }
 
   if @flight.is_too_heavy() {
     @phase = :dropped

@@ -40,3 +40,11 @@ test "a heavy stone drops and is judged, whatever is pressed meanwhile" {
   round.pass(0.2, false)
   expect round.phase == :judged and round.flight.stone.thickness() == 11_500
 }
+
+test "the trail crosses a moving frost line just where the ice changes" {
+  var round = Round(orders[9])
+  round.press()
+  round.pass(3.0, true)
+  crossing = round.trail.find_where(height => height >= 0) else panic("it never crossed")
+  expect (crossing * trail_spacing - round.flight.stone.rings[0].thickness).abs() <= trail_spacing
+}
