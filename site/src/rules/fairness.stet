@@ -29,6 +29,17 @@ pub proof fn an_extra_ring_spoils_no_other(made: [Ring], extra_at: Size, ordered
   only_flawless_lineups_reach_the_limit(line_up(made, ordered))
 }
 
+// Whatever went wrong nearer the seed, each later ring that's made to order adds a full mark.
+pub proof fn later_rings_count_in_full(made: [Ring], ordered: [Ring], later: Size) {
+  require later <= made.size and later <= ordered.size
+  require made[made.size - later..] == ordered[ordered.size - later..]
+
+  spec earlier = best_total(made[..made.size - later], ordered[..ordered.size - later])
+  claim total(line_up(made, ordered)) >= earlier + 100 * later
+
+  best_gains_each_later_ring(made, ordered, later)
+}
+
 spec fn without(rings: [Ring], at: Int) -> [Ring] { rings[..at] + rings[at + 1..] }
 
 spec fn is_flawless_but_for_extras(lines: [Line]) -> Bool {
@@ -50,6 +61,19 @@ proof fn best_survives_an_extra(made: [Ring], at: Size, ordered: [Ring]) {
     best_survives_an_extra(inner_made, at, ordered)
     best_survives_an_extra(made, at, inner_ordered)
     best_survives_an_extra(inner_made, at, inner_ordered)
+  }
+}
+
+proof fn best_gains_each_later_ring(made: [Ring], ordered: [Ring], later: Size) {
+  require later <= made.size and later <= ordered.size
+  require made[made.size - later..] == ordered[ordered.size - later..]
+
+  spec earlier = best_total(made[..made.size - later], ordered[..ordered.size - later])
+  claim best_total(made, ordered) >= earlier + full_mark * later
+
+  if later > 0 {
+    prove made[made.size - 1] == ordered[ordered.size - 1]
+    best_gains_each_later_ring(made[..made.size - 1], ordered[..ordered.size - 1], later - 1)
   }
 }
 
