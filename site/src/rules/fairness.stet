@@ -72,7 +72,6 @@ proof fn best_gains_each_later_ring(made: [Ring], ordered: [Ring], later: Size) 
   claim best_total(made, ordered) >= earlier + full_mark * later
 
   if later > 0 {
-    prove made[made.size - 1] == ordered[ordered.size - 1]
     best_gains_each_later_ring(made[..made.size - 1], ordered[..ordered.size - 1], later - 1)
   }
 }

@@ -18,6 +18,7 @@ pub fn line_up(made: [Ring], ordered: [Ring]) -> List<Line> {
 
   var row = first_row(ordered)
   for i in 0..made.size {
+    // Each row takes in one more made ring.
     invariant row.size == ordered.size + 1 and is_best_row(row, made[..i], ordered)
 
     row = next_row(row, made[..i + 1], ordered)
