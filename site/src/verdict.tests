@@ -53,3 +53,19 @@ test "the table gives each ring's mark, and the score is their average" with tes
   // At 3 mm, the lineup's ordered strip is still clear, and its made strip is already cloudy.
   expect [558.0, 680.0].map(y => playing.ice_shown(tab, 300.0, y)) == ["clear", "cloudy"]
 }
+
+test "an early slip is fined, and the last ring still gets its full mark" with test_tabs {
+  set_time_limit(120s)
+  tab = open_game()
+  play(tab, List.filled_by(75, tenth => tenth is 0..=4 | 16 | 17 | 20 | 21 or tenth >= 24))
+  expect tab.texts(css("tbody td:first-child")) == ["extra", "extra", "4.00 clear", "5.00 cloudy"]
+
+  // The clear ring is 2.67 mm, which is 30.75% past the tolerance.
+  expect tab.texts(css("tbody td:last-child")) == ["-20", "-20", "39", "100"]
+  expect text_of(tab, ".sum") == "99 in marks, over 2 ordered rings"
+  expect text_of(tab, ".score") == "49 of 100"
+
+  // The lineup has a pointer over each extra ring, and none over the matched one after them.
+  pointed_at = [88.0, 140.0, 269.0].map(x => tab.color_at(css(".stage"), x, 666.0).r > 240)
+  expect pointed_at == [true, true, false]
+}

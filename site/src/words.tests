@@ -1,0 +1,19 @@
+expect [49, 50, 75, 90, 100].map(score => "{judgment(score)}. {next_goal(score)}") == [
+  "Back to the cloud. It takes 50 to fill the order.",
+  "It will do. The next star is at 75.",
+  "Fine work. The next star is at 90.",
+  "A masterpiece. That's all three stars.",
+  "Flawless. That's all three stars.",
+]
+
+test "the advice warns of a change of ice a second ahead" {
+  // This order's first ring is cloudy, and takes two and a half seconds to grow.
+  var round = Round(orders[2])
+  round.press()
+  round.pass(1.4, true)
+  expect advice(round) == "Gathering cloudy ice."
+  round.pass(0.2, true)
+  expect advice(round) == "Clear ice is next. Get ready to sink."
+  round.pass(1.0, true)
+  expect advice(round) == "Too high. Let go for clear ice."
+}
