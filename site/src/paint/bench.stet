@@ -58,38 +58,34 @@ fn paint_stand(pen: Pen, top: Point, radius: F64, label: Str) {
     point(-half - 10.0, height),
   ]
   polygon(pen, corners.map(corner => top + corner))
-  write(
-    pen,
-    label,
-    top + point(0.0, height * 0.62),
-    if radius > 100.0 { 13 } else { 10 },
-    "#35210a",
-  )
+  size = if radius > 100.0 { 13 } else { 10 }
+  write(pen, label, top + point(0.0, height * 0.62), size, "#35210a")
 }
 
 pub fn paint_stone(pen: Pen, scene: Scene) {
-  (places, stone) = (places_on(scene.layout.bench()), scene.round.flight.stone)
-  fallen = progress(scene, 0.0, seconds_to_landing)
+  places = places_on(scene.layout.bench())
   opened = progress(scene, seconds_to_slice, 0.7)
   if opened > 0.0 {
-    section.paint(pen, places.made, places.radius, stone.rings)
+    section.paint(pen, places.made, places.radius, scene.round.flight.stone.rings)
     if opened < 1.0 { paint_halves(pen, scene, places, opened) }
   } else {
-    start = scene.stone_center() - point(0.0, scene.layout.height)
-    way = places.made - start
-    center = start + point(way.x * eased(fallen), way.y * fallen * fallen)
-    radius = scene.stone_radius() + (places.radius - scene.stone_radius()) * fallen * fallen
-    hailstone.paint_whole(pen, center, radius, stone.surface(), (fallen - 1.0) * 4.0)
+    paint_falling(pen, scene, places, progress(scene, 0.0, seconds_to_landing))
   }
 
-  paint_chips(
-    pen,
-    places.made + point(0.0, places.radius),
-    places.radius,
-    progress(scene, seconds_to_landing, 0.6),
-  )
+  foot = places.made + point(0.0, places.radius)
+  paint_chips(pen, foot, places.radius, progress(scene, seconds_to_landing, 0.6))
   paint_blade(pen, places, progress(scene, seconds_to_slice - 0.22, 0.3))
   paint_chips(pen, places.made, places.radius * 2.0, progress(scene, seconds_to_slice, 0.9))
+}
+
+// The stone falls just fast enough to keep up with the view, and looms larger as it goes.
+fn paint_falling(pen: Pen, scene: Scene, places: Places, fallen: F64) {
+  start = scene.stone_center() - point(0.0, scene.layout.height)
+  way = places.made - start
+  center = start + point(way.x * eased(fallen), way.y * fallen * fallen * (2.4 - 1.4 * fallen))
+  radius = scene.stone_radius() + (places.radius - scene.stone_radius()) * fallen * fallen
+  turn = (fallen - 1.0) * 4.0
+  hailstone.paint_whole(pen, center, radius, scene.round.flight.stone.surface(), turn)
 }
 
 // The stone's near side slides away in two halves.
@@ -132,9 +128,7 @@ fn paint_chips(pen: Pen, from: Point, reach: F64, flown: F64) {
     thrown = polar(scatter(chip, 1) * tau, reach * (0.3 + scatter(chip, 2)) * flown.sqrt())
     center = from + point(thrown.x, thrown.y * 0.6 + reach * 0.4 * flown * flown)
     size = 2.0 + scatter(chip, 3) * 5.0
-    polygon(
-      pen,
-      [0.0, 2.3, 4.0].map(angle => center + polar(angle + F64(chip) + flown * 6.0, size)),
-    )
+    turn = F64(chip) + flown * 6.0
+    polygon(pen, [0.0, 2.3, 4.0].map(angle => center + polar(angle + turn, size)))
   }
 }

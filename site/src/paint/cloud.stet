@@ -68,8 +68,8 @@ fn paint_walls(pen: Pen, layout: Layout, sky: Sky) {
   size = (field.left * 0.36).clamp(16.0, 44.0)
   for (share, brightness) in [(0.86, 0.1), (0.58, 0.25), (0.28, 0.45)] {
     inset = field.left * share - size
-    (light, shade) =
-      (sky.middle.toward(sky.light, brightness), night.toward(sky.horizon, brightness + 0.1))
+    light = sky.middle.toward(sky.light, brightness)
+    shade = night.toward(sky.horizon, brightness + 0.1)
     pen.fill_style = fade(pen, field.top, field.bottom, [light.css(), shade.css()])
     for x in [inset, layout.width - inset] {
       trace_billows(pen, point(x, field.top + 8.0), point(x, field.bottom), size, 1.0)
