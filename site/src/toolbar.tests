@@ -1,4 +1,4 @@
-import test_tabs { css, wait }
+import test_tabs { css, open_blank_tab, wait }
 import ./playing { advice, hold_space, open_game, save_stones, size, text_of }
 
 with test_tabs
@@ -59,6 +59,10 @@ test "the order book shows each best stone, and any order can be taken up" {
   expect text_of(tab, ".docket div")
     == "Order 2 of 12 · calm A Doorknob for the Porter of the North Gate"
   expect tab.name_of(css(".slice")) == "3.5 mm clear, then 4.0 mm cloudy, then 4.0 mm clear"
+
+  // The picture's rim is now blue, where the first order's was white.
+  rim = tab.color_at(css(".slice"), 67.0, 38.0)
+  expect rim.r < 150 and rim.b > 150
 }
 
 test "the order of the day can be taken up" {
@@ -66,6 +70,17 @@ test "the order of the day can be taken up" {
   tab.click("Order book")
   tab.click(css(".shelf", showing: "Order of the day"))
   expect text_of(tab, ".eyebrow").starts_with("Order of the day")
+}
+
+test "the order of the day goes by the player's own date" {
+  tab = open_blank_tab()
+
+  // The test's clock starts at 09:00 UTC on March 1.
+  tab.set_time_zone("Pacific/Honolulu")
+  tab.visit("/")
+  save_stones(tab, [("daily-2027-02-28", 60)])
+  tab.click("Order book")
+  expect text_of(tab, "li:last-child .record") == "Best 60"
 }
 
 test "a damaged save leaves a game that can be played" {

@@ -36,6 +36,10 @@ test "a key that's still held from the flight doesn't dismiss the verdict" with 
   expect tab.is_focused("Try again")
   tab.click("Try again")
   expect size(tab) == "0.0 of 9.0 mm"
+
+  // The canvas is back to the storm and its gauge.
+  wait(200ms)
+  expect playing.ice_shown(tab, 1160.0, 673.0) == "cloudy"
 }
 
 test "the table gives each ring's mark, and the score is their average" with test_tabs {
