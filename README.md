@@ -22,7 +22,7 @@ These are proved, in site/src/rules. The proofs are about calls that return, and
 - **Holding feeds the updraft, and letting go starves it.** Unless its momentum is against it, or it's at the top or bottom of the cloud, the stone rises in a full updraft and sinks with none, in any gust (flight.stet).
 - **A stone is too heavy just when it reaches the storm's limit,** and after that nothing changes it (flight.stet).
 - **The judge's lineup is the best there is.** It has every made and ordered ring once and in order, and no other lineup gets more points (judge.stet, fairness.stet).
-- **One extra ring never makes the later ones wrong.** A stone gets at most 20 points less than the same stone without that ring. And whatever went wrong earlier, if its outer rings are exactly as ordered, each adds a full 100 (fairness.stet).
+- **One extra ring never makes the later ones wrong.** It costs at most 20 points, compared with judging just the other rings as they are. (A ring that it splits still counts as two.) And whatever went wrong earlier, if its outer rings are exactly as ordered, each adds a full 100 (fairness.stet).
 - **A best stone is never replaced by a worse one** (vault.stet).
 
 These are only tested.
@@ -30,7 +30,7 @@ These are only tested.
 - The mark for a ring that's too thick or thin, and the score and stars that the marks add up to.
 - The storm's limit is the order's size, and a stone that reaches it drops, is judged and is saved.
 - Each of the twelve orders, and a hundred days' orders, can earn three stars.
-- The frame rate doesn't change the stone.
+- The same hold makes the same stone at 30 to 144 frames a second.
 - The page: keys, mouse and touch, interrupted presses, pausing, small screens, and the figures that it shows. Tests read pixels back from the lanes, trail, gauge, beacons, slices and lineup.
 
 The order of the sound cues is tested, but not how they sound. Decoration isn't tested.
