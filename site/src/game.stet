@@ -4,7 +4,7 @@ import ./rules/marks
 import ./rules/order { Order }
 import ./rules/order_book { order_after, orders }
 import ./rules/round { Round }
-import ./rules/vault { Keepsake, Vault }
+import ./rules/vault { Keepsake, Vault, read_vault }
 
 // Several keys and fingers may be down at once, and the updraft is fed until the last one lifts.
 pub type Grip = key(code: Text) | pointer(id: Int)
@@ -12,7 +12,7 @@ pub type Grip = key(code: Text) | pointer(id: Int)
 // A longer gap between frames, in milliseconds, slows the game rather than skipping part of it.
 const longest_frame = 125.0
 
-live saved = storage.slot("vault", Vault())
+live saved = storage.slot("vault", Vault(), from_text: read_vault)
 pub live kept = @saved.value
 
 pub var round = Round(@kept.first_unfilled(orders) else orders[0])

@@ -10,7 +10,24 @@ pub Keepsake is Json
 pub type Vault { best: Map<Text, Keepsake> = Map() }
 pub Vault is Json
 
+// A saved vault whose stones haven't been read yet.
+data Crate is Json { best: Map<Text, json.RawJson> }
+
 pub fn Vault.new() -> Vault { Vault {} }
+
+// A damaged stone is left out, and costs none of the others. This is none if the text isn't a vault
+// at all.
+pub fn read_vault(text: Str) -> Vault? { json.try_decode<Vault>(text) else salvage(text) }
+
+fn salvage(text: Str) -> Vault? {
+  crate = try json.try_decode<Crate>(text)
+  var vault = Vault()
+  for id, packed in crate.best {
+    if json.try_decode<Keepsake>(packed.text()) is some(stone) { vault.offer(id, stone) }
+  }
+
+  vault
+}
 
 pub fn Vault.best_for(self, id: Str) -> Keepsake? { @best.get(id) }
 

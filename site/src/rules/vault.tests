@@ -17,3 +17,23 @@ test "a stone with no stars leaves its order unfilled" {
   vault.offer(orders[1].id, Keepsake { score: 49, rings: [] })
   expect vault.first_unfilled(orders) == orders[1]
 }
+
+test "the stones on either side of a damaged one are read whole" {
+  damaged = each(
+    `{"score": 500, "rings": []}`,
+    `{"score": -1, "rings": []}`,
+    `{"score": 1e999, "rings": []}`,
+    `{"score": 70}`,
+    `{"score": 70, "rings": [{"ice": "blue", "thickness": 9}]}`,
+    `{"score": 70, "rings": [{"ice": "clear", "thickness": 0}]}`,
+    `"seventy"`,
+    `null`,
+  )
+  sound = `{"score": 90, "rings": [{"ice": "clear", "thickness": 9000}]}`
+  text = "\{\"best\": \{\"eye\": {sound}, \"marble\": {damaged}, \"orb\": {sound}}}"
+  stone = Keepsake { score: 90, rings: [clear(9000)] }
+  expect read_vault(text) == Vault { best: Map.of(["eye", "orb"], id => (Text(id), stone)) }
+}
+
+expect read_vault(`{}`) == Vault()
+expect ["", "[]", `{"best": 7}`, `{"best": {"eye"`].all(text => read_vault(text) is none)

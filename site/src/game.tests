@@ -1,0 +1,38 @@
+import test_tabs { BrowserTab, css, wait }
+import ./playing { hold_space, open_game, save_stones }
+
+with test_tabs
+
+// Holding throughout earns 0 for the first order, whose stone drops after 7.5 seconds.
+fn spoil_first_order(tab: BrowserTab) {
+  tab.click("Order book")
+  tab.click(css(".shelf", showing: "A Glass Eye"))
+  hold_space(tab, 7700ms)
+}
+
+// What the order book says of the first three orders, on the next visit.
+fn records_after_reload(tab: BrowserTab) -> List<Text> {
+  tab.reload()
+  tab.click("Order book")
+  tab.texts(css(".record"))[..3]
+}
+
+test "one damaged stone in the save costs none of the others" {
+  set_time_limit(120s)
+  tab = open_game()
+  save_stones(tab, [("eye", 90), ("doorknob", 80), ("marble", 500)])
+  tab.reload()
+  spoil_first_order(tab)
+  expect records_after_reload(tab) == ["Best 90", "Best 80", "Not yet made"]
+}
+
+test "a save that isn't a vault at all is set aside, and new stones are kept" {
+  set_time_limit(120s)
+  torn = `{"best": {"doorknob": {"sco`
+  tab = open_game()
+  tab.store(:local, "vault", torn)
+  tab.reload()
+  spoil_first_order(tab)
+  expect records_after_reload(tab) == ["Best 0", "Not yet made", "Not yet made"]
+  expect tab.stored(:local, "vault.unread") == torn
+}
