@@ -36,3 +36,14 @@ test "a save that isn't a vault at all is set aside, and new stones are kept" {
   expect records_after_reload(tab) == ["Best 0", "Not yet made", "Not yet made"]
   expect tab.stored(:local, "vault.unread") == torn
 }
+
+test "the order book opens even if a saved stone is absurdly thick" {
+  ring = `{"ice": "clear", "thickness": "9223372036854775807"}`
+  tab = open_game()
+  tab.store(
+    :local,
+    "vault",
+    "\{\"best\": \{\"eye\": \{\"score\": 60, \"rings\": [{ring}, {ring}]}}}",
+  )
+  expect records_after_reload(tab) == ["Best 60", "Not yet made", "Not yet made"]
+}

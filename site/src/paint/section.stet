@@ -1,7 +1,7 @@
 // A stone's cut face.
 import browser
 import math { tau }
-import ../rules/rings { Ice, Ring, thickness_of }
+import ../rules/rings { Ice, Ring }
 import ./brush { Pen, Point, disc, point, polar, polygon, scatter }
 import ./color { gold, ice_color, rgb, white }
 import ./hailstone { outline }
@@ -10,7 +10,8 @@ import ./hailstone { outline }
 const seed_share = 0.06
 
 pub fn paint(pen: Pen, center: Point, radius: F64, rings: [Ring]) {
-  scale = radius * (1.0 - seed_share) / F64(max(thickness_of(rings), 1))
+  // A saved stone's rings could add up to more than an Int holds.
+  scale = radius * (1.0 - seed_share) / max(rings.sum(ring => F64(ring.thickness)), 1.0)
   var outer = radius
   for i, ring in reverse rings {
     inner = outer - F64(ring.thickness) * scale
