@@ -8,6 +8,9 @@ import ./toolbar { Toolbar }
 import ./verdict { Verdict }
 import ./words
 
+// No handler or task can write over the saved stones. It can only offer the vault another.
+claim never uses Storage.set except [game.keep_stone, sound.toggle]
+
 view Page() {
   <main
     class="dark"

@@ -56,11 +56,13 @@ fn pass(seconds: F64) {
   @round.pass(seconds, @is_held)
 
   // The stone is kept as soon as it drops, in case the player leaves before the verdict.
-  if @round.is_over() and not was_over {
-    id = copy @round.order.id
-    stone = Keepsake { score: marks.score(@round.verdict), rings: @round.flight.stone.rings }
-    @saved.change(it => it.offer(id, stone))
-  }
+  if @round.is_over() and not was_over { keep_stone() }
+}
+
+fn keep_stone() {
+  id = copy @round.order.id
+  stone = Keepsake { score: marks.score(@round.verdict), rings: @round.flight.stone.rings }
+  @saved.change(it => it.offer(id, stone))
 }
 
 task keep_time {

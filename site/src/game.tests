@@ -1,5 +1,7 @@
 import test_tabs { BrowserTab, css, wait }
-import ./playing { hold_space, open_game, save_stones }
+import ./playing { hold_space, open_game, play, save_stones, text_of }
+import ./rules/order_book { orders }
+import ./rules/pilot
 
 with test_tabs
 
@@ -46,4 +48,24 @@ test "the order book opens even if a saved stone is absurdly thick" {
     "\{\"best\": \{\"eye\": \{\"score\": 60, \"rings\": [{ring}, {ring}]}}}",
   )
   expect records_after_reload(tab) == ["Best 60", "Not yet made", "Not yet made"]
+}
+
+test "of two stones that are flown at once in two tabs, the better is kept" {
+  set_time_limit(120s)
+  (tab, other) = (open_game(), open_game())
+
+  // Small windows are quicker to paint.
+  for window in [tab, other] { window.resize(320, 568) }
+  tab.key_down("space")
+  play(other, pilot.best_attempt(orders[0]).presses)
+  expect text_of(tab, ".score") == "0 of 100"
+  expect records_after_reload(tab) == ["Best 100", "Not yet made", "Not yet made"]
+}
+
+test "a tab that has missed another's saves doesn't write over them" {
+  set_time_limit(120s)
+  tab = open_game()
+  tab.store(:local, "vault", `{"best": {"doorknob": {"score": 80, "rings": []}}}`, is_heard: false)
+  spoil_first_order(tab)
+  expect records_after_reload(tab) == ["Best 0", "Best 80", "Not yet made"]
 }

@@ -8,6 +8,13 @@ pub data Keepsake { score: Score, rings: List<Ring> }
 pub Keepsake is Json
 
 pub type Vault { best: Map<Text, Keepsake> = Map() }
+  // Nothing that's done to a vault loses a stone, unless a better one takes its place.
+  claim every method {
+    every id, kept in old @best {
+      @best.get(id) is some(now) and (now == kept or now.score > kept.score)
+    }
+  }
+
 pub Vault is Json
 
 // A saved vault whose stones haven't been read yet.
@@ -17,9 +24,18 @@ pub fn Vault.new() -> Vault { Vault {} }
 
 // A damaged stone is left out, and costs none of the others. This is none if the text isn't a vault
 // at all.
-pub fn read_vault(text: Str) -> Vault? { json.try_decode<Vault>(text) else salvage(text) }
+pub fn read_vault(text: Str) -> Vault? {
+  claim every saved: Vault {
+    if json.spells(text, saved) { result == saved }
+  }
 
-fn salvage(text: Str) -> Vault? {
+  claim if json.try_decode<Vault>(text) is none and json.try_decode<Crate>(text) is some(crate) {
+    result is some(vault) and every id, packed in crate.best {
+      vault.best_for(id) == json.try_decode<Keepsake>(packed.text())
+    }
+  }
+
+  if json.try_decode<Vault>(text) is some(intact) { return intact }
   crate = try json.try_decode<Crate>(text)
   var vault = Vault()
   for id, packed in crate.best {
@@ -39,7 +55,7 @@ pub fn Vault.first_unfilled(self, orders: [Order]) -> Order? {
 
 pub fn Vault.offer(edit self, id: Str, stone: Keepsake) {
   claim @best.get(id) == stone or ((old @best).get(id) is some(kept) and kept.score >= stone.score)
-  claim every other, kept in old @best { other == id or @best.get(other) == kept }
+  claim every other: Text { other == id or @best.get(other) == (old @best).get(other) }
 
   // Playing again never costs a player anything that they've earned.
   claim every other, kept in old @best { @best.get(other) is some(now) and now.score >= kept.score }
