@@ -5,22 +5,31 @@ import ./words
 
 // Returns whether the key has been dealt with.
 pub fn press_key(event: KeyEvent) -> Bool {
-  // A key that has been down since the flight mustn't press one of the verdict's buttons.
+  // A key that has been down since the flight mustn't press one of the verdict's buttons. Stet's
+  // pages stop that by themselves too, so no page test would notice if this didn't.
+  claim if event.repeat and event.key is " " | "Enter" { keep_from_browser called }
+
+  // Nor does a repeat count as a new press, of the updraft or of a shortcut.
+  claim if event.repeat { result and game.hold never called }
+
   if event.repeat {
-    if event.key is " " | "Enter" { event.prevent_default() }
+    if event.key is " " | "Enter" { keep_from_browser(event) }
     return true
   }
 
   if event.key is not " " | "ArrowUp" or game.round.phase == :judged { return false }
-  event.prevent_default()
+  keep_from_browser(event)
   game.hold(:key(event.key))
   true
 }
 
 pub fn release_key(event: KeyEvent) {
   // Some browsers would click the focused button as Space comes up.
-  if game.release(:key(event.key)) { event.prevent_default() }
+  if game.release(:key(event.key)) { keep_from_browser(event) }
 }
+
+// A claim can name this function, but not the method that it calls.
+fn keep_from_browser(event: KeyEvent) { event.prevent_default() }
 
 // With a handler for moves, this hears a release even if the pointer has left it.
 pub view HoldArea(children: view()) {

@@ -57,3 +57,25 @@ test "leaving the tab pauses the flight until the next press" {
   expect advice(tab) == "Paused. Hold to carry on." and not is_held(tab)
   expect size(tab) == "1.2 of 9.0 mm"
 }
+
+test "a key that's still held doesn't end a pause, or launch the next seed" {
+  key = each("space", "up", "enter")
+  tab = open_game()
+  tab.focus("Hold to lift")
+  tab.key_down(key)
+  expect is_held(tab)
+  tab.press("p")
+  tab.key_repeat(key)
+  expect advice(tab) == "Paused. Hold to carry on."
+  tab.press("r")
+  tab.key_repeat(key)
+  wait(500ms)
+  expect size(tab) == "0.0 of 9.0 mm" and not is_held(tab)
+}
+
+test "a shortcut that's held down acts once" {
+  tab = open_game()
+  tab.key_down("m")
+  tab.key_repeat("m")
+  expect tab.attribute("Mute", "aria-pressed") == "true"
+}
