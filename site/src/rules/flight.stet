@@ -33,15 +33,24 @@ pub type Flight {
   claim 0 <= @altitude <= ceiling
   claim 0 <= @updraft <= full_updraft
   claim ice_in(@stone.rings) <= @limit
+  claim every method { @limit == old @limit and @weather == old @weather }
 
 // The seed starts in the air that makes the order's first ring.
 pub fn Flight.new(order: Order) -> Flight {
+  claim result.limit == ice_in(order.rings) and result.weather == order.weather
+  claim result.stone.rings.is_empty()
+
   side = if order.rings[0].ice == :cloudy { 1 } else { -1 }
   altitude = order.weather.frost * meter + side * start_from_frost_line
   Flight { weather: order.weather, limit: order.thickness(), stone: Stone(), altitude }
 }
 
-pub fn Flight.air(self) -> Air { @weather.air_at(@altitude, @stone.thickness(), @tick) }
+pub fn Flight.air(self) -> Air {
+  claim (result == :cold) == (@altitude >= @weather.frost_line(@stone.thickness(), @tick))
+  claim (result == :warm) == (@altitude < @weather.thaw_line(@stone.thickness(), @tick))
+
+  @weather.air_at(@altitude, @stone.thickness(), @tick)
+}
 
 pub fn Flight.is_too_heavy(self) -> Bool {
   claim result == (ice_in(@stone.rings) == @limit)
