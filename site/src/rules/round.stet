@@ -3,6 +3,7 @@ import ./flight { Flight }
 import ./judge { line_up }
 import ./marks { Line }
 import ./order { Order }
+import ./rings { ice_in }
 import ./weather { ticks_per_second }
 
 // `melted` is like `waiting`, but follows a stone that was lost. `dropped` covers both the fall and
@@ -28,20 +29,50 @@ pub type Round {
   pub readonly verdict: List<Line> = [],
   ticks_owed: F64 = 0.0,
 }
+  claim @flight.limit == ice_in(@order.rings) and @flight.weather == @order.weather
+  claim if @phase is :waiting | :melted { @flight.stone.rings.is_empty() }
 
-pub fn Round.new(order: Order) -> Round { Round { order, flight: Flight(order) } }
+  // The stone drops just when it's the order's size, and the verdict is on that stone and order.
+  claim (@phase is :dropped | :judged) == (ice_in(@flight.stone.rings) == ice_in(@order.rings))
+  claim if @phase is :dropped | :judged {
+    @verdict == line_up(@flight.stone.rings, @order.rings)
+  } else {
+    @verdict.is_empty()
+  }
+
+  // The order never changes, the stone changes only in flight, and a verdict is final.
+  claim every method { identical(@order, old @order) }
+  claim every method { old @phase == :flying or identical(@flight, old @flight) }
+  claim every method {
+    if old @is_over() {
+      @verdict == old @verdict and (@phase == old @phase or @phase == :judged)
+    }
+  }
+
+pub fn Round.new(order: Order) -> Round {
+  claim result.order == order and result.phase == :waiting
+
+  Round { order, flight: Flight(order) }
+}
 
 pub fn Round.is_over(self) -> Bool { @phase is :dropped | :judged }
 
 pub fn Round.press(edit self) {
+  claim if old @phase is not :dropped | :judged { @phase == :flying }
+
   if not @is_over() { @phase = :flying }
 }
 
 pub fn Round.pause(edit self) {
+  claim @phase != :flying and identical(@flight, old @flight)
+
   if @phase == :flying { @phase = :paused }
 }
 
 pub fn Round.pass(edit self, seconds: F64, is_held: Bool) {
+  // Time alone never launches a seed or ends a pause, and isn't saved up meanwhile.
+  claim if old @phase is :waiting | :paused | :melted { identical(self, old self) }
+
   if @is_over() {
     @seconds_since_drop += seconds
     if @seconds_since_drop >= seconds_to_verdict { @phase = :judged }
@@ -56,6 +87,8 @@ pub fn Round.pass(edit self, seconds: F64, is_held: Bool) {
 }
 
 fn Round.tick(edit self, is_held: Bool) {
+  proved require @phase == :flying
+
   @flight.advance(is_held)
 
   // Melting takes back the trail along with the ice.

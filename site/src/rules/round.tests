@@ -48,3 +48,35 @@ test "the trail crosses a moving frost line just where the ice changes" {
   crossing = round.trail.find_where(height => height >= 0) else panic("it never crossed")
   expect (crossing * trail_spacing - round.flight.stone.rings[0].thickness).abs() <= trail_spacing
 }
+
+type Move = press | pause | pass(tenths: Tenths, is_held: Bool)
+type Tenths = Int where 0 <= it <= 40
+type Moves = List<Move> where it.size <= 12
+
+test "a round's stone is the one that a bare flight makes from the same presses" (moves: Moves) {
+  var round = started(), flight = Flight(orders[1]), is_running = true
+  for move in moves + [:press, :pass(40, true)] {
+    match move {
+      :press => {
+        round.press()
+        is_running = true
+      }
+      :pause => {
+        round.pause()
+        is_running = false
+      }
+      :pass(tenths, is_held) => {
+        round.pass(F64(tenths) / 10.0, is_held)
+        for _ in 0..tenths * 24 {
+          if is_running { flight.advance(is_held) }
+          if flight.has_melted_away() {
+            flight = Flight(orders[1])
+            is_running = false
+          }
+        }
+      }
+    }
+
+    expect round.flight == flight
+  }
+}
