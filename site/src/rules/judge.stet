@@ -1,7 +1,7 @@
 // The judge lines up made rings with ordered rings, much as a diff lines up two files.
-import ./lineups { best_total, is_lineup, total }
-import ./marks { Line, Pair }
-import ./rings { Ring }
+import ./lineups { best_total, is_lineup, matching_a_right_outer_ring_loses_nothing, total }
+import ./marks { Line, Pair, full_mark, mark }
+import ./rings { Ring, ice_in }
 
 spec fn is_best(lines: [Line], made: [Ring], ordered: [Ring]) -> Bool {
   is_lineup(lines, made, ordered) and total(lines) == best_total(made, ordered)
@@ -15,6 +15,35 @@ spec fn is_best_row(row: [List<Line>], made: [Ring], ordered: [Ring]) -> Bool {
 pub fn line_up(made: [Ring], ordered: [Ring]) -> List<Line> {
   claim is_lineup(result, made, ordered)
   claim total(result) == best_total(made, ordered)
+
+  // Only a full-grown stone has its rim where the order's is.
+  if is_full_grown(made, ordered) { from_rim(made, ordered) } else { from_seed(made, ordered) }
+}
+
+fn is_full_grown(made: [Ring], ordered: [Ring]) -> Bool {
+  claim result == (ice_in(made) == ice_in(ordered))
+
+  made.sum(ring => i128(ring.thickness)) == ordered.sum(ring => i128(ring.thickness))
+}
+
+// Outer rings that are right keep their own places, even where another lineup would score as much.
+fn from_rim(made: [Ring], ordered: [Ring]) -> List<Line> {
+  claim is_best(result, made, ordered)
+
+  if made.last() is some(ring)
+      and ordered.last() is some(wanted)
+      and ring.ice == wanted.ice
+      and mark(ring.thickness, wanted.thickness) == full_mark {
+    proof matching_a_right_outer_ring_loses_nothing(made, ordered)
+    inner = from_rim(made[..made.size - 1], ordered[..ordered.size - 1])
+    return followed_by(inner, :matched(Pair { made: ring, ordered: wanted }))
+  }
+
+  from_seed(made, ordered)
+}
+
+fn from_seed(made: [Ring], ordered: [Ring]) -> List<Line> {
+  claim is_best(result, made, ordered)
 
   var row = first_row(ordered)
   for i in 0..made.size {

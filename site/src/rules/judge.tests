@@ -1,5 +1,5 @@
 import ./marks
-import ./rings { Ice, clear, cloudy }
+import ./rings { Ice, alternating, clear, cloudy }
 
 const order: List<Ring> = [clear(2000), cloudy(5000), clear(3000), cloudy(1500), clear(6000)]
 
@@ -25,6 +25,19 @@ test "rings that were skipped leave the later ones right" {
 test "a ring that fits in two places is matched with the inner one" {
   lines = line_up([clear(900)], [clear(900), cloudy(900), clear(900)])
   expect lines.map(line => line.points()) == [100, 0, 0]
+}
+
+test "a slip that's as thick as the next ring doesn't take that ring's place" {
+  made = [cloudy(3500), clear(2000), cloudy(500), clear(2000)]
+  lines = line_up(made, [cloudy(6000), clear(2000)])
+  expect lines.map(line => line.points()) == [20, -20, -20, 100]
+}
+
+test "a last ring that's right isn't called missing because a skipped one is like it" {
+  // The pilot flew this stone for the Compass Heart.
+  made = alternating(:clear, [3030, 2915, 4465, 8585, 3005])
+  lines = line_up(made, alternating(:clear, [3000, 3000, 4500, 2000, 3000, 3500, 3000]))
+  expect lines.map(line => line.points()) == [100, 100, 100, 0, 0, 0, 100]
 }
 
 // Tries every lineup, working from the seed outward.

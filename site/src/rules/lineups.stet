@@ -23,3 +23,37 @@ pub spec fn best_total(made: [Ring], ordered: [Ring]) -> Int {
   points = mark(outer_made.thickness, outer_ordered.thickness)
   max(unmatched, best_total(inner_made, inner_ordered) + points)
 }
+
+// A made ring is right if it would get a full mark for that ordered ring.
+pub spec fn is_right(made: Ring, ordered: Ring) -> Bool {
+  made.ice == ordered.ice and mark(made.thickness, ordered.thickness) == 100
+}
+
+pub proof fn matching_a_right_outer_ring_loses_nothing(made: [Ring], ordered: [Ring]) {
+  require made.size > 0 and ordered.size > 0
+  require is_right(made[made.size - 1], ordered[ordered.size - 1])
+  claim best_total(made, ordered)
+    == best_total(made[..made.size - 1], ordered[..ordered.size - 1]) + 100
+
+  an_ordered_ring_adds_at_most_120(made[..made.size - 1], ordered)
+  a_made_ring_adds_at_most_100(made, ordered[..ordered.size - 1])
+}
+
+// That's its own mark, and the fine that its match is spared.
+proof fn an_ordered_ring_adds_at_most_120(made: [Ring], ordered: [Ring]) {
+  require ordered.size > 0
+  claim best_total(made, ordered) <= best_total(made, ordered[..ordered.size - 1]) + 120
+
+  if made.size > 0 {
+    an_ordered_ring_adds_at_most_120(made[..made.size - 1], ordered)
+  }
+}
+
+proof fn a_made_ring_adds_at_most_100(made: [Ring], ordered: [Ring]) {
+  require made.size > 0
+  claim best_total(made, ordered) <= best_total(made[..made.size - 1], ordered) + 100
+
+  if ordered.size > 0 {
+    a_made_ring_adds_at_most_100(made, ordered[..ordered.size - 1])
+  }
+}
