@@ -1,8 +1,10 @@
 // What a player can count on from the judge, for any stone and any order.
 import ./judge { line_up }
-import ./lineups { best_total, is_lineup, made_in, ordered_in, total }
+import ./lineups {
+  best_total, is_lineup, is_right, is_shown_right, keeps_outer_rings, made_in, ordered_in, total,
+}
 import ./marks { Line, extra_ring_fine, full_mark }
-import ./rings { Ring }
+import ./rings { Ring, ice_in }
 
 pub proof fn no_lineup_beats_the_judges(made: [Ring], ordered: [Ring], other: [Line]) {
   require is_lineup(other, made, ordered)
@@ -38,6 +40,34 @@ pub proof fn later_rings_count_in_full(made: [Ring], ordered: [Ring], later: Siz
   claim total(line_up(made, ordered)) >= earlier + 100 * later
 
   best_gains_each_later_ring(made, ordered, later)
+}
+
+// Every stone that drops is the order's size. Whatever went wrong nearer its seed, the verdict ends
+// with a line for each later ring that's right.
+pub proof fn later_rings_are_shown_right(made: [Ring], ordered: [Ring], later: Size) {
+  require ice_in(made) == ice_in(ordered) and later <= made.size and later <= ordered.size
+  require are_right(made[made.size - later..], ordered[ordered.size - later..])
+  claim ends_by_showing(
+    line_up(made, ordered),
+    made[made.size - later..],
+    ordered[ordered.size - later..],
+  )
+
+  kept_outer_rings_are_shown(line_up(made, ordered), made, ordered, later)
+}
+
+spec fn are_right(made: [Ring], ordered: [Ring]) -> Bool {
+  made.size == ordered.size and every i in 0..made.size { is_right(made[i], ordered[i]) }
+}
+
+spec fn are_shown_right(lines: [Line], made: [Ring], ordered: [Ring]) -> Bool {
+  lines.size == made.size
+    and lines.size == ordered.size
+    and every i in 0..lines.size { is_shown_right(lines[i], made[i], ordered[i]) }
+}
+
+spec fn ends_by_showing(lines: [Line], made: [Ring], ordered: [Ring]) -> Bool {
+  made.size <= lines.size and are_shown_right(lines[lines.size - made.size..], made, ordered)
 }
 
 spec fn without(rings: [Ring], at: Int) -> [Ring] { rings[..at] + rings[at + 1..] }
@@ -93,5 +123,21 @@ proof fn only_flawless_lineups_reach_the_limit(lines: [Line]) {
 
   if lines.size > 0 {
     only_flawless_lineups_reach_the_limit(lines[..lines.size - 1])
+  }
+}
+
+proof fn kept_outer_rings_are_shown(lines: [Line], made: [Ring], ordered: [Ring], later: Size) {
+  require keeps_outer_rings(lines, made, ordered) and later <= made.size and later <= ordered.size
+  require are_right(made[made.size - later..], ordered[ordered.size - later..])
+  claim ends_by_showing(lines, made[made.size - later..], ordered[ordered.size - later..])
+
+  if later > 0 {
+    prove is_right(made[made.size - later..][later - 1], ordered[ordered.size - later..][later - 1])
+    kept_outer_rings_are_shown(
+      lines[..lines.size - 1],
+      made[..made.size - 1],
+      ordered[..ordered.size - 1],
+      later - 1,
+    )
   }
 }

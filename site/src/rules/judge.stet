@@ -1,5 +1,7 @@
 // The judge lines up made rings with ordered rings, much as a diff lines up two files.
-import ./lineups { best_total, is_lineup, matching_a_right_outer_ring_loses_nothing, total }
+import ./lineups {
+  best_total, is_lineup, keeps_outer_rings, matching_a_right_outer_ring_loses_nothing, total,
+}
 import ./marks { Line, Pair, full_mark, mark }
 import ./rings { Ring, ice_in }
 
@@ -15,6 +17,7 @@ spec fn is_best_row(row: [List<Line>], made: [Ring], ordered: [Ring]) -> Bool {
 pub fn line_up(made: [Ring], ordered: [Ring]) -> List<Line> {
   claim is_lineup(result, made, ordered)
   claim total(result) == best_total(made, ordered)
+  claim if ice_in(made) == ice_in(ordered) { keeps_outer_rings(result, made, ordered) }
 
   // Only a full-grown stone has its rim where the order's is.
   if is_full_grown(made, ordered) { from_rim(made, ordered) } else { from_seed(made, ordered) }
@@ -29,6 +32,7 @@ fn is_full_grown(made: [Ring], ordered: [Ring]) -> Bool {
 // Outer rings that are right keep their own places, even where another lineup would score as much.
 fn from_rim(made: [Ring], ordered: [Ring]) -> List<Line> {
   claim is_best(result, made, ordered)
+  claim keeps_outer_rings(result, made, ordered)
 
   if made.last() is some(ring)
       and ordered.last() is some(wanted)

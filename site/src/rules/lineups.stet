@@ -29,6 +29,25 @@ pub spec fn is_right(made: Ring, ordered: Ring) -> Bool {
   made.ice == ordered.ice and mark(made.thickness, ordered.thickness) == 100
 }
 
+// This is how the player sees a ring that's right: beside its own ordered ring, and marked 100.
+pub spec fn is_shown_right(line: Line, made: Ring, ordered: Ring) -> Bool {
+  line.made() == made and line.ordered() == ordered and line.points() == 100
+}
+
+// From the rim inward, each ring is shown right for as long as the rings are right.
+pub spec fn keeps_outer_rings(lines: [Line], made: [Ring], ordered: [Ring]) -> Bool {
+  if made.is_empty() or ordered.is_empty() { return true }
+  (outer_made, outer_ordered) = (made[made.size - 1], ordered[ordered.size - 1])
+  if not is_right(outer_made, outer_ordered) { return true }
+  lines.size > 0
+    and is_shown_right(lines[lines.size - 1], outer_made, outer_ordered)
+    and keeps_outer_rings(
+      lines[..lines.size - 1],
+      made[..made.size - 1],
+      ordered[..ordered.size - 1],
+    )
+}
+
 pub proof fn matching_a_right_outer_ring_loses_nothing(made: [Ring], ordered: [Ring]) {
   require made.size > 0 and ordered.size > 0
   require is_right(made[made.size - 1], ordered[ordered.size - 1])
