@@ -4,6 +4,7 @@ import ./lineups {
   best_total, is_lineup, is_right, is_shown_right, keeps_outer_rings, made_in, ordered_in, total,
 }
 import ./marks { Line, extra_ring_fine, full_mark }
+import ./order { Order }
 import ./rings { Ring, ice_in }
 
 pub proof fn no_lineup_beats_the_judges(made: [Ring], ordered: [Ring], other: [Line]) {
@@ -56,6 +57,17 @@ pub proof fn later_rings_are_shown_right(made: [Ring], ordered: [Ring], later: S
   kept_outer_rings_are_shown(line_up(made, ordered), made, ordered, later)
 }
 
+// Nor does a mistake reach inward, to the rings that were right before it.
+pub proof fn earlier_rings_are_shown_right(made: [Ring], order: Order, earlier: Size) {
+  require ice_in(made) == ice_in(order.rings)
+    and earlier <= made.size
+    and earlier <= order.rings.size
+  require are_right(made[..earlier], order.rings[..earlier])
+  claim if line_up(made, order.rings) returns lines {
+    starts_by_showing(lines, made[..earlier], order.rings[..earlier])
+  }
+}
+
 spec fn are_right(made: [Ring], ordered: [Ring]) -> Bool {
   made.size == ordered.size and every i in 0..made.size { is_right(made[i], ordered[i]) }
 }
@@ -64,6 +76,10 @@ spec fn are_shown_right(lines: [Line], made: [Ring], ordered: [Ring]) -> Bool {
   lines.size == made.size
     and lines.size == ordered.size
     and every i in 0..lines.size { is_shown_right(lines[i], made[i], ordered[i]) }
+}
+
+spec fn starts_by_showing(lines: [Line], made: [Ring], ordered: [Ring]) -> Bool {
+  made.size <= lines.size and are_shown_right(lines[..made.size], made, ordered)
 }
 
 spec fn ends_by_showing(lines: [Line], made: [Ring], ordered: [Ring]) -> Bool {

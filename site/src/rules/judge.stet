@@ -1,6 +1,8 @@
 // The judge lines up made rings with ordered rings, much as a diff lines up two files.
+import ./inner_rings { has_bold_rings, keeps_inner_rings }
 import ./lineups {
-  best_total, is_lineup, keeps_outer_rings, matching_a_right_outer_ring_loses_nothing, total,
+  best_total, is_lineup, keeps_outer_rings, made_in, matching_a_right_outer_ring_loses_nothing,
+  ordered_in, total,
 }
 import ./marks { Line, Pair, full_mark, mark }
 import ./rings { Ring, ice_in }
@@ -9,15 +11,21 @@ spec fn is_best(lines: [Line], made: [Ring], ordered: [Ring]) -> Bool {
   is_lineup(lines, made, ordered) and total(lines) == best_total(made, ordered)
 }
 
+spec fn is_best_from_seed(lines: [Line], made: [Ring], ordered: [Ring]) -> Bool {
+  is_best(lines, made, ordered) and keeps_inner_rings(lines, made, ordered)
+}
+
 // Entry j of a row is the best lineup of `made` against the first j ordered rings.
 spec fn is_best_row(row: [List<Line>], made: [Ring], ordered: [Ring]) -> Bool {
-  row.size <= ordered.size + 1 and every j in 0..row.size { is_best(row[j], made, ordered[..j]) }
+  row.size <= ordered.size + 1
+    and every j in 0..row.size { is_best_from_seed(row[j], made, ordered[..j]) }
 }
 
 pub fn line_up(made: [Ring], ordered: [Ring]) -> List<Line> {
   claim is_lineup(result, made, ordered)
   claim total(result) == best_total(made, ordered)
   claim if ice_in(made) == ice_in(ordered) { keeps_outer_rings(result, made, ordered) }
+  claim if has_bold_rings(ordered, made) { keeps_inner_rings(result, made, ordered) }
 
   // Only a full-grown stone has its rim where the order's is.
   if is_full_grown(made, ordered) { from_rim(made, ordered) } else { from_seed(made, ordered) }
@@ -33,6 +41,7 @@ fn is_full_grown(made: [Ring], ordered: [Ring]) -> Bool {
 fn from_rim(made: [Ring], ordered: [Ring]) -> List<Line> {
   claim is_best(result, made, ordered)
   claim keeps_outer_rings(result, made, ordered)
+  claim if has_bold_rings(ordered, made) { keeps_inner_rings(result, made, ordered) }
 
   if made.last() is some(ring)
       and ordered.last() is some(wanted)
@@ -40,14 +49,17 @@ fn from_rim(made: [Ring], ordered: [Ring]) -> List<Line> {
       and mark(ring.thickness, wanted.thickness) == full_mark {
     proof matching_a_right_outer_ring_loses_nothing(made, ordered)
     inner = from_rim(made[..made.size - 1], ordered[..ordered.size - 1])
-    return followed_by(inner, :matched(Pair { made: ring, ordered: wanted }))
+    pair = Pair { made: ring, ordered: wanted }
+    proof inner_rings.the_rim_takes_no_inner_ring(made, ordered)
+    proof inner_rings.a_match_keeps_them(inner, pair, made, ordered)
+    return followed_by(inner, :matched(pair))
   }
 
   from_seed(made, ordered)
 }
 
 fn from_seed(made: [Ring], ordered: [Ring]) -> List<Line> {
-  claim is_best(result, made, ordered)
+  claim is_best_from_seed(result, made, ordered)
 
   var row = first_row(ordered)
   for i in 0..made.size {
@@ -65,9 +77,11 @@ fn first_row(ordered: [Ring]) -> List<List<Line>> {
   claim result.size == ordered.size + 1 and is_best_row(result, [], ordered)
 
   var row: List<List<Line>> = [[]]
+  proof inner_rings.nothing_to_keep([], [], [])
   for j, wanted in ordered {
     invariant row.size == j + 1 and is_best_row(row, [], ordered)
 
+    proof inner_rings.a_missing_ring_keeps_them(row[j], [], ordered[..j + 1])
     row.push(followed_by(row[j], :missing(wanted)))
   }
 
@@ -80,6 +94,7 @@ fn next_row(above: [List<Line>], made: [Ring], ordered: [Ring]) -> List<List<Lin
   proved require is_best_row(above, made[..made.size - 1], ordered)
   claim result.size == ordered.size + 1 and is_best_row(result, made, ordered)
 
+  proof inner_rings.an_extra_keeps_them(above[0], made, [])
   var row: List<List<Line>> = [followed_by(above[0], :extra(made[made.size - 1]))]
   for j in 0..ordered.size {
     invariant row.size == j + 1 and is_best_row(row, made, ordered)
@@ -100,24 +115,36 @@ fn best_lineup(
   less_both: List<Line>,
 ) -> List<Line> {
   proved require made.size > 0 and ordered.size > 0
-  proved require is_best(less_made, made[..made.size - 1], ordered)
-  proved require is_best(less_ordered, made, ordered[..ordered.size - 1])
-  proved require is_best(less_both, made[..made.size - 1], ordered[..ordered.size - 1])
-  claim is_best(result, made, ordered)
+  proved require is_best_from_seed(less_made, made[..made.size - 1], ordered)
+  proved require is_best_from_seed(less_ordered, made, ordered[..ordered.size - 1])
+  proved require is_best_from_seed(less_both, made[..made.size - 1], ordered[..ordered.size - 1])
+  claim is_best_from_seed(result, made, ordered)
 
+  proof inner_rings.a_harmful_line_never_wins(made, ordered)
+  proof inner_rings.an_extra_keeps_them(less_made, made, ordered)
+  proof inner_rings.a_missing_ring_keeps_them(less_ordered, made, ordered)
   (ring, wanted) = (made[made.size - 1], ordered[ordered.size - 1])
   unmatched =
     better(followed_by(less_made, :extra(ring)), followed_by(less_ordered, :missing(wanted)))
   if ring.ice != wanted.ice { return unmatched }
-  better(unmatched, followed_by(less_both, :matched(Pair { made: ring, ordered: wanted })))
+  pair = Pair { made: ring, ordered: wanted }
+  proof inner_rings.a_match_keeps_them(less_both, pair, made, ordered)
+  better(unmatched, followed_by(less_both, :matched(pair)))
 }
 
 fn followed_by(take lines: List<Line>, line: Line) -> List<Line> {
+  claim result == old lines + [line]
+  claim total(result) == total(old lines) + line.points()
+  claim made_in(result) == made_in(old lines) + made_in([line])
+  claim ordered_in(result) == ordered_in(old lines) + ordered_in([line])
+
   lines.push(line)
   lines
 }
 
 // A tie goes to the first, so that rings are matched as near to the seed as they can be.
 fn better(take first: List<Line>, take second: List<Line>) -> List<Line> {
+  claim result == if total(second) > total(first) { second } else { first }
+
   if second.sum(line => line.points()) > first.sum(line => line.points()) { second } else { first }
 }
