@@ -23,6 +23,7 @@ pub proof fn an_extra_ring_costs_at_most_its_fine(made: [Ring], extra_at: Size, 
 }
 
 // If a stone is right but for one extra ring, every ordered ring is matched and gets full marks.
+// Such a stone is bigger than its order, so see `a_slip_spoils_only_its_own_ring` for a real one.
 pub proof fn an_extra_ring_spoils_no_other(made: [Ring], extra_at: Size, ordered: [Ring]) {
   require extra_at < made.size and without(made, extra_at) == ordered
   claim is_flawless_but_for_extras(line_up(made, ordered))
@@ -66,6 +67,22 @@ pub proof fn earlier_rings_are_shown_right(made: [Ring], order: Order, earlier: 
   claim if line_up(made, order.rings) returns lines {
     starts_by_showing(lines, made[..earlier], order.rings[..earlier])
   }
+}
+
+// This is the extra ring that a player can really make. It takes its ice out of the ordered ring
+// `at`, and so leaves some `pieces` in that ring's place: three, if it's one slip in the middle.
+pub proof fn a_slip_spoils_only_its_own_ring(made: [Ring], order: Order, at: Size, pieces: Size) {
+  require ice_in(made) == ice_in(order.rings)
+  require at < order.rings.size and made.size == order.rings.size - 1 + pieces
+  require are_right(made[..at], order.rings[..at])
+  require are_right(made[at + pieces..], order.rings[at + 1..])
+  claim if line_up(made, order.rings) returns lines {
+    starts_by_showing(lines, made[..at], order.rings[..at])
+      and ends_by_showing(lines, made[at + pieces..], order.rings[at + 1..])
+  }
+
+  earlier_rings_are_shown_right(made, order, at)
+  later_rings_are_shown_right(made, order.rings, order.rings.size - at - 1)
 }
 
 spec fn are_right(made: [Ring], ordered: [Ring]) -> Bool {

@@ -1,4 +1,5 @@
 import ./marks
+import ./order_book { orders }
 import ./rings { Ice, alternating, clear, cloudy }
 
 const order: List<Ring> = [clear(2000), cloudy(5000), clear(3000), cloudy(1500), clear(6000)]
@@ -38,6 +39,21 @@ test "a last ring that's right isn't called missing because a skipped one is lik
   made = alternating(:clear, [3030, 2915, 4465, 8585, 3005])
   lines = line_up(made, alternating(:clear, [3000, 3000, 4500, 2000, 3000, 3500, 3000]))
   expect lines.map(line => line.points()) == [100, 100, 100, 0, 0, 0, 100]
+}
+
+test "a slip in any ring of any order makes two extras, and leaves the other rings whole" {
+  wanted = orders[each(0..orders.size)].rings
+  for at, ring in wanted {
+    for slip in 500..ring.thickness by 500 {
+      for before in [50, (ring.thickness - slip) / 2, ring.thickness - slip - 50] {
+        pieces = alternating(ring.ice, [before, slip, ring.thickness - slip - before])
+        lines = line_up(wanted[..at] + pieces + wanted[at + 1..], wanted)
+        expect lines.size == wanted.size + 2
+        expect lines[at..at + 3].count(line => line is :extra(_)) == 2
+        expect (lines[..at] + lines[at + 3..]).all(line => line.points() == 100)
+      }
+    }
+  }
 }
 
 // Tries every lineup, working from the seed outward.
