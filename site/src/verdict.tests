@@ -1,5 +1,6 @@
 import test_tabs { css, wait }
 import ./playing { hold_space, open_game, play, size, text_of }
+import ./rules/order { Order }
 import ./rules/order_book { orders }
 import ./rules/pilot
 import ./rules/rings { clear, cloudy }
@@ -72,4 +73,22 @@ test "an early slip is fined, and the last ring still gets its full mark" with t
   // The lineup has a pointer over each extra ring, and none over the matched one after them.
   pointed_at = [88.0, 140.0, 269.0].map(x => tab.color_at(css(".stage"), x, 666.0).r > 240)
   expect pointed_at == [true, true, false]
+}
+
+test "a right last ring is shown in its place after skipped ones, and that stone is kept"
+    with test_tabs {
+  set_time_limit(120s)
+  tab = open_game()
+  tab.click("Order book")
+  tab.click(css(".shelf", showing: "Ice for the Punch"))
+  play(tab, pilot.best_attempt(Order { ..orders[6], rings: [cloudy(19_500), clear(4500)] }).presses)
+
+  // The second ring and the sixth are both ordered as 4.5 mm of clear ice.
+  expect tab.texts(css("tbody td:last-child")) == ["0", "0", "0", "0", "0", "100"]
+  expect text_of(tab, "tbody tr:last-child") == "4.50 clear 4.39 clear 100"
+
+  tab.reload()
+  tab.click("Order book")
+  expect text_of(tab, "li:nth-child(7) .record") == "Best 16"
+  expect tab.name_of(css("li:nth-child(7) .slice")) == "19.6 mm cloudy, then 4.4 mm clear"
 }
