@@ -4,6 +4,10 @@ import ./rings { Ice, Ring, Thickness, ice_in, thickness_of }
 pub type Stone { pub readonly rings: List<Ring> }
   // Neighboring rings are of different ice, so the judge sees the same rings as the player.
   claim every i in 1..@rings.size { @rings[i - 1].ice != @rings[i].ice }
+  // Whatever is done to a stone only adds ice to its outside, or takes some from there.
+  claim every method {
+    is_core_of(old @rings, @rings) or is_core_of(@rings, old @rings)
+  }
 
 // A bare seed.
 pub fn Stone.new() -> Stone { Stone { rings: [] } }
