@@ -81,6 +81,7 @@ pub proof fn a_slip_spoils_only_its_own_ring(made: [Ring], order: Order, at: Siz
       and ends_by_showing(lines, made[at + pieces..], order.rings[at + 1..])
   }
 
+  // The slip's two sides are settled separately.
   earlier_rings_are_shown_right(made, order, at)
   later_rings_are_shown_right(made, order.rings, order.rings.size - at - 1)
 }
@@ -165,7 +166,6 @@ proof fn kept_outer_rings_are_shown(lines: [Line], made: [Ring], ordered: [Ring]
   claim ends_by_showing(lines, made[made.size - later..], ordered[ordered.size - later..])
 
   if later > 0 {
-    prove is_right(made[made.size - later..][later - 1], ordered[ordered.size - later..][later - 1])
     kept_outer_rings_are_shown(
       lines[..lines.size - 1],
       made[..made.size - 1],

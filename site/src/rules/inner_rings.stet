@@ -33,8 +33,6 @@ pub proof fn an_extra_keeps_them(lines: [Line], made: [Ring], ordered: [Ring]) {
   claim if right_from_seed(made, ordered) < made.size {
     keeps_inner_rings(lines + [Line.extra(made[made.size - 1])], made, ordered)
   }
-
-  count_within(made, ordered, made.size - 1, ordered.size)
 }
 
 pub proof fn a_missing_ring_keeps_them(lines: [Line], made: [Ring], ordered: [Ring]) {
@@ -42,8 +40,6 @@ pub proof fn a_missing_ring_keeps_them(lines: [Line], made: [Ring], ordered: [Ri
   claim if right_from_seed(made, ordered) < ordered.size {
     keeps_inner_rings(lines + [Line.missing(ordered[ordered.size - 1])], made, ordered)
   }
-
-  count_within(made, ordered, made.size, ordered.size - 1)
 }
 
 pub proof fn a_match_keeps_them(lines: [Line], pair: Pair, made: [Ring], ordered: [Ring]) {
@@ -53,8 +49,6 @@ pub proof fn a_match_keeps_them(lines: [Line], pair: Pair, made: [Ring], ordered
         or right_from_seed(made, ordered) < min(made.size, ordered.size)) {
     keeps_inner_rings(lines + [Line.matched(pair)], made, ordered)
   }
-
-  count_within(made, ordered, made.size - 1, ordered.size - 1)
 }
 
 // Where a last line would do harm, it scores less than another, or ties with one that's tried
@@ -69,9 +63,6 @@ pub proof fn a_harmful_line_never_wins(made: [Ring], ordered: [Ring]) {
     is_extra_best == (count < made.size) and is_missing_best == (count < ordered.size)
   }
 
-  count_within(made, ordered, made.size - 1, ordered.size)
-  count_within(made, ordered, made.size, ordered.size - 1)
-  best_reaches_its_ceiling(made, ordered)
   best_reaches_its_ceiling(made[..made.size - 1], ordered)
   best_reaches_its_ceiling(made, ordered[..ordered.size - 1])
 }
@@ -93,15 +84,9 @@ pub proof fn the_rim_takes_no_inner_ring(made: [Ring], ordered: [Ring]) {
   }
 
   count = right_from_seed(made, ordered)
-  a_right_ring_is_near(made[made.size - 1], ordered[ordered.size - 1])
   right_rings_are_near(made, ordered, count)
   the_outer_ring_is_beyond(made, count)
   the_outer_ring_is_beyond(ordered, count)
-}
-
-proof fn a_right_ring_is_near(made: Ring, ordered: Ring) {
-  require is_right(made, ordered)
-  claim 200 * ((made.thickness - ordered.thickness).abs() - 100) <= ordered.thickness
 }
 
 proof fn right_rings_are_near(made: [Ring], ordered: [Ring], count: Int) {
@@ -110,10 +95,7 @@ proof fn right_rings_are_near(made: [Ring], ordered: [Ring], count: Int) {
   spec drift = (ice_in(made[..count]) - ice_in(ordered[..count])).abs()
   claim 200 * (drift - 100 * count) <= ice_in(ordered[..count])
 
-  if count > 0 {
-    a_right_ring_is_near(made[count - 1], ordered[count - 1])
-    right_rings_are_near(made, ordered, count - 1)
-  }
+  if count > 0 { right_rings_are_near(made, ordered, count - 1) }
 }
 
 proof fn the_outer_ring_is_beyond(rings: [Ring], count: Int) {
@@ -124,12 +106,6 @@ proof fn the_outer_ring_is_beyond(rings: [Ring], count: Int) {
   claim count == rings.size or ice_in(rings[..count]) + outer <= ice_in(rings)
 }
 
-proof fn count_within(made: [Ring], ordered: [Ring], made_size: Size, ordered_size: Size) {
-  require made_size <= made.size and ordered_size <= ordered.size
-  claim right_from_seed(made[..made_size], ordered[..ordered_size])
-    == min(right_from_seed(made, ordered), min(made_size, ordered_size))
-}
-
 proof fn best_reaches_its_ceiling(made: [Ring], ordered: [Ring]) {
   spec pairs = min(made.size, ordered.size)
   spec ceiling = 100 * pairs - 20 * (made.size - pairs)
@@ -137,7 +113,6 @@ proof fn best_reaches_its_ceiling(made: [Ring], ordered: [Ring]) {
   claim if right_from_seed(made, ordered) == pairs { best_total(made, ordered) == ceiling }
 
   if made.size > 0 and ordered.size > 0 {
-    count_within(made, ordered, made.size - 1, ordered.size - 1)
     best_reaches_its_ceiling(made[..made.size - 1], ordered)
     best_reaches_its_ceiling(made, ordered[..ordered.size - 1])
     best_reaches_its_ceiling(made[..made.size - 1], ordered[..ordered.size - 1])

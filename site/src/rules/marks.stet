@@ -81,7 +81,6 @@ pub fn score(lines: [Line]) -> Score {
 
   ordered_count = lines.count(line => line is not :extra(_))
   prove ordered_count == ring_count
-  proof every_fault_lowers_the_total(lines)
   if ordered_count == 0 { return 0 }
   max(lines.sum(line => line.points()), 0) / ordered_count
 }
@@ -90,17 +89,6 @@ pub fn score(lines: [Line]) -> Score {
 pub proof fn only_a_faultless_stone_scores_100(lines: [Line]) {
   require lines.size > 0
   claim (score(lines) == 100) == every line in lines { line.points() == 100 }
-
-  every_fault_lowers_the_total(lines)
-}
-
-proof fn every_fault_lowers_the_total(lines: [Line]) {
-  spec most = full_mark * ordered_in(lines).size
-  claim total(lines) <= most
-  claim (total(lines) == most) == every line in lines { line.points() == full_mark }
-  claim if total(lines) == most { ordered_in(lines).size == lines.size }
-
-  if lines.size > 0 { every_fault_lowers_the_total(lines[..lines.size - 1]) }
 }
 
 pub const star_scores: List<Score> = [50, 75, 90]
