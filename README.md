@@ -15,20 +15,32 @@ It's written in Stet, whose pages are experimental. It has been tried only in Ch
 
 ## The rules that it keeps
 
-These are proved, in site/src/rules. The proofs are about calls that return, and don't show that nothing panics.
+These are proved, mostly in site/src/rules. The proofs are about calls that return, and don't show that nothing panics. None of them says what the page draws.
 
 - **Ice is added only on the outside, and melts in reverse order.** Neither changes what's beneath, and neighboring rings always differ (stone.stet).
-- **Cold air adds cloudy ice, wet air adds clear ice, and warm air melts** (flight.stet). Higher air is never warmer, and every storm has room for all three (weather.stet).
+- **Cold air adds cloudy ice, wet air adds clear ice, and warm air melts.** It's cold from the frost line up, and warm below the thaw line (flight.stet). Higher air is never warmer, and every storm has room for all three (weather.stet).
 - **Holding feeds the updraft, and letting go starves it.** Unless its momentum is against it, or it's at the top or bottom of the cloud, the stone rises in a full updraft and sinks with none, in any gust (flight.stet).
-- **A stone is too heavy just when it reaches the storm's limit,** and after that nothing changes it (flight.stet).
+- **A stone drops just when it's the order's size,** and after that nothing changes it. Its storm has the order's weather throughout (flight.stet, round.stet).
+- **A stone stands still while it waits or is paused,** and time alone never sets it going (round.stet).
+- **The verdict is the judge's lineup of that stone against that order,** and never changes (round.stet).
 - **The judge's lineup is the best there is.** It has every made and ordered ring once and in order, and no other lineup gets more points (judge.stet, fairness.stet).
-- **One extra ring never makes the later ones wrong.** It costs at most 20 points, compared with judging just the other rings as they are. (A ring that it splits still counts as two.) And whatever went wrong earlier, if its outer rings are exactly as ordered, each adds a full 100 (fairness.stet).
-- **A best stone is never replaced by a worse one** (vault.stet).
+- **One extra ring never makes the later ones wrong** (fairness.stet). Call a ring *right* if it's near enough to its ordered ring to be marked 100. In any stone of the order's size:
+  - The right rings after the last mistake, and those before the first, each get a line with their own ordered ring and a mark of 100. So a slip inside one ring spoils only that ring.
+  - An extra ring costs at most 20 points, compared with judging just the other rings as they are. (A ring that it splits still counts as two.)
+  - A ring that's only nearly right, or lies between two mistakes, goes wherever the best lineup puts it. That may be beside another ordered ring.
+- **The marks, the score and the stars are as the help says,** with a mark rounded up, a score rounded down, and neither below 0. A nearer ring is never marked lower, and a score is 100 just when every line's mark is (marks.stet).
+- **A best stone is replaced only by a better one.** A saved vault reads back the same. If some of its stones are damaged, the others are still read, so long as the text is JSON in a vault's shape that names each order once (vault.stet).
+- **The page's key handler never takes a repeat for a new press,** and keeps a repeating Space or Enter from the browser (controls.stet).
+
+The compiler checks that the page writes to the browser's storage only where it keeps a stone and where it mutes (app.stet).
+
+Each order is checked as it's made, which for the order of the day is at run time. Its rings have to alternate, and none may be thin enough to hide in the errors that the judge forgives (order.stet). The proof about the rings before a mistake needs that.
 
 These are only tested.
 
-- The mark for a ring that's too thick or thin, and the score and stars that the marks add up to.
-- The storm's limit is the order's size, and a stone that reaches it drops, is judged and is saved.
+- A round in flight passes the time and the button on to its stone, and starts a new seed only when that has melted away. How fast a stone moves, grows and melts isn't proved.
+- The page offers the vault each stone as it drops, with its own order and score, and the browser keeps what the vault holds. That's tried with reloads, two tabs at once and damaged saves.
+- A key that's still held doesn't dismiss the verdict, end a pause or launch the next seed. Stet's pages prevent the first by themselves too, so its test passes even without this game's guard.
 - Each of the twelve orders, and a hundred days' orders, can earn three stars.
 - The same hold makes the same stone at 30 to 144 frames a second.
 - The page: keys, mouse and touch, interrupted presses, pausing, small screens, and the figures that it shows. Tests read pixels back from the lanes, trail, gauge, beacons, slices and lineup.
@@ -39,6 +51,8 @@ The order of the sound cues is tested, but not how they sound. Decoration isn't 
 
 - Each storm carries exactly as much ice as its order has. So the ice in an extra ring is ice that some other ring goes without, unless you melt it off.
 - Rings are matched one to one. If a slip splits a ring, one piece is matched and the other is extra.
+- Where lineups tie, right rings at the rim keep their own places, and the rest are matched as near to the seed as they can be.
+- A damaged stone in a save counts as not yet made. If none of a save can be read, the game starts with an empty vault, and sets the old text aside in the browser as `vault.unread`.
 - A falling stone neither grows nor melts. One that melts away is replaced by a new seed, at no cost.
 - No order is locked, and the order of the day follows the device's date.
 - Until the verdict, Space always feeds the updraft, so press Enter for a toolbar button.

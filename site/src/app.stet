@@ -8,7 +8,7 @@ import ./toolbar { Toolbar }
 import ./verdict { Verdict }
 import ./words
 
-// No handler or task can write over the saved stones. It can only offer the vault another.
+// Only these two may save anything, so no other handler or task can write over the saved stones.
 claim never uses Storage.set except [game.keep_stone, sound.toggle]
 
 view Page() {
