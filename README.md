@@ -30,7 +30,7 @@ These are proved, mostly in site/src/rules. The proofs are about calls that retu
   - A ring that's only nearly right, or lies between two mistakes, goes wherever the best lineup puts it. That may be beside another ordered ring.
 - **The marks, the score and the stars are as the help says,** with a mark rounded up, a score rounded down, and neither below 0. A nearer ring is never marked lower, and a score is 100 just when every line's mark is (marks.stet).
 - **A best stone is replaced only by a better one.** A saved vault reads back the same. If some of its stones are damaged, the others are still read, so long as the text is JSON in a vault's shape that names each order once (vault.stet).
-- **The page's key handler never takes a repeat for a new press,** and keeps a repeating Space or Enter from the browser (controls.stet).
+- **The guard on held keys never takes a repeat for a new press,** and keeps a repeating Space or Enter from the browser (controls.stet). That the page's handlers heed it is only tested.
 
 The compiler checks that the page writes to the browser's storage only where it keeps a stone and where it mutes (app.stet).
 
