@@ -1,0 +1,86 @@
+#!/usr/bin/env node
+// Plays the built page in Chromium, to see that the same presses make the same stone at any frame
+// rate. A page test can't show that, since its browser draws a frame with every press.
+import assert from "node:assert/strict";
+import { execFile } from "node:child_process";
+import { once } from "node:events";
+import { mkdtemp, readFile, rm } from "node:fs/promises";
+import { createServer } from "node:http";
+import { tmpdir } from "node:os";
+import { extname, join } from "node:path";
+import { promisify } from "node:util";
+
+const rates = [10, 30, 60, 144];
+
+// This runs in the page, and supplies its frames. Space goes down and up by turns, at these `times`
+// in milliseconds. The saved vault is left in the title.
+async function player() {
+  const { rate, times } = JSON.parse(decodeURIComponent(location.hash.slice(1)));
+  const settle = () => new Promise((resolve) => setTimeout(resolve));
+  const vault = () => Object.values(localStorage).find((text) => text.includes("rings"));
+  const waiting = [];
+  window.requestAnimationFrame = (callback) => waiting.push(callback);
+
+  function send(isDown, time) {
+    const event = new KeyboardEvent(isDown ? "keydown" : "keyup", { key: " ", bubbles: true });
+    Object.defineProperty(event, "timeStamp", { value: time });
+    document.querySelector(".updraft").dispatchEvent(event);
+  }
+
+  while (!document.querySelector(".updraft")) await settle();
+  for (let now = 0, sent = 0; now < 20_000 && !vault(); now += sent < times.length ? 1000 / rate : 100) {
+    for (; times[sent] < now; sent++) send(sent % 2 === 0, times[sent]);
+    for (const callback of waiting.splice(0)) callback(now);
+    await settle();
+  }
+
+  document.title = vault();
+}
+
+const types = { ".html": "text/html", ".js": "text/javascript", ".css": "text/css" };
+
+async function contents(path) {
+  if (path === "/player.js") return `(${player})()`;
+  const file = await readFile(join(process.env.SITE, path));
+  if (path !== "/index.html") return file;
+  return `${file}`.replace("<head>", '<head><script src="/player.js"></script>');
+}
+
+const server = createServer(({ url }, response) =>
+  contents(url).then(
+    (body) => response.writeHead(200, { "content-type": types[extname(url)] ?? "" }).end(body),
+    () => response.writeHead(404).end(),
+  ),
+);
+await once(server.listen(0, "127.0.0.1"), "listening");
+
+async function play(plan) {
+  const profile = await mkdtemp(join(tmpdir(), "foundry-"));
+  const flags = [
+    "--headless",
+    "--no-sandbox",
+    `--user-data-dir=${profile}`,
+    "--window-size=320,300",
+    "--virtual-time-budget=60000",
+    "--dump-dom",
+    `http://127.0.0.1:${server.address().port}/index.html#${encodeURIComponent(JSON.stringify(plan))}`,
+  ];
+  const chromium = process.env.CHROME_PATH ?? "chromium";
+  const { stdout } = await promisify(execFile)(chromium, flags, { timeout: 120_000 });
+  await rm(profile, { recursive: true, force: true, maxRetries: 10 });
+  const vault = stdout.match(/<title>(\{.*?)<\/title>/);
+  assert.ok(vault, `No stone was saved for ${JSON.stringify(plan)}`);
+  return JSON.parse(vault[1]).best.eye;
+}
+
+async function expectOneStone(plan) {
+  const stones = await Promise.all(rates.map((rate) => play({ ...plan, rate })));
+  console.log(`At ${rates} frames a second, ${JSON.stringify(plan)} scores ${stones.map((stone) => stone.score)}`);
+  for (const stone of stones) assert.deepEqual(stone, stones[0]);
+}
+
+// Twelve taps hover in the wet air, and then a hold finishes the stone.
+const taps = Array.from({ length: 12 }, (_, tap) => [210 + tap * 200, 295 + tap * 200]);
+await expectOneStone({ times: [...taps.flat(), 2610] });
+
+server.close();
