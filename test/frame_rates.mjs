@@ -12,17 +12,20 @@ import { promisify } from "node:util";
 
 const rates = [10, 30, 60, 144];
 
-// This runs in the page, and supplies its frames. Space goes down and up by turns, at these `times`
-// in milliseconds. The saved vault is left in the title.
+// This runs in the page, and supplies its frames. The `control` goes down and up by turns, at these
+// `times` in milliseconds. The saved vault is left in the title.
 async function player() {
-  const { rate, times } = JSON.parse(decodeURIComponent(location.hash.slice(1)));
+  const { rate, control, times } = JSON.parse(decodeURIComponent(location.hash.slice(1)));
   const settle = () => new Promise((resolve) => setTimeout(resolve));
   const vault = () => Object.values(localStorage).find((text) => text.includes("rings"));
   const waiting = [];
   window.requestAnimationFrame = (callback) => waiting.push(callback);
 
   function send(isDown, time) {
-    const event = new KeyboardEvent(isDown ? "keydown" : "keyup", { key: " ", bubbles: true });
+    const event =
+      control === "pointer"
+        ? new PointerEvent(isDown ? "pointerdown" : "pointerup", { pointerId: 1, bubbles: true })
+        : new KeyboardEvent(isDown ? "keydown" : "keyup", { key: control, bubbles: true });
     Object.defineProperty(event, "timeStamp", { value: time });
     document.querySelector(".updraft").dispatchEvent(event);
   }
@@ -81,6 +84,15 @@ async function expectOneStone(plan) {
 
 // Twelve taps hover in the wet air, and then a hold finishes the stone.
 const taps = Array.from({ length: 12 }, (_, tap) => [210 + tap * 200, 295 + tap * 200]);
-await expectOneStone({ times: [...taps.flat(), 2610] });
+await expectOneStone({ control: " ", times: [...taps.flat(), 2610] });
+
+// Each control gets its own drawn presses, some of them shorter than any frame.
+let seed = 1;
+const below = (limit) => (seed = (seed * 48_271) % 2_147_483_647) % limit;
+for (const control of [" ", "ArrowUp", "Enter", "pointer"]) {
+  let time = 200;
+  const times = Array.from({ length: 31 }, () => (time += 1 + below(below(3) ? 200 : 6)));
+  await expectOneStone({ control, times });
+}
 
 server.close();
