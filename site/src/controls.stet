@@ -19,13 +19,13 @@ pub fn press_key(event: KeyEvent) -> Bool {
 
   if event.key is not " " | "ArrowUp" or game.round.phase == :judged { return false }
   keep_from_browser(event)
-  game.hold(:key(event.key))
+  game.hold(:key(event.key), event.time_stamp)
   true
 }
 
 pub fn release_key(event: KeyEvent) {
   // Some browsers would click the focused button as Space comes up.
-  if game.release(:key(event.key)) { keep_from_browser(event) }
+  if game.release(:key(event.key), event.time_stamp) { keep_from_browser(event) }
 }
 
 // A claim can name this function, but not the method that it calls.
@@ -35,10 +35,10 @@ fn keep_from_browser(event: KeyEvent) { event.prevent_default() }
 pub view HoldArea(children: view()) {
   <div
     class="hold-area"
-    on.pointerdown={if event.button == 0 { game.hold(:pointer(event.id)) }}
+    on.pointerdown={if event.button == 0 { game.hold(:pointer(event.id), event.time_stamp) }}
     on.pointermove={}
-    on.pointerup={_ = game.release(:pointer(event.id))}
-    on.pointercancel={_ = game.release(:pointer(event.id))}
+    on.pointerup={_ = game.release(:pointer(event.id), event.time_stamp)}
+    on.pointercancel={_ = game.release(:pointer(event.id), event.time_stamp)}
     on.contextmenu.prevent={}
   >
     children()
@@ -53,7 +53,7 @@ pub view Bellows() {
     <button
       class="plain updraft"
       aria-pressed={game.is_held}
-      on.keydown.enter={if not event.repeat { game.hold(:key(event.key)) }}
+      on.keydown.enter={if not event.repeat { game.hold(:key(event.key), event.time_stamp) }}
     >
       <Icon name={icons.wind}/>
       "Hold to lift"

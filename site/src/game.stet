@@ -18,17 +18,22 @@ pub live kept = @saved.value
 pub var round = Round(@kept.first_unfilled(orders) else orders[0])
 var grips = Set<Grip>()
 
+// This is in milliseconds, on the clock that frames and events share.
+var played_until = 0.0
+
 pub live is_held = @grips.size > 0
 pub live next_order = order_after(@round.order.id)
 
-pub fn hold(grip: Grip) {
+pub fn hold(grip: Grip, at: F64) {
+  play_until(at)
   if @round.is_over() { return }
   @grips.add(grip)
   @round.press()
 }
 
 // Returns whether that grip was holding the button.
-pub fn release(grip: Grip) -> Bool {
+pub fn release(grip: Grip, at: F64) -> Bool {
+  play_until(at)
   was_holding = @grips.has(grip)
   @grips.swap_remove(grip)
   was_holding
@@ -51,7 +56,11 @@ pub fn begin(order: Order) {
 
 pub fn start_over() { begin(@round.order) }
 
-fn pass(seconds: F64) {
+// A press or a release calls this too, so that it counts from when it happened, between frames.
+fn play_until(now: F64) {
+  if now <= @played_until { return }
+  seconds = min(now - @played_until, longest_frame) / 1000.0
+  @played_until = now
   was_over = @round.is_over()
   @round.pass(seconds, @is_held)
 
@@ -66,12 +75,7 @@ fn keep_stone() {
 }
 
 task keep_time {
-  var last_frame = await Window.next_frame()
-  loop {
-    now = await Window.next_frame()
-    pass(min(now - last_frame, longest_frame) / 1000.0)
-    last_frame = now
-  }
+  loop { play_until(await Window.next_frame()) }
 }
 
 task pause_when_away {
