@@ -44,6 +44,14 @@ test "opening the order book pauses a flight" {
   expect advice(tab) == "Paused. Hold to carry on." and size(tab) == "1.2 of 9.0 mm"
 }
 
+test "a tap of Space in the order book doesn't throw away the stone in flight" {
+  tab = open_game()
+  hold_space(tab, 1s)
+  tab.press("o")
+  tab.press("space")
+  expect size(tab) == "1.2 of 9.0 mm"
+}
+
 test "the order book shows each best stone, and any order can be taken up" {
   tab = open_game()
   save_stones(tab, [("eye", 91), ("doorknob", 49), ("marble", 75), ("daily-2027-03-01", 60)])
