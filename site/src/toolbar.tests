@@ -52,6 +52,27 @@ test "a tap of Space in the order book doesn't throw away the stone in flight" {
   expect size(tab) == "1.2 of 9.0 mm"
 }
 
+test "every way into a dialog and back to the same order leaves the stone paused as it was" {
+  set_time_limit(120s)
+  (label, shortcut) = each(("Order book", "o"), ("How to play", "h"))
+  tab = open_game()
+  tab.resize(320, 568)
+  hold_space(tab, 1s)
+  for is_by_key in [true, false] {
+    for way_out in ["escape", "space", "enter", "Close", "click"] {
+      if is_by_key { tab.press(shortcut) } else { tab.click(label) }
+      match way_out {
+        "Close" => tab.click("Close")
+        "click" => tab.click(css("dialog :focus"))
+        else => tab.press(way_out)
+      }
+
+      expect tab.count(css("dialog")) == 0 and size(tab) == "1.2 of 9.0 mm"
+      expect advice(tab) == "Paused. Hold to carry on."
+    }
+  }
+}
+
 test "the order book shows each best stone, and any order can be taken up" {
   tab = open_game()
   save_stones(tab, [("eye", 91), ("doorknob", 49), ("marble", 75), ("daily-2027-03-01", 60)])
