@@ -49,9 +49,14 @@ pub fn toggle_pause() {
   if @round.phase == :paused { @round.press() } else { pause() }
 }
 
-pub fn begin(order: Order) {
+fn begin(order: Order) {
   @grips = Set<Grip>()
   @round = Round(order)
+}
+
+// Choosing the order in hand goes back to its stone, unless that's finished.
+pub fn choose(order: Order) {
+  if order.id != @round.order.id or @round.is_over() { begin(order) }
 }
 
 pub fn start_over() { begin(@round.order) }

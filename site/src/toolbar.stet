@@ -81,7 +81,7 @@ pub view Toolbar() {
     <Titled title="The order book">
       <Shelves
         on.choose={
-          game.begin(value)
+          game.choose(value)
           @open_panel = none
         }
       />

@@ -73,6 +73,18 @@ test "every way into a dialog and back to the same order leaves the stone paused
   }
 }
 
+test "choosing another order, or one whose stone has dropped, starts a new seed" {
+  set_time_limit(120s)
+  (flown, title, expected) =
+    each((1s, "A Doorknob", "0.0 of 11.5 mm"), (7700ms, "A Glass Eye", "0.0 of 9.0 mm"))
+  tab = open_game()
+  tab.resize(320, 568)
+  hold_space(tab, flown)
+  tab.press("o")
+  tab.click(css(".shelf", showing: title))
+  expect size(tab) == expected
+}
+
 test "the order book shows each best stone, and any order can be taken up" {
   tab = open_game()
   save_stones(tab, [("eye", 91), ("doorknob", 49), ("marble", 75), ("daily-2027-03-01", 60)])

@@ -78,7 +78,7 @@ view Choices(is_filled: Bool, on.browse) {
       "Try again"
     </button>
     if game.next_order is some(next) {
-      <button class.primary={is_filled} autofocus={is_filled} on.click={game.begin(next)}>
+      <button class.primary={is_filled} autofocus={is_filled} on.click={game.choose(next)}>
         "Next order"
       </button>
     } else {
