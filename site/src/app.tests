@@ -4,7 +4,7 @@ import ./playing { open_game }
 with test_tabs
 
 test "nothing overlaps or is cut off on a small screen" {
-  (width, height) = each((320, 568), (390, 800), (667, 375))
+  (width, height) = each((320, 454), (320, 568), (390, 800), (667, 375))
   tab = open_game()
   tab.resize(width, height)
   wait(200ms)
