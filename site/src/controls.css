@@ -40,7 +40,7 @@
 
 .updraft[aria-pressed="true"] { translate: 0 3px; box-shadow: 0 1px 0 #a8702a, 0 0 36px #ffd27d99 }
 
-@media (width < 760px) and (height >= 520px) {
+@media (width < 760px) and (height >= 520px), (width < 560px) and (height >= 440px) {
   .bellows { inset: auto 20px 14px; grid-template-columns: 1fr 8.5rem; gap: 6px }
   .advice { grid-column: 1 / -1; font-size: 0.72rem; text-align: center }
   .updraft { height: 46px; padding: 0 }
@@ -49,6 +49,6 @@
 }
 
 @media (height < 520px) {
-  .bellows { bottom: 10px; font-size: 0.75rem }
-  .updraft { height: 34px; padding: 0 24px; font-size: 0.9rem }
+  .bellows { inset: auto 20px 10px; font-size: 0.75rem }
+  .updraft { height: 34px; padding: 0 12px; font-size: 0.9rem }
 }

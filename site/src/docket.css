@@ -34,3 +34,10 @@ h2 { font-size: 1.75rem }
   h2 { font-size: 1rem }
   .patron, .note { display: none }
 }
+
+/* Only the title fits beside the toolbar. */
+@media (height < 520px) and (width < 560px) {
+  .docket { width: calc(47.5% - 22px) }
+  h2 { font-size: 0.8rem }
+  .eyebrow { display: none }
+}

@@ -32,8 +32,8 @@ h2 { font-size: 1.55rem; line-height: 1.15 }
 .choices { display: flex; gap: 10px; margin-top: auto }
 .choices button { flex: 1; min-height: 44px }
 
-@media (width < 760px) and (height >= 520px) {
-  .verdict { inset: 53% 10px 10px; translate: none; width: auto }
+@media (width < 760px) and (height >= 520px), (width < 560px) and (height >= 440px) {
+  .verdict { inset: max(53%, 275px) 10px 10px; translate: none; width: auto }
 }
 
 @media (width < 760px) or (height < 520px) {
@@ -41,4 +41,13 @@ h2 { font-size: 1.55rem; line-height: 1.15 }
   .summary { font-size: 1rem }
   .score strong { font-size: 2.6rem }
   h2 { font-size: 1.2rem }
+}
+
+/* There's too little room for the marks to scroll by themselves. */
+@media (height < 520px) {
+  .verdict { overflow-y: auto; padding-block: 8px 0 }
+  .subject { font-size: 0.75rem }
+  .marks { flex: none }
+  .marks :global(:is(td, th)) { padding-inline: 2px; font-size: 0.75rem }
+  .choices { position: sticky; bottom: 0; z-index: 3; padding-block: 4px 8px; background: var(--card) }
 }
