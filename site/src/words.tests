@@ -17,3 +17,11 @@ test "the advice warns of a change of ice a second ahead" {
   round.pass(1.0, true)
   expect advice(round) == "Too high. Let go for clear ice."
 }
+
+test "the advice still says that the stone is too high in its last second" {
+  // This order ends with clear ice, and its stone drops after 10.8 seconds.
+  var round = Round(orders[2])
+  round.press()
+  round.pass(10.0, true)
+  expect advice(round) == "Too high. Let go for clear ice."
+}
