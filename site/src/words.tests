@@ -25,3 +25,10 @@ test "the advice still says that the stone is too high in its last second" {
   round.pass(10.0, true)
   expect advice(round) == "Too high. Let go for clear ice."
 }
+
+test "the advice corrects a player just when their ice is wanted neither now nor soon" {
+  (air, ice, correction) = each((Air.cold, Ice.cloudy, "Too high"), (Air.wet, Ice.clear, "Too low"))
+  now = each(Ice.clear, Ice.cloudy)
+  soon: Ice? = each(some(Ice.clear), some(Ice.cloudy), none)
+  expect coaching(air, now, soon).starts_with(correction) == (now != ice and soon != ice)
+}
