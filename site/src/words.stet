@@ -40,13 +40,13 @@ pub fn advice(round: Round) -> Text {
 }
 
 table coaching(air: Air, wanted_now: Ice?, wanted_soon: Ice?) -> Str {
-  :warm | _             | _             => "Melting! The newest ring goes first."
-  :cold | some(:cloudy) | some(:clear)  => "Clear ice is next. Get ready to sink."
-  :wet  | some(:clear)  | some(:cloudy) => "Cloudy ice is next. Get ready to rise."
-  :cold | some(:clear)  | some(:clear)  => "Too high. Let go for clear ice."
-  :wet  | some(:cloudy) | some(:cloudy) => "Too low. Hold for cloudy ice."
-  :cold | _             | _             => "Gathering cloudy ice."
-  :wet  | _             | _             => "Gathering clear ice."
+  :warm | _             | _                     => "Melting! The newest ring goes first."
+  :cold | some(:cloudy) | some(:clear)          => "Clear ice is next. Get ready to sink."
+  :wet  | some(:clear)  | some(:cloudy)         => "Cloudy ice is next. Get ready to rise."
+  :cold | some(:clear)  | some(:clear) or none  => "Too high. Let go for clear ice."
+  :wet  | some(:cloudy) | some(:cloudy) or none => "Too low. Hold for cloudy ice."
+  :cold | _             | _                     => "Gathering cloudy ice."
+  :wet  | _             | _                     => "Gathering clear ice."
 }
 
 pub fn judgment(score: Score) -> Str {
