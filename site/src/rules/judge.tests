@@ -41,6 +41,18 @@ test "a last ring that's right isn't called missing because a skipped one is lik
   expect lines.map(line => line.points()) == [100, 100, 100, 0, 0, 0, 100]
 }
 
+test "a last ring that's only nearly right keeps its place on a tie too" {
+  // The pilot flew this stone for the Metronome Weight, and skipped its sixth ring.
+  skipped = alternating(:cloudy, [4255, 2200, 1920, 3895, 7980, 1750])
+  expect line_up(skipped, orders[10].rings).map(line => line.points())
+    == [93, 90, 100, 100, 0, 0, 0, 85]
+
+  // This slip in the Monocle is as much too thin for the last ring as that is too thick.
+  slipped = alternating(:clear, [6000, 2000, 1500, 2300, 1000, 2700])
+  expect line_up(slipped, orders[3].rings).last()
+    == :matched(Pair { made: cloudy(2700), ordered: cloudy(2500) })
+}
+
 test "a slip in any ring of any order makes two extras, and leaves the other rings whole" {
   wanted = orders[each(0..orders.size)].rings
   for at, ring in wanted {
