@@ -6,6 +6,7 @@ import ./lineups {
 }
 import ./marks { Line, Pair, full_mark, mark }
 import ./rings { Ring, ice_in }
+import ./ties { keeps_deserved_places }
 
 spec fn is_best(lines: [Line], made: [Ring], ordered: [Ring]) -> Bool {
   is_lineup(lines, made, ordered) and total(lines) == best_total(made, ordered)
@@ -25,6 +26,7 @@ pub fn line_up(made: [Ring], ordered: [Ring]) -> List<Line> {
   claim is_lineup(result, made, ordered)
   claim total(result) == best_total(made, ordered)
   claim if ice_in(made) == ice_in(ordered) { keeps_outer_rings(result, made, ordered) }
+  claim if ice_in(made) == ice_in(ordered) { keeps_deserved_places(result, made, ordered) }
   claim if has_bold_rings(ordered, made) { keeps_inner_rings(result, made, ordered) }
 
   // Only a full-grown stone has its rim where the order's is.
