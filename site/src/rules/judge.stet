@@ -1,5 +1,5 @@
 // The judge lines up made rings with ordered rings, much as a diff lines up two files.
-import ./inner_rings { has_bold_rings, keeps_inner_rings }
+import ./inner_rings { has_bold_rings, keeps_inner_rings, right_from_seed }
 import ./lineups {
   best_total, is_lineup, keeps_outer_rings, made_in, matching_a_right_outer_ring_loses_nothing,
   ordered_in, total,
@@ -30,25 +30,25 @@ pub fn line_up(made: [Ring], ordered: [Ring]) -> List<Line> {
   claim if has_bold_rings(ordered, made) { keeps_inner_rings(result, made, ordered) }
 
   // Only a full-grown stone has its rim where the order's is.
-  if is_full_grown(made, ordered) { from_rim(made, ordered) } else { from_seed(made, ordered) }
+  if radius(made) == radius(ordered) { from_rim(made, ordered) } else { from_seed(made, ordered) }
 }
 
-fn is_full_grown(made: [Ring], ordered: [Ring]) -> Bool {
-  claim result == (ice_in(made) == ice_in(ordered))
+fn radius(rings: [Ring]) -> i128 {
+  claim result == ice_in(rings)
 
-  made.sum(ring => i128(ring.thickness)) == ordered.sum(ring => i128(ring.thickness))
+  rings.sum(ring => i128(ring.thickness))
 }
 
 // Outer rings that are right keep their own places, even where another lineup would score as much.
 fn from_rim(made: [Ring], ordered: [Ring]) -> List<Line> {
   claim is_best(result, made, ordered)
   claim keeps_outer_rings(result, made, ordered)
+  claim keeps_deserved_places(result, made, ordered)
   claim if has_bold_rings(ordered, made) { keeps_inner_rings(result, made, ordered) }
 
   if made.last() is some(ring)
       and ordered.last() is some(wanted)
-      and ring.ice == wanted.ice
-      and mark(ring.thickness, wanted.thickness) == full_mark {
+      and earns_full_mark(ring, wanted) {
     proof matching_a_right_outer_ring_loses_nothing(made, ordered)
     inner = from_rim(made[..made.size - 1], ordered[..ordered.size - 1])
     pair = Pair { made: ring, ordered: wanted }
@@ -57,9 +57,42 @@ fn from_rim(made: [Ring], ordered: [Ring]) -> List<Line> {
     return followed_by(inner, :matched(pair))
   }
 
-  from_seed(made, ordered)
+  by_place(made, ordered)
 }
 
+// So do any others that grew in their places, as far in as the first mistake.
+fn by_place(made: [Ring], ordered: [Ring]) -> List<Line> {
+  claim is_best_from_seed(result, made, ordered)
+  claim keeps_deserved_places(result, made, ordered)
+
+  best = from_seed(made, ordered)
+  if not has_mistake(made, ordered) { return best }
+  (inner_made, ring) = (made[..made.size - 1], made[made.size - 1])
+  (inner_ordered, wanted) = (ordered[..ordered.size - 1], ordered[ordered.size - 1])
+  overlaps = radius(inner_made) < radius(ordered) and radius(inner_ordered) < radius(made)
+  if ring.ice != wanted.ice or not overlaps { return best }
+  inner = by_place(inner_made, inner_ordered)
+  pair = Pair { made: ring, ordered: wanted }
+  proof inner_rings.a_match_keeps_them(inner, pair, made, ordered)
+  better(followed_by(inner, :matched(pair)), best)
+}
+
+// Rings that only one of the two has don't count.
+fn has_mistake(made: [Ring], ordered: [Ring]) -> Bool {
+  claim result == (right_from_seed(made, ordered) < min(made.size, ordered.size))
+
+  for i in 0..min(made.size, ordered.size) {
+    if not earns_full_mark(made[i], ordered[i]) { return true }
+  }
+
+  false
+}
+
+fn earns_full_mark(ring: Ring, wanted: Ring) -> Bool {
+  ring.ice == wanted.ice and mark(ring.thickness, wanted.thickness) == full_mark
+}
+
+// On a tie, this matches rings as near to the seed as they can be.
 fn from_seed(made: [Ring], ordered: [Ring]) -> List<Line> {
   claim is_best_from_seed(result, made, ordered)
 
@@ -144,7 +177,7 @@ fn followed_by(take lines: List<Line>, line: Line) -> List<Line> {
   lines
 }
 
-// A tie goes to the first, so that rings are matched as near to the seed as they can be.
+// A tie goes to the first.
 fn better(take first: List<Line>, take second: List<Line>) -> List<Line> {
   claim result == if total(second) > total(first) { second } else { first }
 
