@@ -9,8 +9,8 @@ pub fn press_key(event: KeyEvent) -> Bool {
   // pages stop that by themselves too, so no page test would notice if this didn't.
   claim if event.repeat and event.key is " " | "Enter" { keep_from_browser called }
 
-  // Nor does a repeat count as a new press, of the updraft or of a shortcut.
-  claim if event.repeat { result and game.hold never called }
+  // Nor does a repeat count as a new press of a shortcut.
+  claim if event.repeat { result }
 
   if event.repeat {
     if event.key is " " | "Enter" { keep_from_browser(event) }
@@ -19,7 +19,7 @@ pub fn press_key(event: KeyEvent) -> Bool {
 
   if event.key is not " " | "ArrowUp" or game.round.phase == :judged { return false }
   keep_from_browser(event)
-  game.hold(:key(event.key), event.time_stamp)
+  game.hold_key(event)
   true
 }
 
@@ -35,7 +35,7 @@ fn keep_from_browser(event: KeyEvent) { event.prevent_default() }
 pub view HoldArea(children: view()) {
   <div
     class="hold-area"
-    on.pointerdown={if event.button == 0 { game.hold(:pointer(event.id), event.time_stamp) }}
+    on.pointerdown={if event.button == 0 { game.hold_pointer(event) }}
     on.pointermove={}
     on.pointerup={_ = game.release(:pointer(event.id), event.time_stamp)}
     on.pointercancel={_ = game.release(:pointer(event.id), event.time_stamp)}
@@ -53,7 +53,7 @@ pub view Bellows() {
     <button
       class="plain updraft"
       aria-pressed={game.is_held}
-      on.keydown.enter={if not event.repeat { game.hold(:key(event.key), event.time_stamp) }}
+      on.keydown.enter={if not event.repeat { game.hold_key(event) }}
     >
       <Icon name={icons.wind}/>
       "Hold to lift"

@@ -24,7 +24,16 @@ var played_until = 0.0
 pub live is_held = @grips.size > 0
 pub live next_order = order_after(@round.order.id)
 
-pub fn hold(grip: Grip, at: F64) {
+pub fn hold_key(event: KeyEvent) {
+  // A key that's still down mustn't end a pause, or launch the next seed.
+  proved require not event.repeat
+
+  hold(:key(event.key), event.time_stamp)
+}
+
+pub fn hold_pointer(event: PointerEvent) { hold(:pointer(event.id), event.time_stamp) }
+
+fn hold(grip: Grip, at: F64) {
   play_until(at)
   if @round.is_over() { return }
   @grips.add(grip)
