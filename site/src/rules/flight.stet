@@ -98,6 +98,14 @@ pub fn Flight.advance(edit self, is_held: Bool) {
   claim if was_aloft and old @air() == :wet { has_grown(old @stone, @stone, :clear) }
   claim if was_aloft and old @air() == :warm { has_melted(old @stone, @stone) }
 
+  // Ice comes and goes at a steady rate, so one touch of warm air never takes a whole stone.
+  spec size_before = ice_in(old @stone.rings)
+  claim if was_aloft and old @air() == :warm {
+    ice_in(@stone.rings) == max(size_before - 9, 0)
+  } else {
+    ice_in(@stone.rings) == min(size_before + @weather.growth, @limit)
+  }
+
   // Holding feeds the updraft, and letting go starves it.
   claim if was_aloft and is_held { @updraft > old @updraft or @updraft == full_updraft }
   claim if was_aloft and not is_held { @updraft < old @updraft or @updraft == 0 }

@@ -73,6 +73,10 @@ pub fn Round.pass(edit self, seconds: F64, is_held: Bool) {
   // Time alone never launches a seed or ends a pause, and isn't saved up meanwhile.
   claim if old @phase is :waiting | :paused | :melted { identical(self, old self) }
 
+  // Holding never weakens a stone's updraft, and letting go never feeds it.
+  claim if is_held { @flight.updraft >= old @flight.updraft or @phase == :melted }
+  claim if not is_held { @flight.updraft <= old @flight.updraft }
+
   if @is_over() {
     @seconds_since_drop += seconds
     if @seconds_since_drop >= seconds_to_verdict { @phase = :judged }
@@ -86,8 +90,18 @@ pub fn Round.pass(edit self, seconds: F64, is_held: Bool) {
   }
 }
 
+spec fn after_a_tick(flight: Flight, is_held: Bool) -> Flight {
+  var next = flight
+  next.advance(is_held)
+  next
+}
+
 fn Round.tick(edit self, is_held: Bool) {
   proved require @phase == :flying
+
+  // A new seed never takes the place of a stone that has any ice left.
+  spec next = after_a_tick(old @flight, is_held)
+  claim if @phase == :melted { next.stone.rings.is_empty() } else { @flight == next }
 
   @flight.advance(is_held)
 

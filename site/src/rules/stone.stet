@@ -12,7 +12,11 @@ pub type Stone { pub readonly rings: List<Ring> }
 // A bare seed.
 pub fn Stone.new() -> Stone { Stone { rings: [] } }
 
-pub fn Stone.thickness(self) -> Int { thickness_of(@rings) }
+pub fn Stone.thickness(self) -> Int {
+  claim result == ice_in(@rings)
+
+  thickness_of(@rings)
+}
 
 pub fn Stone.surface(self) -> Ice? { @rings.last()?.ice }
 
