@@ -3,7 +3,7 @@ import ./judge { line_up }
 import ./lineups {
   best_total, is_lineup, is_right, is_shown_right, keeps_outer_rings, made_in, ordered_in, total,
 }
-import ./marks { Line, extra_ring_fine, full_mark }
+import ./marks { Line, extra_ring_fine, full_mark, mark }
 import ./order { Order }
 import ./rings { Ring, ice_in }
 
@@ -33,13 +33,13 @@ pub proof fn an_extra_ring_spoils_no_other(made: [Ring], extra_at: Size, ordered
   only_flawless_lineups_reach_the_limit(line_up(made, ordered))
 }
 
-// Whatever went wrong nearer the seed, each later ring that's made to order adds a full mark.
+// Whatever went wrong nearer the seed, each later ring adds at least the mark that it would get
+// beside its own ordered ring. So a lineup that shows it elsewhere never costs the player a point.
 pub proof fn later_rings_count_in_full(made: [Ring], ordered: [Ring], later: Size) {
   require later <= made.size and later <= ordered.size
-  require made[made.size - later..] == ordered[ordered.size - later..]
 
   spec earlier = best_total(made[..made.size - later], ordered[..ordered.size - later])
-  claim total(line_up(made, ordered)) >= earlier + 100 * later
+  claim total(line_up(made, ordered)) >= earlier + outer_marks(made, ordered, later)
 
   best_gains_each_later_ring(made, ordered, later)
 }
@@ -86,6 +86,14 @@ pub proof fn a_slip_spoils_only_its_own_ring(made: [Ring], order: Order, at: Siz
   later_rings_are_shown_right(made, order.rings, order.rings.size - at - 1)
 }
 
+// What the outer rings earn in their own places. One of the wrong ice can only be an extra.
+spec fn outer_marks(made: [Ring], ordered: [Ring], count: Int) -> Int {
+  if count <= 0 or made.is_empty() or ordered.is_empty() { return 0 }
+  (ring, wanted) = (made[made.size - 1], ordered[ordered.size - 1])
+  points = if ring.ice == wanted.ice { mark(ring.thickness, wanted.thickness) } else { -20 }
+  points + outer_marks(made[..made.size - 1], ordered[..ordered.size - 1], count - 1)
+}
+
 spec fn are_right(made: [Ring], ordered: [Ring]) -> Bool {
   made.size == ordered.size and every i in 0..made.size { is_right(made[i], ordered[i]) }
 }
@@ -130,10 +138,9 @@ proof fn best_survives_an_extra(made: [Ring], at: Size, ordered: [Ring]) {
 
 proof fn best_gains_each_later_ring(made: [Ring], ordered: [Ring], later: Size) {
   require later <= made.size and later <= ordered.size
-  require made[made.size - later..] == ordered[ordered.size - later..]
 
   spec earlier = best_total(made[..made.size - later], ordered[..ordered.size - later])
-  claim best_total(made, ordered) >= earlier + full_mark * later
+  claim best_total(made, ordered) >= earlier + outer_marks(made, ordered, later)
 
   if later > 0 {
     best_gains_each_later_ring(made[..made.size - 1], ordered[..ordered.size - 1], later - 1)
