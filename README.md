@@ -8,29 +8,37 @@ There are twelve orders in eight kinds of weather, and one more each day. Each o
 
 It's written in Stet, whose pages are experimental. It has been tried only in Chromium.
 
-    stet run --watch    # serves it (needs Node 22.15 or later)
-    stet test           # needs Chromium
+    stet run --watch     # serves it (needs Node 22.15 or later)
+    stet test --scripts  # needs Chromium
     stet prove
-    stet release        # writes the site to site/dist
+    stet release         # writes the site to site/dist
+
+## Questions for the owner
+
+1. **May the judge match a ring away from where it grew?** It does whenever that scores more. So a slip in the Monocle that's nearer to 2.5 mm than the last ring is takes that ring's place, and the last ring is called extra. And after a skipped ring, the later ones may all move up, leaving the last ordered rings missing. Matching rings only where they grew would read better, but would lower some scores.
+2. **Should a hairline ring count?** Any ring does, and rings are matched one to one. So 0.005 mm of cloudy ice in the middle of the Glass Eye's first ring takes a flawless stone from 100 to 32: it's extra, so is one half of the ring, and the other half is too thin. The judge could ignore such rings, or add up a split ring's pieces.
+3. **Is the save safe enough?** One that isn't JSON in a vault's shape, or that names an order twice, starts an empty vault, and the player isn't told. The game never writes such a save. Stet's guide also warns that a browser that's killed can lose its last minute of saves, and that two tabs saving within milliseconds can lose one. A record for each stone would mend all three, but the old saves would have to be moved.
 
 ## The rules that it keeps
 
 These are proved, mostly in site/src/rules. The proofs are about calls that return, and don't show that nothing panics. None of them says what the page draws.
 
 - **Ice is added only on the outside, and melts in reverse order.** Neither changes what's beneath, and neighboring rings always differ (stone.stet).
-- **Cold air adds cloudy ice, wet air adds clear ice, and warm air melts.** It's cold from the frost line up, and warm below the thaw line (flight.stet). Higher air is never warmer, and every storm has room for all three (weather.stet).
+- **Cold air adds cloudy ice, wet air adds clear ice, and warm air melts.** It's cold from the frost line up, and warm below the thaw line. Each tick adds the weather's measure of ice, or melts 0.009 mm (flight.stet). Higher air is never warmer, and every storm has room for all three (weather.stet).
 - **Holding feeds the updraft, and letting go starves it.** Unless its momentum is against it, or it's at the top or bottom of the cloud, the stone rises in a full updraft and sinks with none, in any gust (flight.stet).
 - **A stone drops just when it's the order's size,** and after that nothing changes it. Its storm has the order's weather throughout (flight.stet, round.stet).
 - **A stone stands still while it waits or is paused,** and time alone never sets it going (round.stet).
+- **Each tick of a round passes the button on to its stone,** and brings a new seed only if no ice is left (round.stet).
 - **The verdict is the judge's lineup of that stone against that order,** and never changes (round.stet).
 - **The judge's lineup is the best there is.** It has every made and ordered ring once and in order, and no other lineup gets more points (judge.stet, fairness.stet).
 - **One extra ring never makes the later ones wrong** (fairness.stet). Call a ring *right* if it's near enough to its ordered ring to be marked 100. In any stone of the order's size:
   - The right rings after the last mistake, and those before the first, each get a line with their own ordered ring and a mark of 100. So a slip inside one ring spoils only that ring.
   - An extra ring costs at most 20 points, compared with judging just the other rings as they are. (A ring that it splits still counts as two.)
-  - A ring that's only nearly right, or lies between two mistakes, goes wherever the best lineup puts it. That may be beside another ordered ring.
+  - The total has at least the marks that the later rings would earn in their own places, whether or not they're right.
+  - From the rim in to the first mistake, a ring of any mark is shown beside its own ordered ring, so long as it and those outside it are of the ordered ice, grew at least partly in their places, and can keep them at no cost. Any other ring goes wherever the best lineup puts it (question 1).
 - **The marks, the score and the stars are as the help says,** with a mark rounded up, a score rounded down, and neither below 0. A nearer ring is never marked lower, and a score is 100 just when every line's mark is (marks.stet).
 - **A best stone is replaced only by a better one.** A saved vault reads back the same. If some of its stones are damaged, the others are still read, so long as the text is JSON in a vault's shape that names each order once (vault.stet).
-- **The guard on held keys never takes a repeat for a new press,** and keeps a repeating Space or Enter from the browser (controls.stet). That the page's handlers heed it is only tested.
+- **No handler takes a key's repeat for a new press of the updraft** (game.stet). The guard on held keys also keeps a repeating Space or Enter from the browser (controls.stet). That the shortcuts heed it is only tested.
 
 The compiler checks that the page writes to the browser's storage only where it keeps a stone and where it mutes (app.stet).
 
@@ -38,12 +46,12 @@ Each order is checked as it's made, which for the order of the day is at run tim
 
 These are only tested.
 
-- A round in flight passes the time and the button on to its stone, and starts a new seed only when that has melted away. How fast a stone moves, grows and melts isn't proved.
+- A round in flight has 240 ticks a second, and a stone that has melted away gets a new seed. How fast a stone moves isn't proved.
 - The page offers the vault each stone as it drops, with its own order and score, and the browser keeps what the vault holds. That's tried with reloads, two tabs at once and damaged saves.
 - A key that's still held doesn't dismiss the verdict, end a pause or launch the next seed. Stet's pages prevent the first by themselves too, so its test passes even without this game's guard.
 - Each of the twelve orders, and a hundred days' orders, can earn three stars.
-- The same hold makes the same stone at 30 to 144 frames a second.
-- The page: keys, mouse and touch, interrupted presses, pausing, small screens, and the figures that it shows. Tests read pixels back from the lanes, trail, gauge, beacons, slices and lineup.
+- The same presses make the same stone at 10 to 144 frames a second (test/frame_rates.mjs). A press that the browser reports only after a later frame counts from that frame.
+- The page: keys, mouse and touch, interrupted presses, pausing, windows down to 320 by 440 or 560 by 320, and the advice and figures that it shows. Tests read pixels back from the lanes, trail, gauge, beacons, slices and lineup.
 
 The order of the sound cues is tested, but not how they sound. Decoration isn't tested.
 
@@ -51,10 +59,11 @@ The order of the sound cues is tested, but not how they sound. Decoration isn't 
 
 - Each storm carries exactly as much ice as its order has. So the ice in an extra ring is ice that some other ring goes without, unless you melt it off.
 - Rings are matched one to one. If a slip splits a ring, one piece is matched and the other is extra.
-- Where lineups tie, right rings at the rim keep their own places, and the rest are matched as near to the seed as they can be.
+- Where lineups tie, rings keep the places where they grew, from the rim inward, and the rest are matched as near to the seed as they can be.
 - A damaged stone in a save counts as not yet made. If none of a save can be read, the game starts with an empty vault, and sets the old text aside in the browser as `vault.unread`.
 - A falling stone neither grows nor melts. One that melts away is replaced by a new seed, at no cost.
 - No order is locked, and the order of the day follows the device's date.
+- Choosing the order in hand from the order book goes back to its stone. Choosing another, starting over or reloading gives up a stone in flight.
 - Until the verdict, Space always feeds the updraft, so press Enter for a toolbar button.
 
 ## The code
