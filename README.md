@@ -13,11 +13,19 @@ It's written in Stet, whose pages are experimental. It has been tried only in Ch
     stet prove
     stet release         # writes the site to site/dist
 
-## Questions for the owner
+## What the owner has settled
 
-1. **May the judge match a ring away from where it grew?** It does whenever that scores more. So a slip in the Monocle that's nearer to 2.5 mm than the last ring is takes that ring's place, and the last ring is called extra. And after a skipped ring, the later ones may all move up, leaving the last ordered rings missing. Matching rings only where they grew would read better, but would lower some scores.
-2. **Should a hairline ring count?** Any ring does, and rings are matched one to one. So 0.005 mm of cloudy ice in the middle of the Glass Eye's first ring takes a flawless stone from 100 to 32: it's extra, so is one half of the ring, and the other half is too thin. The judge could ignore such rings, or add up a split ring's pieces.
-3. **Is the save safe enough?** One that isn't JSON in a vault's shape, or that names an order twice, starts an empty vault, and the player isn't told. The game never writes such a save. Stet's guide also warns that a browser that's killed can lose its last minute of saves, and that two tabs saving within milliseconds can lose one. A record for each stone would mend all three, but the old saves would have to be moved.
+1. **The judge keeps to best match.** A ring may be matched away from where it grew when that scores more. So a slip in the Monocle that's nearer to 2.5 mm than the last ring is can take that ring's place. And after a skipped ring, the later ones may all move up.
+2. **A hairline counts, as a flaw.** The judge may match an ordered ring with an unbroken *run* of made rings that begins and ends with the ordered ice. Its rings of that ice are *pieces*, whose sum is marked as one ring. Those between them are *flaws*, which cost 40 each, however thin. Pieces are joined only where together they earn a higher mark than any one of them would alone. Any other extra ring costs 20.
+3. **The save stays as it is,** and a stone in it keeps its score until it's beaten. It has these limits:
+   - A save that isn't JSON in a vault's shape, or that names an order twice, starts an empty vault, and the player isn't told. Its text is set aside in the browser as `vault.unread`. The game never writes such a save.
+   - Stet's guide warns that a browser that's killed can lose its last minute of saves, and that two tabs saving within milliseconds can lose one.
+
+The owner also accepts these.
+
+- Each storm carries exactly as much ice as its order has. So the ice in an extra ring or a flaw is ice that some other ring goes without, unless you melt it off.
+- The order of the day comes only in the five weathers that have no gusts and no moving swell.
+- An order refuses a ring that's too thin.
 
 ## The rules that it keeps
 
@@ -57,10 +65,8 @@ The order of the sound cues is tested, but not how they sound. Decoration isn't 
 
 ## Choices that the brief left open
 
-- Each storm carries exactly as much ice as its order has. So the ice in an extra ring is ice that some other ring goes without, unless you melt it off.
-- Rings are matched one to one. If a slip splits a ring, one piece is matched and the other is extra.
 - Where lineups tie, rings keep the places where they grew, from the rim inward, and the rest are matched as near to the seed as they can be.
-- A damaged stone in a save counts as not yet made. If none of a save can be read, the game starts with an empty vault, and sets the old text aside in the browser as `vault.unread`.
+- A damaged stone in a save counts as not yet made.
 - A falling stone neither grows nor melts. One that melts away is replaced by a new seed, at no cost.
 - No order is locked, and the order of the day follows the device's date.
 - Choosing the order in hand from the order book goes back to its stone. Choosing another, starting over or reloading gives up a stone in flight.
