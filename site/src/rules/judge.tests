@@ -68,6 +68,11 @@ test "a slip in any ring of any order makes two extras, and leaves the other rin
   }
 }
 
+test "the ice on both sides of a hairline counts" {
+  made = alternating(:clear, [2000, 40, 1960, 5000])
+  expect marks.score(line_up(made, orders[0].rings)) == 80
+}
+
 // Tries every lineup, working from the seed outward.
 fn most_points(made: [Ring], ordered: [Ring]) -> Int {
   ring = made.first() else return 0
