@@ -1,6 +1,8 @@
+import random
 import ./marks
 import ./order_book { orders }
-import ./rings { Ice, alternating, clear, cloudy }
+import ./rings { Ice, alternating, clear, cloudy, thickness_of }
+import ./stone { Stone }
 
 const order: List<Ring> = [clear(2000), cloudy(5000), clear(3000), cloudy(1500), clear(6000)]
 
@@ -73,14 +75,32 @@ test "the ice on both sides of a hairline counts" {
   expect marks.score(line_up(made, orders[0].rings)) == 80
 }
 
+// This is none if the rings may not be matched with `wanted`.
+fn points_as_one(run: [Ring], wanted: Ring) -> Int? {
+  if run.first()?.ice != wanted.ice or run.last()?.ice != wanted.ice { return none }
+
+  // No stone has neighbors of the same ice, but a sketch may.
+  for i in 1..run.size {
+    if run[i - 1].ice == run[i].ice { return none }
+  }
+
+  pieces = run.filter(ring => ring.ice == wanted.ice)
+  together = marks.mark(pieces.sum(piece => piece.thickness), wanted.thickness)
+  gains = pieces.all(piece => marks.mark(piece.thickness, wanted.thickness) < together)
+  if pieces.size > 1 and not gains { return none }
+  together - 40 * (run.size - pieces.size)
+}
+
 // Tries every lineup, working from the seed outward.
 fn most_points(made: [Ring], ordered: [Ring]) -> Int {
   ring = made.first() else return 0
   var most = most_points(made[1..], ordered) - 20
   for j, wanted in ordered {
     if wanted.ice != ring.ice { continue }
-    rest = most_points(made[1..], ordered[j + 1..])
-    most = max(most, marks.mark(ring.thickness, wanted.thickness) + rest)
+    for end in 1..=made.size {
+      earned = points_as_one(made[..end], wanted) else continue
+      most = max(most, earned + most_points(made[end..], ordered[j + 1..]))
+    }
   }
 
   most
@@ -95,4 +115,32 @@ fn rings_from(sketch: Sketch) -> List<Ring> {
 test "the judge does as well as trying every lineup" (made: Sketch, ordered: Sketch) {
   lines = line_up(rings_from(made), rings_from(ordered))
   expect lines.sum(line => line.points()) == most_points(rings_from(made), rings_from(ordered))
+}
+
+// A stone of the order's size, with a few stretches of the wrong ice. A coarse grain makes ties.
+fn slipped_stone(edit rng: random.Rng, wanted: [Ring]) -> List<Ring> {
+  grain = [10, 100, 500][rng.below(3)]
+  slips = List.filled_by(1 + rng.below(3), _ => {
+    from = rng.below(thickness_of(wanted))
+    (from, from + grain * (1 + rng.below(8)))
+  })
+
+  var stone = Stone()
+  for ring in wanted {
+    for _ in 0..ring.thickness by grain {
+      has_slipped = slips.any(((from, to)) => from <= stone.thickness() < to)
+      stone.grow(if has_slipped == (ring.ice == :clear) { :cloudy } else { :clear }, grain)
+    }
+  }
+
+  stone.rings
+}
+
+test "a stone with slips gets all that its pieces can earn" (seed: u32) {
+  var rng = random.new(seed)
+  for wanted in orders[..6] {
+    made = slipped_stone(edit rng, wanted.rings)
+    lines = line_up(made, wanted.rings)
+    expect lines.sum(line => line.points()) == most_points(made, wanted.rings)
+  }
 }
