@@ -40,6 +40,9 @@ pub fn play(tab: BrowserTab, presses: [Bool]) {
   wait(3100ms)
 }
 
+// In `pattern`, each # is a tenth of a second with Space held.
+pub fn taps(pattern: Str) -> List<Bool> { pattern.bytes.map(tenth => tenth == '#') }
+
 // Saves a plain clear stone with this score for each order, as another tab might.
 pub fn save_stones(tab: BrowserTab, scores: [(Text, Int)]) {
   rings = `[{"ice": "clear", "thickness": 9000}]`

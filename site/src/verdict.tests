@@ -1,5 +1,5 @@
 import test_tabs { css, wait }
-import ./playing { hold_space, open_game, play, size, text_of }
+import ./playing { hold_space, open_game, play, size, taps, text_of }
 import ./rules/order { Order }
 import ./rules/order_book { orders }
 import ./rules/pilot
@@ -63,15 +63,25 @@ test "an early slip is fined, and the last ring still gets its full mark" with t
   set_time_limit(120s)
   tab = open_game()
   play(tab, List.filled_by(75, tenth => tenth is 0..=4 | 16 | 17 | 20 | 21 or tenth >= 24))
-  expect tab.texts(css("tbody td:first-child")) == ["extra", "extra", "4.00 clear", "5.00 cloudy"]
+  expect tab.texts(css("tbody td:first-child")) == ["4.00 clear", "5.00 cloudy"]
 
-  // The clear ring is 2.67 mm, which is 30.75% past the tolerance.
-  expect tab.texts(css("tbody td:last-child")) == ["-20", "-20", "39", "100"]
-  expect text_of(tab, ".sum") == "99 in marks, over 2 ordered rings"
-  expect text_of(tab, ".score") == "49 of 100"
+  // The clear pieces come to 3.42 mm, which is 12% past the tolerance.
+  expect tab.texts(css("tbody td:last-child")) == ["36", "100"]
+  expect text_of(tab, ".sum") == "136 in marks, over 2 ordered rings"
+  expect text_of(tab, ".score") == "68 of 100"
+}
+
+test "rings that aren't worth joining are fined as extras, and pointed out" with test_tabs {
+  set_time_limit(120s)
+  tab = open_game()
+  play(tab, taps(".....#.#...#..#.#######.##..##.#..#....#..##....#####.#..#.########.#####.."))
+  expect tab.texts(css("tbody td:first-child")) == ["4.00 clear", "extra", "extra", "5.00 cloudy"]
+  expect tab.texts(css("tbody td:last-child")) == ["100", "-20", "-20", "0"]
+  expect text_of(tab, ".sum") == "60 in marks, over 2 ordered rings"
+  expect text_of(tab, ".score") == "30 of 100"
 
   // The lineup has a pointer over each extra ring, and none over the matched one after them.
-  pointed_at = [88.0, 140.0, 269.0].map(x => tab.color_at(css(".stage"), x, 666.0).r > 240)
+  pointed_at = [401.0, 582.0, 761.0].map(x => tab.color_at(css(".stage"), x, 666.0).r > 240)
   expect pointed_at == [true, true, false]
 }
 

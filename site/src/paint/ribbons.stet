@@ -50,7 +50,8 @@ fn paint_lines(pen: Pen, lines: [Line], ordered: [Area], made: [Area]) {
     }
 
     if line.ordered() is not none { next_ordered += 1 }
-    if line.made() is not none { next_made += 1 }
+    if line is :extra(_) { next_made += 1 }
+    if line is :matched(pair) { next_made += pair.run.size }
   }
 }
 

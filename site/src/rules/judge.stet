@@ -7,7 +7,7 @@ import ./lineups {
 import ./marks { Line, Pair, extra_ring_fine, full_mark, mark }
 import ./rings { Ring, ice_in }
 import ./ties { keeps_deserved_places }
-import ./totals { Totals, best_totals, covers }
+import ./totals { Totals, best_totals, covers, totals_by_run }
 
 spec fn is_best(lines: [Line], made: [Ring], ordered: [Ring]) -> Bool {
   is_lineup(lines, made, ordered) and total(lines) == best_total(made, ordered)
@@ -53,7 +53,7 @@ fn from_rim(made: [Ring], ordered: [Ring], best: Totals) -> List<Line> {
       and earns_full_mark(ring, wanted) {
     proof matching_a_right_outer_ring_loses_nothing(made, ordered)
     inner = from_rim(made[..made.size - 1], ordered[..ordered.size - 1], best)
-    pair = Pair { made: ring, ordered: wanted }
+    pair = Pair([ring], wanted)
     proof inner_rings.the_rim_takes_no_inner_ring(made, ordered)
     proof inner_rings.a_match_keeps_them(inner, pair, made, ordered)
     return followed_by(inner, :matched(pair))
@@ -68,19 +68,32 @@ fn by_place(made: [Ring], ordered: [Ring], best: Totals) -> List<Line> {
   claim is_best_from_seed(result, made, ordered)
   claim keeps_deserved_places(result, made, ordered)
 
-  if not has_mistake(made, ordered) { return from_seed(made, ordered, best) }
-  (inner_made, ring) = (made[..made.size - 1], made[made.size - 1])
-  (inner_ordered, wanted) = (ordered[..ordered.size - 1], ordered[ordered.size - 1])
-  overlaps = radius(inner_made) < radius(ordered) and radius(inner_ordered) < radius(made)
-  in_place = best[inner_made.size][inner_ordered.size] + mark(ring.thickness, wanted.thickness)
-  if ring.ice != wanted.ice or not overlaps or in_place < best[made.size][ordered.size] {
-    return from_seed(made, ordered, best)
-  }
-
-  inner = by_place(inner_made, inner_ordered, best)
-  pair = Pair { made: ring, ordered: wanted }
+  start = start_in_place(made, ordered, best) else return from_seed(made, ordered, best)
+  inner = by_place(made[..start], ordered[..ordered.size - 1], best)
+  pair = Pair(made[start..], ordered[ordered.size - 1])
   proof inner_rings.a_match_keeps_them(inner, pair, made, ordered)
   followed_by(inner, :matched(pair))
+}
+
+// Where the run begins that grew in the outer ordered ring's place, and can keep it at no cost.
+fn start_in_place(made: [Ring], ordered: [Ring], best: Totals) -> Int? {
+  proved require covers(best, made, ordered)
+
+  if not has_mistake(made, ordered) { return none }
+  (inner_edge, outer_edge) = (radius(ordered[..ordered.size - 1]), radius(ordered))
+  var found: Int? = none
+  for start, matched in reverse totals_by_run(best, made, ordered) {
+    if matched != best[made.size][ordered.size] { continue }
+    overlaps = radius(made[..start]) < outer_edge and inner_edge < radius(made)
+    if not overlaps or not Pair(made[start..], ordered[ordered.size - 1]).is_worth_joining() {
+      continue
+    }
+
+    // Of two runs that tie, the longer is better only if its first piece grew in that place too.
+    if found is none or radius(made[..start + 1]) > inner_edge { found = start }
+  }
+
+  found
 }
 
 // Rings that only one of the two has don't count.
@@ -113,8 +126,11 @@ fn from_seed(made: [Ring], ordered: [Ring], best: Totals) -> List<Line> {
     return followed_by(from_seed(made, ordered[..j - 1], best), :missing(ordered[j - 1]))
   }
 
-  pair = Pair { made: made[i - 1], ordered: ordered[j - 1] }
-  followed_by(from_seed(made[..i - 1], ordered[..j - 1], best), :matched(pair))
+  // The shortest of the best runs is worth joining, or else one of its pieces would do as well.
+  start = totals_by_run(best, made, ordered).find_last_where(matched => matched == best[i][j])
+    else panic("no line reaches the best total")
+  pair = Pair(made[start..], ordered[j - 1])
+  followed_by(from_seed(made[..start], ordered[..j - 1], best), :matched(pair))
 }
 
 fn followed_by(take lines: List<Line>, line: Line) -> List<Line> {

@@ -1,9 +1,11 @@
 // What the judge gives for each line of a verdict, and how that adds up to a score.
 import ./lineups { ordered_in, total }
 import ./rings { Ring, Thickness }
+import ./runs { ice_in_pieces, is_run }
 
 pub const full_mark = 100
 pub const extra_ring_fine = 20
+pub const flaw_fine = 40
 
 // A ring that's this close to its order, in microns, is as good as exact.
 const tolerance = 100
@@ -11,11 +13,26 @@ const tolerance = 100
 pub type Mark = Int where 0 <= it <= full_mark
 pub type Score = Int where 0 <= it <= 100
 
-// Clear ice can never stand in for cloudy ice, or cloudy for clear.
-pub data Pair { made: Ring, ordered: Ring } where made.ice == ordered.ice
+// An ordered ring, and the run that it's matched with. `made` is that run's pieces as one ring.
+pub type Pair { pub readonly run: List<Ring>, pub readonly made: Ring, pub readonly ordered: Ring }
+  // Clear ice can never stand in for cloudy ice, or cloudy for clear.
+  claim is_run(@run, @ordered.ice) and @made.ice == @ordered.ice
+  claim @made.thickness == ice_in_pieces(@run, @ordered.ice)
+
+pub fn Pair.new(run: [Ring], ordered: Ring) -> Pair {
+  proved require is_run(run, ordered.ice)
+  claim result.run == run and result.ordered == ordered
+
+  thickness = run.sum(ring => if ring.ice == ordered.ice { ring.thickness } else { 0 })
+  Pair { run, made: Ring { ice: ordered.ice, thickness }, ordered }
+}
+
+pub fn Pair.pieces(self) -> List<Ring> { @run.filter(ring => ring.ice == @ordered.ice) }
+pub fn Pair.flaws(self) -> List<Ring> { @run.filter(ring => ring.ice != @ordered.ice) }
 
 pub type Line = matched(Pair) | extra(Ring) | missing(Ring)
 
+// The pieces of a split ring count as one here.
 pub fn Line.made(self) -> Ring? {
   match self {
     :matched(pair) => pair.made
@@ -54,9 +71,19 @@ pub proof fn a_nearer_ring_is_never_marked_lower(
   claim mark(near, ordered) >= mark(far, ordered)
 }
 
+pub fn Pair.mark(self) -> Mark { mark(@made.thickness, @ordered.thickness) }
+
+// Pieces are joined only where together they earn a higher mark than any one of them would alone.
+pub fn Pair.is_worth_joining(self) -> Bool {
+  @run.size == 1 or @run.all(ring => {
+    ring.ice != @ordered.ice or mark(ring.thickness, @ordered.thickness) < @mark()
+  })
+}
+
 pub fn Line.points(self) -> Int {
   match self {
-    :matched(pair) => mark(pair.made.thickness, pair.ordered.thickness)
+    // Every second ring of a run is a flaw.
+    :matched(pair) => pair.mark() - flaw_fine * (pair.run.size / 2)
     :extra(_) => -extra_ring_fine
     :missing(_) => 0
   }
@@ -66,8 +93,10 @@ pub proof fn a_missing_ring_gets_nothing_and_an_extra_one_costs_20(ring: Ring) {
   claim Line.missing(ring).points() == 0 and Line.extra(ring).points() == -20
 }
 
-pub proof fn a_matched_ring_gets_its_mark(pair: Pair) {
-  claim Line.matched(pair).points() == mark(pair.made.thickness, pair.ordered.thickness)
+pub proof fn a_run_gets_the_mark_for_its_pieces_less_40_a_flaw(pair: Pair) {
+  spec flaw_count = pair.run.count(ring => ring.ice != pair.ordered.ice)
+  claim Line.matched(pair).points()
+    == mark(pair.made.thickness, pair.ordered.thickness) - 40 * flaw_count
 }
 
 // The points for each ordered ring, rounded down.

@@ -7,7 +7,7 @@ expect mark(1900, 4000) == 0 and mark(90_000, 4000) == 0
 expect [0, 49, 50, 74, 75, 89, 90, 100].map(earned => stars(earned)) == [0, 0, 1, 1, 2, 2, 3, 3]
 
 test "a missing ring counts as nothing, and an extra one is fined" {
-  exact = Line.matched(Pair { made: clear(3000), ordered: clear(3000) })
+  exact = Line.matched(Pair([clear(3000)], clear(3000)))
   expect score([exact]) == 100
   expect score([exact, :missing(cloudy(3000))]) == 50
   expect score([exact, :extra(cloudy(10)), exact]) == 90

@@ -1,6 +1,6 @@
 // The most points that each inner part of a stone can earn against each inner part of its order.
 import ./lineups { best_total }
-import ./marks { extra_ring_fine, mark }
+import ./marks { extra_ring_fine, flaw_fine, mark }
 import ./rings { Ring }
 
 // Entry [i][j] is for the first i made rings and the first j ordered ones.
@@ -28,16 +28,38 @@ fn next_row(above: Totals, made: [Ring], ordered: [Ring]) -> List<Int> {
   proved require made.size > 0 and covers(above, made[..made.size - 1], ordered)
   claim is_row_for(result, made, ordered)
 
-  (ring, less_made) = (made[made.size - 1], above[made.size - 1])
+  less_made = above[made.size - 1]
   var row: List<Int> = [less_made[0] - extra_ring_fine]
-  for j, wanted in ordered {
+  for j in 0..ordered.size {
     var best = max(less_made[j + 1] - extra_ring_fine, row[j])
-    if ring.ice == wanted.ice {
-      best = max(best, less_made[j] + mark(ring.thickness, wanted.thickness))
+    for entry in totals_by_run(above, made, ordered[..j + 1]) {
+      if entry is some(matched) { best = max(best, matched) }
     }
 
     row.push(best)
   }
 
   row
+}
+
+// Entry `start` is the most points if made[start..] is matched with the outer ordered ring. It's
+// none if those rings aren't a run of that ice.
+pub fn totals_by_run(best: Totals, made: [Ring], ordered: [Ring]) -> List<Int?> {
+  proved require made.size > 0 and ordered.size > 0 and covers(best, made[..made.size - 1], ordered)
+
+  wanted = ordered[ordered.size - 1]
+  var totals: List<Int?> = List.filled(made.size, none)
+  var thickness = 0, fines = 0
+  for start in reverse 0..made.size {
+    is_piece = (made.size - start) % 2 == 1
+    if (made[start].ice == wanted.ice) != is_piece { break }
+    if is_piece {
+      thickness += made[start].thickness
+      totals[start] = best[start][ordered.size - 1] + mark(thickness, wanted.thickness) - fines
+    } else {
+      fines += flaw_fine
+    }
+  }
+
+  totals
 }
