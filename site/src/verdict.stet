@@ -2,25 +2,43 @@
 import fields
 import extra/data_table
 import ./game
-import ./rules/marks { Line }
+import ./rules/marks { Line, Pair, flaw_fine }
 import ./rules/rings { Ring }
 import ./stars { Stars }
 import ./words
 
-data Row { position: Int, ordered: Text, made: Text, mark: Text }
+data Row { position: Int = 0, ordered: Text, made: Text, mark: Text }
 Row is fields.Fields
 
-fn describe(ring: Ring) -> Text {
-  "{words.millimeters(ring.thickness, places: 2)} {ring.ice.name}"
+fn describe(ring: Ring, places: Int = 2) -> Text {
+  "{words.millimeters(ring.thickness, places)} {ring.ice.name}"
 }
 
 fn rows_for(lines: [Line]) -> List<Row> {
-  List.filled_by(lines.size, position => Row {
-    position,
-    ordered: lines[position].ordered().map(describe) else "extra",
-    made: lines[position].made().map(describe) else "missing",
-    mark: "{lines[position].points()}",
-  })
+  var rows = List<Row>()
+  for line in lines {
+    mark = "{line.points()}"
+    match line {
+      :matched(pair) => rows.append(rows_for_match(pair))
+      :extra(ring) => rows.push(Row { ordered: "extra", made: describe(ring), mark })
+      :missing(ring) => rows.push(Row { ordered: describe(ring), made: "missing", mark })
+    }
+  }
+
+  List.filled_by(rows.size, position => Row { ..rows[position], position })
+}
+
+fn rows_for_match(pair: Pair) -> List<Row> {
+  var made = describe(pair.made)
+  if pair.run.size > 1 { made.add(" in {pair.pieces().size} pieces") }
+  [Row { ordered: describe(pair.ordered), made, mark: "{pair.mark()}" }]
+    + pair.flaws().map(row_for_flaw)
+}
+
+fn row_for_flaw(flaw: Ring) -> Row {
+  // Melting can leave a flaw so thin that it would read as 0.00.
+  places = if flaw.thickness < 5 { 3 } else { 2 }
+  Row { ordered: "flaw", made: describe(flaw, places), mark: "{-flaw_fine}" }
 }
 
 pub view Verdict(lines: List<Line>, on.browse) {
@@ -49,23 +67,23 @@ pub view Verdict(lines: List<Line>, on.browse) {
 view Marks(lines: List<Line>) {
   live total = lines.sum(line => line.points())
   live ordered_count = lines.count(line => line is not :extra(_))
+  live rows = rows_for(lines)
   live columns = [
     data_table.column("ordered", "Ordered, mm", sortable: false),
     data_table.column("made", "Made, mm", sortable: false),
     data_table.column("mark", "Mark", sortable: false, numeric: true),
   ]
-  live table = data_table.table(
-    rows_for(lines),
-    row => "{row.position}",
-    @columns,
-    query: data_table.Query { page_size: max(lines.size, 1) },
-  )
+  live table = data_table.table(@rows, row => "{row.position}", @columns, query: data_table.Query {
+    page_size: max(@rows.size, 1),
+  })
 
   <div class="marks">
     <data_table.Table table={@table} label="Rings, from the seed outward" cards={false}>
       view cell(row, field) {
         text = @table.cell_text(row, field)
-        <span class.fault={text is "extra" | "missing" or text.starts_with("-")}>{text}</span>
+        <span class.fault={text is "extra" | "flaw" | "missing" or text.starts_with("-")}>
+          {text}
+        </span>
       }
     </data_table.Table>
     <p class="sum">"{@total} in marks, over {@ordered_count} ordered rings"</p>

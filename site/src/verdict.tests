@@ -1,14 +1,43 @@
 import test_tabs { css, wait }
 import ./playing { hold_space, open_game, play, size, taps, text_of }
+import ./rules/judge { line_up }
 import ./rules/order { Order }
 import ./rules/order_book { orders }
 import ./rules/pilot
-import ./rules/rings { clear, cloudy }
+import ./rules/rings { Thickness, alternating, clear, cloudy }
 
 test "extra and missing rings are named as such" {
   rows = rows_for([:extra(cloudy(250)), :missing(clear(3000))])
   expect rows.map(row => "{row.ordered}, {row.made}, {row.mark}")
     == ["extra, 0.25 cloudy, -20", "3.00 clear, missing, 0"]
+}
+
+fn glass_eye_rows(thicknesses: [Thickness]) -> List<Text> {
+  rows = rows_for(line_up(alternating(:clear, thicknesses), orders[0].rings))
+  rows.map(row => "{row.ordered}, {row.made}, {row.mark}")
+}
+
+test "a joined ring has one row, and each of its flaws follows" {
+  expect glass_eye_rows([2000, 40, 1960, 5000]) == [
+    "4.00 clear, 3.96 clear in 2 pieces, 100",
+    "flaw, 0.04 cloudy, -40",
+    "5.00 cloudy, 5.00 cloudy, 100",
+  ]
+
+  expect glass_eye_rows([4000, 1600, 198, 1600, 2, 1600]) == [
+    "4.00 clear, 4.00 clear, 100",
+    "5.00 cloudy, 4.80 cloudy in 3 pieces, 96",
+    "flaw, 0.20 clear, -40",
+    "flaw, 0.002 clear, -40",
+  ]
+}
+
+test "the rows' marks add up to the judge's total" (sizes: List<u8>) {
+  var thicknesses = List<Thickness>()
+  for step in sizes { thicknesses.push(1 + Int(step) * 20) }
+  lines = line_up(alternating(:clear, thicknesses), orders[3].rings)
+  shown = rows_for(lines).sum(row => row.mark.to_int() else panic("a mark isn't a number"))
+  expect shown == lines.sum(line => line.points())
 }
 
 test "a well flown stone fills the order, and leads on to the next, even after a reload"
@@ -63,10 +92,10 @@ test "an early slip is fined, and the last ring still gets its full mark" with t
   set_time_limit(120s)
   tab = open_game()
   play(tab, List.filled_by(75, tenth => tenth is 0..=4 | 16 | 17 | 20 | 21 or tenth >= 24))
-  expect tab.texts(css("tbody td:first-child")) == ["4.00 clear", "5.00 cloudy"]
+  expect tab.texts(css("tbody td:first-child")) == ["4.00 clear", "flaw", "5.00 cloudy"]
 
   // The clear pieces come to 3.42 mm, which is 12% past the tolerance.
-  expect tab.texts(css("tbody td:last-child")) == ["36", "100"]
+  expect tab.texts(css("tbody td:last-child")) == ["76", "-40", "100"]
   expect text_of(tab, ".sum") == "136 in marks, over 2 ordered rings"
   expect text_of(tab, ".score") == "68 of 100"
 }
