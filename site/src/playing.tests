@@ -43,6 +43,11 @@ pub fn play(tab: BrowserTab, presses: [Bool]) {
 // In `pattern`, each # is a tenth of a second with Space held.
 pub fn taps(pattern: Str) -> List<Bool> { pattern.bytes.map(tenth => tenth == '#') }
 
+// These make a Glass Eye of 1.89 mm clear, 0.04 cloudy, 2.04 clear and 5.03 cloudy.
+pub fn brushing_the_frost_line() -> List<Bool> {
+  taps(".##.#.#..####.....#.##.#...#.####.." + "#".repeat(40))
+}
+
 // Saves a plain clear stone with this score for each order, as another tab might.
 pub fn save_stones(tab: BrowserTab, scores: [(Text, Int)]) {
   rings = `[{"ice": "clear", "thickness": 9000}]`

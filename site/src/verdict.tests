@@ -98,6 +98,30 @@ test "an early slip is fined, and the last ring still gets its full mark" with t
   expect tab.texts(css("tbody td:last-child")) == ["76", "-40", "100"]
   expect text_of(tab, ".sum") == "136 in marks, over 2 ordered rings"
   expect text_of(tab, ".score") == "68 of 100"
+
+  // The lineup has a pointer over the flaw, and none over the pieces beside it.
+  pointed_at = [88.0, 140.0, 269.0].map(x => tab.color_at(css(".stage"), x, 666.0).r > 240)
+  expect pointed_at == [false, true, false]
+}
+
+test "the lineup points out a hairline, and ties both pieces to their ring" with test_tabs {
+  set_time_limit(120s)
+  tab = open_game()
+  play(tab, playing.brushing_the_frost_line())
+  expect tab.texts(css("tbody tr")) == [
+    "4.00 clear 3.93 clear in 2 pieces 100",
+    "flaw 0.04 cloudy -40",
+    "5.00 cloudy 5.03 cloudy 100",
+  ]
+  expect tab.name_of(css(".stage"))
+    == "The sliced stone has 1.9 mm clear, then 0.0 mm cloudy, then 2.0 mm clear, then 5.0 mm cloudy."
+  expect tab.color_at(css(".stage"), 212.0, 666.0).r > 240
+  expect [150.0, 212.0, 260.0].map(x => playing.ice_shown(tab, x, 680.0))
+    == ["clear", "cloudy", "clear"]
+
+  // There's a ribbon over each piece, and only the dark hall to their left.
+  expect [30.0, 150.0, 260.0].map(x => tab.color_at(css(".stage"), x, 666.0).b > 100)
+    == [false, true, true]
 }
 
 test "rings that aren't worth joining are fined as extras, and pointed out" with test_tabs {
