@@ -48,7 +48,7 @@ test "the verdict fits a small screen, and leaves the sliced stone in view" {
   set_time_limit(180s)
   tab = open_game()
   tab.resize(320, 440)
-  play(tab, pilot.best_attempt(orders[0]).presses)
+  play(tab, each(pilot.best_attempt(orders[0]).presses, playing.brushing_the_frost_line()))
   for (width, height) in windows {
     tab.resize(width, height)
     layout = layout_of(width, height)

@@ -25,6 +25,7 @@ h2 { font-size: 1.55rem; line-height: 1.15 }
 .score small, .goal, .sum { color: var(--mist); font-size: 0.8rem }
 .subject { display: flex; justify-content: space-between; color: var(--mist) }
 .marks :global(:is(td, th)) { height: auto; padding-block: 6px; background: var(--card) }
+.marks :global(td:nth-child(2)) { white-space: normal }
 .goal { margin-top: 4px }
 .marks { min-height: 0; overflow-y: auto }
 .sum { margin-top: 8px; text-align: right }
