@@ -1,4 +1,4 @@
-import ./rules/marks { extra_ring_fine, star_scores }
+import ./rules/marks { extra_ring_fine, flaw_fine, star_scores }
 
 pub view Help(children: view()) {
   <div class="help">
@@ -26,6 +26,10 @@ pub view Help(children: view()) {
         "A ring within 0.1 mm of its order is marked 100, and loses 2 for each further percent that it's out. "
         "A missing ring gets nothing, and an extra one costs {extra_ring_fine}. "
         "Your score is the total, divided by the number of rings ordered."
+      </p>
+      <p>
+        "If a slip splits a ring, the judge can add up its pieces and mark them as one, where that beats any piece alone. "
+        "Each ring between them is then a flaw, which costs {flaw_fine} however thin it is, and isn't part of the sum."
       </p>
       <p>
         "Stars come at {star_scores[0]}, {star_scores[1]} and {star_scores[2]}. "

@@ -140,3 +140,9 @@ test "the stone can't be launched from behind the help" {
   tab.click("Close")
   expect size(tab) == "0.0 of 9.0 mm"
 }
+
+test "the help explains flaws" {
+  tab = open_game()
+  tab.press("h")
+  expect tab.has_text(css("dialog"), "a flaw, which costs 40 however thin it is")
+}
