@@ -2,6 +2,7 @@ import test_tabs { BrowserTab, css, wait }
 import ./playing { hold_space, open_game, play, save_stones, text_of }
 import ./rules/order_book { orders }
 import ./rules/pilot
+import ./rules/rings { alternating }
 
 with test_tabs
 
@@ -68,4 +69,25 @@ test "a tab that has missed another's saves doesn't write over them" {
   tab.store(:local, "vault", `{"best": {"doorknob": {"score": 80, "rings": []}}}`, is_heard: false)
   spoil_first_order(tab)
   expect records_after_reload(tab) == ["Best 0", "Best 80", "Not yet made"]
+}
+
+test "a stone that was saved before pieces were joined keeps its score until it's beaten" {
+  set_time_limit(120s)
+  old_save = """
+    \{"best": \{"eye": \{"score": 32, "rings": [
+      \{"ice": "clear", "thickness": 2000}, \{"ice": "cloudy", "thickness": 40},
+      \{"ice": "clear", "thickness": 1960}, \{"ice": "cloudy", "thickness": 5000}]}}}
+    """
+  tab = open_game()
+  tab.store(:local, "vault", old_save)
+  expect records_after_reload(tab)[0] == "Best 32"
+  expect text_of(tab, ".tally") == "0 of 12 beacons lit · 0 of 36 stars"
+
+  tab.click("Close")
+  wait(200ms)
+  play(tab, playing.brushing_the_frost_line())
+  expect records_after_reload(tab)[0] == "Best 80"
+  expect text_of(tab, ".tally") == "1 of 12 beacons lit · 2 of 36 stars"
+  expect read_vault(tab.stored(:local, "vault") else "")?.best_for("eye")
+    == Keepsake { score: 80, rings: alternating(:clear, [1890, 40, 2040, 5030]) }
 }

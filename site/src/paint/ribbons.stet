@@ -57,8 +57,13 @@ fn paint_lines(pen: Pen, lines: [Line], ordered: [Area], made: [Area]) {
 fn paint_match(pen: Pen, pair: Pair, above: Area, run: [Area]) {
   pieces = pair.pieces()
   shares = gauge.segments(above, pieces, pair.made.thickness)
-  for i, share in shares { paint_ribbon(pen, widened(share), widened(run[2 * i]), ice_color(pair.made.ice)) }
-  for i, flaw in pair.flaws() { paint_flaw(pen, widened(run[2 * i + 1]), ice_color(flaw.ice)) }
+  for i, share in shares {
+    paint_ribbon(pen, widened(share), widened(run[2 * i]), ice_color(pair.made.ice))
+  }
+
+  for i, flaw in pair.flaws() {
+    paint_flaw(pen, widened(run[2 * i + 1]), ice_color(flaw.ice))
+  }
 
   // The mark goes on the thickest piece's ribbon, where it hides no flaw.
   thickest = pieces.find_where(piece => pieces.all(other => other.thickness <= piece.thickness))

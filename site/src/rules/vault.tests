@@ -1,5 +1,6 @@
+import ./judge { line_up }
 import ./order_book { orders }
-import ./rings { clear }
+import ./rings { alternating, clear }
 
 test "only a better stone replaces the one that's kept" {
   var vault = Vault()
@@ -9,6 +10,15 @@ test "only a better stone replaces the one that's kept" {
 
   expect vault.best_for("moon") == Keepsake { score: 80, rings: [clear(2)] }
   expect vault.stars_for("moon") == 2 and vault.stars_for("orb") == 0
+}
+
+test "growing the very same stone replaces one that was judged without joining its pieces" {
+  made = alternating(:clear, [2000, 40, 1960, 5000])
+  var vault = Vault()
+  vault.offer("eye", Keepsake { score: 32, rings: made })
+  vault.offer("eye", Keepsake { score: marks.score(line_up(made, orders[0].rings)), rings: made })
+  expect vault.best_for("eye") == Keepsake { score: 80, rings: made }
+  expect vault.stars_for("eye") == 2
 }
 
 test "a stone with no stars leaves its order unfilled" {
