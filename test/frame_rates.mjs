@@ -2,20 +2,13 @@
 // Plays the built page in Chromium, to see that the same presses make the same stone at any frame
 // rate. A page test can't show that, since its browser draws a frame with every press.
 import assert from "node:assert/strict";
-import { execFile } from "node:child_process";
-import { once } from "node:events";
-import { mkdtemp, readFile, rm } from "node:fs/promises";
-import { createServer } from "node:http";
-import { tmpdir } from "node:os";
-import { extname, join } from "node:path";
-import { promisify } from "node:util";
+import { runInPage } from "./chromium.mjs";
 
 const rates = [10, 30, 60, 144];
 
 // This runs in the page, and supplies its frames. The `control` goes down and up by turns, at these
-// `times` in milliseconds. The saved vault is left in the title.
-async function player() {
-  const { rate, control, times } = JSON.parse(decodeURIComponent(location.hash.slice(1)));
+// `times` in milliseconds. It returns the stone that was saved.
+async function player({ rate, control, times }) {
   const settle = () => new Promise((resolve) => setTimeout(resolve));
   const vault = () => Object.values(localStorage).find((text) => text.includes("rings"));
   const waiting = [];
@@ -37,47 +30,11 @@ async function player() {
     await settle();
   }
 
-  document.title = vault();
-}
-
-const types = { ".html": "text/html", ".js": "text/javascript", ".css": "text/css" };
-
-async function contents(path) {
-  if (path === "/player.js") return `(${player})()`;
-  const file = await readFile(join(process.env.SITE, path));
-  if (path !== "/index.html") return file;
-  return `${file}`.replace("<head>", '<head><script src="/player.js"></script>');
-}
-
-const server = createServer(({ url }, response) =>
-  contents(url).then(
-    (body) => response.writeHead(200, { "content-type": types[extname(url)] ?? "" }).end(body),
-    () => response.writeHead(404).end(),
-  ),
-);
-await once(server.listen(0, "127.0.0.1"), "listening");
-
-async function play(plan) {
-  const profile = await mkdtemp(join(tmpdir(), "foundry-"));
-  const flags = [
-    "--headless",
-    "--no-sandbox",
-    `--user-data-dir=${profile}`,
-    "--window-size=320,300",
-    "--virtual-time-budget=60000",
-    "--dump-dom",
-    `http://127.0.0.1:${server.address().port}/index.html#${encodeURIComponent(JSON.stringify(plan))}`,
-  ];
-  const chromium = process.env.CHROME_PATH ?? "chromium";
-  const { stdout } = await promisify(execFile)(chromium, flags, { timeout: 120_000 });
-  await rm(profile, { recursive: true, force: true, maxRetries: 10 });
-  const vault = stdout.match(/<title>(\{.*?)<\/title>/);
-  assert.ok(vault, `No stone was saved for ${JSON.stringify(plan)}`);
-  return JSON.parse(vault[1]).best.eye;
+  return JSON.parse(vault()).best.eye;
 }
 
 async function expectOneStone(plan) {
-  const stones = await Promise.all(rates.map((rate) => play({ ...plan, rate })));
+  const stones = await Promise.all(rates.map((rate) => runInPage(player, { ...plan, rate })));
   console.log(`At ${rates} frames a second, ${JSON.stringify(plan)} scores ${stones.map((stone) => stone.score)}`);
   for (const stone of stones) assert.deepEqual(stone, stones[0]);
 }
@@ -94,5 +51,3 @@ for (const control of [" ", "ArrowUp", "Enter", "pointer"]) {
   const times = Array.from({ length: 31 }, () => (time += 1 + below(below(3) ? 200 : 6)));
   await expectOneStone({ control, times });
 }
-
-server.close();
