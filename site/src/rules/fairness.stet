@@ -1,7 +1,9 @@
 // What a player can count on from the judge, for any stone and any order.
 import ./judge { line_up }
 import ./lineups {
-  best_total, is_lineup, is_right, is_shown_right, keeps_outer_rings, made_in, ordered_in, total,
+  best_total, is_lineup, is_right, is_shown_right, keeps_outer_rings, made_in,
+  no_plain_line_beats_the_best, no_run_beats_the_best, ordered_in, some_last_line_is_best,
+  starts_best_run, total,
 }
 import ./marks { Line, extra_ring_fine, full_mark, mark }
 import ./order { Order }
@@ -14,12 +16,26 @@ pub proof fn no_lineup_beats_the_judges(made: [Ring], ordered: [Ring], other: [L
   best_is_a_bound(other)
 }
 
+// So no stone is worse off than if rings were only matched one to one.
+pub proof fn joining_never_costs_a_point(made: [Ring], ordered: [Ring]) {
+  claim total(line_up(made, ordered)) >= best_unjoined(made, ordered)
+
+  best_is_at_least_unjoined(made, ordered)
+}
+
 // The extra ring may be anywhere, and of any ice and thickness.
 pub proof fn an_extra_ring_costs_at_most_its_fine(made: [Ring], extra_at: Size, ordered: [Ring]) {
   require extra_at < made.size
-  claim total(line_up(made, ordered)) >= best_total(without(made, extra_at), ordered) - 20
+  claim total(line_up(made, ordered)) >= best_unjoined(without(made, extra_at), ordered) - 20
 
-  best_survives_an_extra(made, extra_at, ordered)
+  // The other rings may be joined too, though not across the gap, where it would be a flaw.
+  claim if has_like_neighbors(made, extra_at) {
+    total(line_up(made, ordered)) >= best_total(without(made, extra_at), ordered) - 20
+  }
+
+  best_is_at_least_unjoined(made, ordered)
+  unjoined_survives_an_extra(made, extra_at, ordered)
+  if has_like_neighbors(made, extra_at) { best_survives_an_extra(made, extra_at, ordered) }
 }
 
 // If a stone is right but for one extra ring, every ordered ring is matched and gets full marks.
@@ -28,7 +44,8 @@ pub proof fn an_extra_ring_spoils_no_other(made: [Ring], extra_at: Size, ordered
   require extra_at < made.size and without(made, extra_at) == ordered
   claim is_flawless_but_for_extras(line_up(made, ordered))
 
-  best_survives_an_extra(made, extra_at, ordered)
+  best_is_at_least_unjoined(made, ordered)
+  unjoined_survives_an_extra(made, extra_at, ordered)
   a_copy_gets_full_marks(ordered)
   only_flawless_lineups_reach_the_limit(line_up(made, ordered))
 }
@@ -86,6 +103,22 @@ pub proof fn a_slip_spoils_only_its_own_ring(made: [Ring], order: Order, at: Siz
   later_rings_are_shown_right(made, order.rings, order.rings.size - at - 1)
 }
 
+// The best total if no pieces could be joined.
+spec fn best_unjoined(made: [Ring], ordered: [Ring]) -> Int {
+  if made.is_empty() or ordered.is_empty() { return -20 * made.size }
+  (inner_made, outer_made) = (made[..made.size - 1], made[made.size - 1])
+  (inner_ordered, outer_ordered) = (ordered[..ordered.size - 1], ordered[ordered.size - 1])
+  unmatched = max(best_unjoined(inner_made, ordered) - 20, best_unjoined(made, inner_ordered))
+  if outer_made.ice != outer_ordered.ice { return unmatched }
+  points = mark(outer_made.thickness, outer_ordered.thickness)
+  max(unmatched, best_unjoined(inner_made, inner_ordered) + points)
+}
+
+// This is true of every ring in a real stone.
+spec fn has_like_neighbors(rings: [Ring], at: Int) -> Bool {
+  if 0 < at < rings.size - 1 { rings[at - 1].ice == rings[at + 1].ice } else { true }
+}
+
 // What the outer rings earn in their own places. One of the wrong ice can only be an extra.
 spec fn outer_marks(made: [Ring], ordered: [Ring], count: Int) -> Int {
   if count <= 0 or made.is_empty() or ordered.is_empty() { return 0 }
@@ -121,18 +154,71 @@ spec fn is_flawless_but_for_extras(lines: [Line]) -> Bool {
 proof fn best_is_a_bound(lines: [Line]) {
   claim total(lines) <= best_total(made_in(lines), ordered_in(lines))
 
-  if lines.size > 0 { best_is_a_bound(lines[..lines.size - 1]) }
+  if lines.size > 0 {
+    (inner, made, ordered) = (lines[..lines.size - 1], made_in(lines), ordered_in(lines))
+    best_is_a_bound(inner)
+    no_plain_line_beats_the_best(made, ordered)
+    if lines[lines.size - 1] is :matched(pair) {
+      prove made == made_in(inner) + pair.run and ordered == ordered_in(inner) + [pair.ordered]
+      prove made[made_in(inner).size..] == pair.run
+      no_run_beats_the_best(made, ordered, made_in(inner).size)
+    }
+  }
 }
 
-proof fn best_survives_an_extra(made: [Ring], at: Size, ordered: [Ring]) {
+proof fn best_is_at_least_unjoined(made: [Ring], ordered: [Ring]) {
+  claim best_total(made, ordered) >= best_unjoined(made, ordered)
+
+  if made.size > 0 and ordered.size > 0 {
+    (inner_made, inner_ordered) = (made[..made.size - 1], ordered[..ordered.size - 1])
+    no_plain_line_beats_the_best(made, ordered)
+    best_is_at_least_unjoined(inner_made, ordered)
+    best_is_at_least_unjoined(made, inner_ordered)
+    best_is_at_least_unjoined(inner_made, inner_ordered)
+  }
+}
+
+proof fn unjoined_survives_an_extra(made: [Ring], at: Size, ordered: [Ring]) {
   require at < made.size
-  claim best_total(made, ordered) >= best_total(without(made, at), ordered) - extra_ring_fine
+  claim best_unjoined(made, ordered) >= best_unjoined(without(made, at), ordered) - extra_ring_fine
 
   if at < made.size - 1 and ordered.size > 0 {
     (inner_made, inner_ordered) = (made[..made.size - 1], ordered[..ordered.size - 1])
+    unjoined_survives_an_extra(inner_made, at, ordered)
+    unjoined_survives_an_extra(made, at, inner_ordered)
+    unjoined_survives_an_extra(inner_made, at, inner_ordered)
+  }
+}
+
+proof fn best_survives_an_extra(made: [Ring], at: Size, ordered: [Ring]) {
+  require at < made.size and has_like_neighbors(made, at)
+  decreases made.size + ordered.size
+
+  spec others = without(made, at)
+  claim best_total(made, ordered) >= best_total(others, ordered) - extra_ring_fine
+
+  no_plain_line_beats_the_best(made, ordered)
+  if at < made.size - 1 and ordered.size > 0 {
+    (inner_made, inner_ordered) = (made[..made.size - 1], ordered[..ordered.size - 1])
+    some_last_line_is_best(others, ordered)
     best_survives_an_extra(inner_made, at, ordered)
     best_survives_an_extra(made, at, inner_ordered)
-    best_survives_an_extra(inner_made, at, inner_ordered)
+    prove without(inner_made, at) == others[..others.size - 1]
+    prove every start in 0..others.size {
+      if starts_best_run(others, ordered, start) {
+        best_total(made, ordered) >= best_total(others, ordered) - extra_ring_fine
+      }
+    } by {
+      prove if start < at {
+        others[start..][at - start - 1].ice == others[start..][at - start].ice
+      }
+
+      prove start >= at
+      prove others[start..] == made[start + 1..]
+      prove others[..start] == without(made[..start + 1], at)
+      best_survives_an_extra(made[..start + 1], at, inner_ordered)
+      no_run_beats_the_best(made, ordered, start + 1)
+    }
   }
 }
 
@@ -143,12 +229,14 @@ proof fn best_gains_each_later_ring(made: [Ring], ordered: [Ring], later: Size) 
   claim best_total(made, ordered) >= earlier + outer_marks(made, ordered, later)
 
   if later > 0 {
+    no_plain_line_beats_the_best(made, ordered)
+    no_plain_line_beats_the_best(made[..made.size - 1], ordered)
     best_gains_each_later_ring(made[..made.size - 1], ordered[..ordered.size - 1], later - 1)
   }
 }
 
 proof fn a_copy_gets_full_marks(rings: [Ring]) {
-  claim best_total(rings, rings) >= full_mark * rings.size
+  claim best_unjoined(rings, rings) >= full_mark * rings.size
 
   if rings.size > 0 { a_copy_gets_full_marks(rings[..rings.size - 1]) }
 }
@@ -160,7 +248,12 @@ spec fn limit(lines: [Line]) -> Int {
 
 proof fn only_flawless_lineups_reach_the_limit(lines: [Line]) {
   claim total(lines) <= limit(lines)
-  claim if total(lines) == limit(lines) { is_flawless_but_for_extras(lines) }
+
+  // A flaw takes two rings more than were ordered.
+  spec spare = made_in(lines).size - ordered_in(lines).size
+  claim if total(lines) == limit(lines) {
+    spare >= if is_flawless_but_for_extras(lines) { 0 } else { 2 }
+  }
 
   if lines.size > 0 {
     only_flawless_lineups_reach_the_limit(lines[..lines.size - 1])

@@ -1,5 +1,8 @@
 // Why the judge's ties keep the rings before a mistake in their places. Nothing here runs.
-import ./lineups { best_total, is_right, is_shown_right }
+import ./lineups {
+  best_total, is_right, is_shown_right, no_plain_line_beats_the_best,
+  outer_rings_cost_at_most_their_fines, starts_best_run,
+}
 import ./marks { Line, Pair }
 import ./rings { Ring, ice_in }
 
@@ -43,11 +46,37 @@ pub proof fn a_missing_ring_keeps_them(lines: [Line], made: [Ring], ordered: [Ri
 }
 
 pub proof fn a_match_keeps_them(lines: [Line], pair: Pair, made: [Ring], ordered: [Ring]) {
-  require made.last() == pair.made and ordered.last() == pair.ordered
-  claim if keeps_inner_rings(lines, made[..made.size - 1], ordered[..ordered.size - 1])
-      and (made.size == ordered.size
-        or right_from_seed(made, ordered) < min(made.size, ordered.size)) {
+  require pair.run.size <= made.size and made[made.size - pair.run.size..] == pair.run
+  require ordered.last() == pair.ordered
+
+  spec start = made.size - pair.run.size
+  claim if keeps_inner_rings(lines, made[..start], ordered[..ordered.size - 1])
+      and is_harmless(made, ordered, start) {
     keeps_inner_rings(lines + [Line.matched(pair)], made, ordered)
+  }
+}
+
+// The run from `start` is a single ring in its own place, or it comes after all of those rings.
+spec fn is_harmless(made: [Ring], ordered: [Ring], start: Int) -> Bool {
+  (start == made.size - 1 and made.size == ordered.size)
+    or right_from_seed(made, ordered) <= min(start, ordered.size - 1)
+}
+
+// It would score more to leave a right ring where it is, and match the run's last piece alone.
+pub proof fn a_best_run_takes_no_inner_ring(made: [Ring], ordered: [Ring], start: Int) {
+  require starts_best_run(made, ordered, start)
+
+  spec count = right_from_seed(made, ordered)
+  claim if made.size == ordered.size or count < min(made.size, ordered.size) {
+    is_harmless(made, ordered, start)
+  }
+
+  (inner_made, inner_ordered) = (made[..made.size - 1], ordered[..ordered.size - 1])
+  best_reaches_its_ceiling(made[..start], inner_ordered)
+  best_reaches_its_ceiling(made[..count], ordered[..count])
+  if count < min(made.size, ordered.size) {
+    no_plain_line_beats_the_best(made, ordered)
+    outer_rings_cost_at_most_their_fines(inner_made, inner_ordered, count, count)
   }
 }
 
@@ -63,6 +92,7 @@ pub proof fn a_harmful_line_never_wins(made: [Ring], ordered: [Ring]) {
     is_extra_best == (count < made.size) and is_missing_best == (count < ordered.size)
   }
 
+  best_reaches_its_ceiling(made, ordered)
   best_reaches_its_ceiling(made[..made.size - 1], ordered)
   best_reaches_its_ceiling(made, ordered[..ordered.size - 1])
 }
@@ -116,5 +146,7 @@ proof fn best_reaches_its_ceiling(made: [Ring], ordered: [Ring]) {
     best_reaches_its_ceiling(made[..made.size - 1], ordered)
     best_reaches_its_ceiling(made, ordered[..ordered.size - 1])
     best_reaches_its_ceiling(made[..made.size - 1], ordered[..ordered.size - 1])
+    lineups.no_run_beats_a_right_ring(made, ordered)
+    no_plain_line_beats_the_best(made, ordered)
   }
 }

@@ -1,5 +1,5 @@
 // What the judge gives for each line of a verdict, and how that adds up to a score.
-import ./lineups { ordered_in, total }
+import ./lineups { gains_by_joining, ordered_in, total }
 import ./rings { Ring, Thickness }
 import ./runs { ice_in_pieces, is_run }
 
@@ -31,15 +31,6 @@ pub fn Pair.pieces(self) -> List<Ring> { @run.filter(ring => ring.ice == @ordere
 pub fn Pair.flaws(self) -> List<Ring> { @run.filter(ring => ring.ice != @ordered.ice) }
 
 pub type Line = matched(Pair) | extra(Ring) | missing(Ring)
-
-// The pieces of a split ring count as one here.
-pub fn Line.made(self) -> Ring? {
-  match self {
-    :matched(pair) => pair.made
-    :extra(ring) => ring
-    :missing(_) => none
-  }
-}
 
 pub fn Line.ordered(self) -> Ring? {
   match self {
@@ -73,8 +64,9 @@ pub proof fn a_nearer_ring_is_never_marked_lower(
 
 pub fn Pair.mark(self) -> Mark { mark(@made.thickness, @ordered.thickness) }
 
-// Pieces are joined only where together they earn a higher mark than any one of them would alone.
 pub fn Pair.is_worth_joining(self) -> Bool {
+  claim result == gains_by_joining(@run, @ordered)
+
   @run.size == 1 or @run.all(ring => {
     ring.ice != @ordered.ice or mark(ring.thickness, @ordered.thickness) < @mark()
   })
@@ -97,6 +89,8 @@ pub proof fn a_run_gets_the_mark_for_its_pieces_less_40_a_flaw(pair: Pair) {
   spec flaw_count = pair.run.count(ring => ring.ice != pair.ordered.ice)
   claim Line.matched(pair).points()
     == mark(pair.made.thickness, pair.ordered.thickness) - 40 * flaw_count
+
+  runs.every_second_ring_is_a_flaw(pair.run, pair.ordered.ice)
 }
 
 // The points for each ordered ring, rounded down.

@@ -1,7 +1,8 @@
 // The most points that each inner part of a stone can earn against each inner part of its order.
-import ./lineups { best_total }
+import ./lineups { best_total, starts_run, total_with_run }
 import ./marks { extra_ring_fine, flaw_fine, mark }
 import ./rings { Ring }
+import ./runs { ice_in_pieces }
 
 // Entry [i][j] is for the first i made rings and the first j ordered ones.
 pub type Totals = List<List<Int>>
@@ -15,12 +16,29 @@ pub spec fn covers(totals: [List<Int>], made: [Ring], ordered: [Ring]) -> Bool {
   totals.size > made.size and every i in 0..=made.size { is_row_for(totals[i], made[..i], ordered) }
 }
 
+pub proof fn covers_inner_parts(
+  totals: [List<Int>],
+  made: [Ring],
+  ordered: [Ring],
+  i: Int,
+  j: Int,
+) {
+  require covers(totals, made, ordered) and 0 <= i <= made.size and 0 <= j <= ordered.size
+  claim covers(totals, made[..i], ordered[..j])
+  claim totals[i][j] == best_total(made[..i], ordered[..j])
+}
+
 pub fn best_totals(made: [Ring], ordered: [Ring]) -> Totals {
   claim covers(result, made, ordered)
 
   // Before any ring is made, every ordered one is missing.
   var totals: Totals = [List.filled(ordered.size + 1, 0)]
-  for i in 0..made.size { totals.push(next_row(totals, made[..i + 1], ordered)) }
+  for i in 0..made.size {
+    invariant totals.size == i + 1 and covers(totals, made[..i], ordered)
+
+    totals.push(next_row(totals, made[..i + 1], ordered))
+  }
+
   totals
 }
 
@@ -28,29 +46,71 @@ fn next_row(above: Totals, made: [Ring], ordered: [Ring]) -> List<Int> {
   proved require made.size > 0 and covers(above, made[..made.size - 1], ordered)
   claim is_row_for(result, made, ordered)
 
-  less_made = above[made.size - 1]
-  var row: List<Int> = [less_made[0] - extra_ring_fine]
+  proof covers_inner_parts(above, made[..made.size - 1], ordered, made.size - 1, 0)
+  var row: List<Int> = [above[made.size - 1][0] - extra_ring_fine]
   for j in 0..ordered.size {
-    var best = max(less_made[j + 1] - extra_ring_fine, row[j])
-    for entry in totals_by_run(above, made, ordered[..j + 1]) {
-      if entry is some(matched) { best = max(best, matched) }
-    }
+    invariant row.size == j + 1 and every k in 0..=j { row[k] == best_total(made, ordered[..k]) }
 
-    row.push(best)
+    row.push(best_total_from(above, made, ordered[..j + 1], row[j]))
   }
 
   row
+}
+
+// `less_ordered` is the best total without the outer ordered ring.
+fn best_total_from(above: Totals, made: [Ring], ordered: [Ring], less_ordered: Int) -> Int {
+  proved require made.size > 0
+    and ordered.size > 0
+    and covers(above, made[..made.size - 1], ordered)
+  proved require less_ordered == best_total(made, ordered[..ordered.size - 1])
+  claim result == best_total(made, ordered)
+
+  proof lineups.some_last_line_is_best(made, ordered)
+  proof lineups.no_plain_line_beats_the_best(made, ordered)
+  proof covers_inner_parts(above, made[..made.size - 1], ordered, made.size - 1, ordered.size)
+  var best = max(above[made.size - 1][ordered.size] - extra_ring_fine, less_ordered)
+  for start, entry in totals_by_run(above, made, ordered) {
+    invariant lineups.best_unmatched(made, ordered) <= best <= best_total(made, ordered)
+    invariant every tried in 0..start {
+      if lineups.starts_best_run(made, ordered, tried) { best == best_total(made, ordered) }
+    }
+
+    matched = entry else continue
+    proof lineups.no_run_beats_the_best(made, ordered, start)
+    best = max(best, matched)
+  }
+
+  best
+}
+
+spec fn is_entry_for(entry: Int?, made: [Ring], ordered: [Ring], start: Int) -> Bool {
+  match entry {
+    some(matched) =>
+      starts_run(made, ordered, start) and matched == total_with_run(made, ordered, start)
+    none => not starts_run(made, ordered, start)
+  }
 }
 
 // Entry `start` is the most points if made[start..] is matched with the outer ordered ring. It's
 // none if those rings aren't a run of that ice.
 pub fn totals_by_run(best: Totals, made: [Ring], ordered: [Ring]) -> List<Int?> {
   proved require made.size > 0 and ordered.size > 0 and covers(best, made[..made.size - 1], ordered)
+  claim result.size == made.size
+  claim every start in 0..made.size { is_entry_for(result[start], made, ordered, start) }
 
   wanted = ordered[ordered.size - 1]
   var totals: List<Int?> = List.filled(made.size, none)
   var thickness = 0, fines = 0
   for start in reverse 0..made.size {
+    invariant totals.size == made.size and every i in 0..start { totals[i] is none }
+    invariant every i in start..made.size { is_entry_for(totals[i], made, ordered, i) }
+    invariant every i in start..made.size {
+      (made[i].ice == wanted.ice) == ((made.size - i) % 2 == 1)
+    }
+
+    invariant thickness == ice_in_pieces(made[start..], wanted.ice)
+    invariant fines == flaw_fine * ((made.size - start) / 2)
+
     is_piece = (made.size - start) % 2 == 1
     if (made[start].ice == wanted.ice) != is_piece { break }
     if is_piece {
