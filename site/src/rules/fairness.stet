@@ -1,13 +1,14 @@
 // What a player can count on from the judge, for any stone and any order.
 import ./judge { line_up }
 import ./lineups {
-  best_total, is_lineup, is_right, is_shown_right, keeps_outer_rings, made_in,
+  best_total, is_lineup, is_right, is_shown_right, joined_mark, keeps_outer_rings, made_in,
   no_plain_line_beats_the_best, no_run_beats_the_best, ordered_in, some_last_line_is_best,
   starts_best_run, total,
 }
-import ./marks { Line, extra_ring_fine, full_mark, mark }
+import ./marks { Line, extra_ring_fine, full_mark, mark, score }
 import ./order { Order }
 import ./rings { Ring, ice_in }
+import ./runs { is_run }
 
 pub proof fn no_lineup_beats_the_judges(made: [Ring], ordered: [Ring], other: [Line]) {
   require is_lineup(other, made, ordered)
@@ -19,8 +20,27 @@ pub proof fn no_lineup_beats_the_judges(made: [Ring], ordered: [Ring], other: [L
 // So no stone is worse off than if rings were only matched one to one.
 pub proof fn joining_never_costs_a_point(made: [Ring], ordered: [Ring]) {
   claim total(line_up(made, ordered)) >= best_unjoined(made, ordered)
+  claim if ordered.size > 0 {
+    score(line_up(made, ordered)) >= best_unjoined(made, ordered) / ordered.size
+  }
 
   best_is_at_least_unjoined(made, ordered)
+}
+
+// The ice on both sides of a slip counts. If the ordered ring `at` grew as a run of `length` rings,
+// and the rest are right, the stone loses at most its flaws' fines and what the pieces' sum is out
+// by.
+pub proof fn a_split_ring_counts_in_full(made: [Ring], ordered: [Ring], at: Size, length: Size) {
+  require at < ordered.size and made.size == ordered.size - 1 + length
+  require is_run(made[at..at + length], ordered[at].ice)
+  require are_right(made[..at], ordered[..at]) and are_right(made[at + length..], ordered[at + 1..])
+
+  spec earned = joined_mark(made[at..at + length], ordered[at]) - 40 * (length / 2)
+  claim total(line_up(made, ordered)) >= 100 * (ordered.size - 1) + earned
+
+  right_rings_add_100_each(made[..at], ordered[..at], at)
+  no_run_beats_the_best(made[..at + length], ordered[..at + 1], at)
+  right_rings_add_100_each(made, ordered, ordered.size - at - 1)
 }
 
 // The extra ring may be anywhere, and of any ice and thickness.
@@ -87,15 +107,15 @@ pub proof fn earlier_rings_are_shown_right(made: [Ring], order: Order, earlier: 
 }
 
 // This is the extra ring that a player can really make. It takes its ice out of the ordered ring
-// `at`, and so leaves some `pieces` in that ring's place: three, if it's one slip in the middle.
-pub proof fn a_slip_spoils_only_its_own_ring(made: [Ring], order: Order, at: Size, pieces: Size) {
+// `at`, and so leaves `length` rings in its place: three, if it's one slip in the middle.
+pub proof fn a_slip_spoils_only_its_own_ring(made: [Ring], order: Order, at: Size, length: Size) {
   require ice_in(made) == ice_in(order.rings)
-  require at < order.rings.size and made.size == order.rings.size - 1 + pieces
+  require at < order.rings.size and made.size == order.rings.size - 1 + length
   require are_right(made[..at], order.rings[..at])
-  require are_right(made[at + pieces..], order.rings[at + 1..])
+  require are_right(made[at + length..], order.rings[at + 1..])
   claim if line_up(made, order.rings) returns lines {
     starts_by_showing(lines, made[..at], order.rings[..at])
-      and ends_by_showing(lines, made[at + pieces..], order.rings[at + 1..])
+      and ends_by_showing(lines, made[at + length..], order.rings[at + 1..])
   }
 
   // The slip's two sides are settled separately.
@@ -232,6 +252,19 @@ proof fn best_gains_each_later_ring(made: [Ring], ordered: [Ring], later: Size) 
     no_plain_line_beats_the_best(made, ordered)
     no_plain_line_beats_the_best(made[..made.size - 1], ordered)
     best_gains_each_later_ring(made[..made.size - 1], ordered[..ordered.size - 1], later - 1)
+  }
+}
+
+proof fn right_rings_add_100_each(made: [Ring], ordered: [Ring], later: Int) {
+  require 0 <= later <= min(made.size, ordered.size)
+  require are_right(made[made.size - later..], ordered[ordered.size - later..])
+
+  spec earlier = best_total(made[..made.size - later], ordered[..ordered.size - later])
+  claim best_total(made, ordered) == earlier + 100 * later
+
+  if later > 0 {
+    lineups.matching_a_right_outer_ring_loses_nothing(made, ordered)
+    right_rings_add_100_each(made[..made.size - 1], ordered[..ordered.size - 1], later - 1)
   }
 }
 
