@@ -131,6 +131,12 @@ test "on a tie, pieces are joined just where that keeps rings in their places" {
     == "4600 in 2 for 57, 50, 84, 68: 219 scores 54"
 }
 
+test "a tie doesn't join a ring away from its place, even under a rim of the wrong ice" {
+  // The two clear rings would earn 87 as the Monocle's first, less 40 for the flaw.
+  lines = line_up(alternating(:cloudy, [4200, 3100, 4800, 3400]), orders[3].rings)
+  expect lines.map(line => line.points()) == [-20, 7, 0, 40, 0]
+}
+
 // This is none if the rings may not be matched with `wanted`.
 fn points_as_one(run: [Ring], wanted: Ring) -> Int? {
   if run.first()?.ice != wanted.ice or run.last()?.ice != wanted.ice { return none }
