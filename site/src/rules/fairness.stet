@@ -1,9 +1,9 @@
 // What a player can count on from the judge, for any stone and any order.
 import ./judge { line_up }
 import ./lineups {
-  best_total, is_lineup, is_right, is_shown_right, joined_mark, keeps_outer_rings, made_in,
-  no_plain_line_beats_the_best, no_run_beats_the_best, ordered_in, some_last_line_is_best,
-  starts_best_run, total,
+  best_is_at_least_unjoined, best_total, best_unjoined, is_lineup, is_right, is_shown_right,
+  joined_mark, keeps_outer_rings, made_in, no_plain_line_beats_the_best, no_run_beats_the_best,
+  ordered_in, some_last_line_is_best, starts_best_run, total,
 }
 import ./marks { Line, extra_ring_fine, full_mark, mark, score }
 import ./order { Order }
@@ -123,17 +123,6 @@ pub proof fn a_slip_spoils_only_its_own_ring(made: [Ring], order: Order, at: Siz
   later_rings_are_shown_right(made, order.rings, order.rings.size - at - 1)
 }
 
-// The best total if no pieces could be joined.
-spec fn best_unjoined(made: [Ring], ordered: [Ring]) -> Int {
-  if made.is_empty() or ordered.is_empty() { return -20 * made.size }
-  (inner_made, outer_made) = (made[..made.size - 1], made[made.size - 1])
-  (inner_ordered, outer_ordered) = (ordered[..ordered.size - 1], ordered[ordered.size - 1])
-  unmatched = max(best_unjoined(inner_made, ordered) - 20, best_unjoined(made, inner_ordered))
-  if outer_made.ice != outer_ordered.ice { return unmatched }
-  points = mark(outer_made.thickness, outer_ordered.thickness)
-  max(unmatched, best_unjoined(inner_made, inner_ordered) + points)
-}
-
 // This is true of every ring in a real stone.
 spec fn has_like_neighbors(rings: [Ring], at: Int) -> Bool {
   if 0 < at < rings.size - 1 { rings[at - 1].ice == rings[at + 1].ice } else { true }
@@ -183,18 +172,6 @@ proof fn best_is_a_bound(lines: [Line]) {
       prove made[made_in(inner).size..] == pair.run
       no_run_beats_the_best(made, ordered, made_in(inner).size)
     }
-  }
-}
-
-proof fn best_is_at_least_unjoined(made: [Ring], ordered: [Ring]) {
-  claim best_total(made, ordered) >= best_unjoined(made, ordered)
-
-  if made.size > 0 and ordered.size > 0 {
-    (inner_made, inner_ordered) = (made[..made.size - 1], ordered[..ordered.size - 1])
-    no_plain_line_beats_the_best(made, ordered)
-    best_is_at_least_unjoined(inner_made, ordered)
-    best_is_at_least_unjoined(made, inner_ordered)
-    best_is_at_least_unjoined(inner_made, inner_ordered)
   }
 }
 

@@ -1,8 +1,8 @@
 // The judge lines up made rings with ordered rings, much as a diff lines up two files.
 import ./inner_rings { has_bold_rings, keeps_inner_rings, right_from_seed }
 import ./lineups {
-  best_total, gains_by_joining, is_lineup, joins_only_for_gain, keeps_outer_rings, made_in,
-  matching_a_right_outer_ring_loses_nothing, ordered_in, starts_best_run, total,
+  best_total, best_unjoined, gains_by_joining, is_lineup, joins_only_for_gain, keeps_outer_rings,
+  made_in, matching_a_right_outer_ring_loses_nothing, ordered_in, starts_best_run, total,
 }
 import ./marks { Line, Pair, extra_ring_fine, full_mark, mark }
 import ./rings { Ring, ice_in }
@@ -134,6 +134,11 @@ fn earns_full_mark(ring: Ring, wanted: Ring) -> Bool {
 fn from_seed(made: [Ring], ordered: [Ring], best: Totals) -> List<Line> {
   proved require covers(best, made, ordered)
   claim is_best_from_seed(result, made, ordered)
+  claim if best_unjoined(made, ordered) == best_total(made, ordered) {
+    every line in result {
+      if line is :matched(pair) { pair.run.size == 1 }
+    }
+  }
 
   (i, j) = (made.size, ordered.size)
   proof inner_rings.nothing_to_keep([], [], [])

@@ -99,6 +99,17 @@ pub spec fn joins_only_for_gain(lines: [Line]) -> Bool {
   }
 }
 
+// The best total if no pieces could be joined.
+pub spec fn best_unjoined(made: [Ring], ordered: [Ring]) -> Int {
+  if made.is_empty() or ordered.is_empty() { return -20 * made.size }
+  (inner_made, outer_made) = (made[..made.size - 1], made[made.size - 1])
+  (inner_ordered, outer_ordered) = (ordered[..ordered.size - 1], ordered[ordered.size - 1])
+  unmatched = max(best_unjoined(inner_made, ordered) - 20, best_unjoined(made, inner_ordered))
+  if outer_made.ice != outer_ordered.ice { return unmatched }
+  points = mark(outer_made.thickness, outer_ordered.thickness)
+  max(unmatched, best_unjoined(inner_made, inner_ordered) + points)
+}
+
 pub spec fn best_unmatched(made: [Ring], ordered: [Ring]) -> Int {
   require made.size > 0 and ordered.size > 0
 
@@ -279,5 +290,17 @@ pub proof fn the_shortest_best_run_gains_by_joining(made: [Ring], ordered: [Ring
         outer_rings_cost_at_most_their_fines(made[..made.size - 1], ordered, i + 1, ordered.size)
       }
     }
+  }
+}
+
+pub proof fn best_is_at_least_unjoined(made: [Ring], ordered: [Ring]) {
+  claim best_total(made, ordered) >= best_unjoined(made, ordered)
+
+  if made.size > 0 and ordered.size > 0 {
+    (inner_made, inner_ordered) = (made[..made.size - 1], ordered[..ordered.size - 1])
+    no_plain_line_beats_the_best(made, ordered)
+    best_is_at_least_unjoined(inner_made, ordered)
+    best_is_at_least_unjoined(made, inner_ordered)
+    best_is_at_least_unjoined(inner_made, inner_ordered)
   }
 }
