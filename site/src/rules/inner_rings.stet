@@ -1,6 +1,6 @@
 // Why the judge's ties keep the rings before a mistake in their places. Nothing here runs.
 import ./lineups {
-  best_total, is_right, is_shown_right, no_plain_line_beats_the_best,
+  best_total, best_unjoined, is_right, is_shown_right, no_plain_line_beats_the_best,
   outer_rings_cost_at_most_their_fines, starts_best_run,
 }
 import ./marks { Line, Pair }
@@ -92,6 +92,15 @@ pub proof fn a_harmful_line_never_wins(made: [Ring], ordered: [Ring]) {
     is_extra_best == (count < made.size) and is_missing_best == (count < ordered.size)
   }
 
+  // The harmless line needs no joining before it.
+  claim if count == ordered.size and count < made.size {
+    best_unjoined(made[..made.size - 1], ordered) - 20 == best_total(made, ordered)
+  }
+
+  claim if count == made.size and count < ordered.size {
+    best_unjoined(made, ordered[..ordered.size - 1]) == best_total(made, ordered)
+  }
+
   best_reaches_its_ceiling(made, ordered)
   best_reaches_its_ceiling(made[..made.size - 1], ordered)
   best_reaches_its_ceiling(made, ordered[..ordered.size - 1])
@@ -140,8 +149,11 @@ proof fn best_reaches_its_ceiling(made: [Ring], ordered: [Ring]) {
   spec pairs = min(made.size, ordered.size)
   spec ceiling = 100 * pairs - 20 * (made.size - pairs)
   claim best_total(made, ordered) <= ceiling
-  claim if right_from_seed(made, ordered) == pairs { best_total(made, ordered) == ceiling }
+  claim if right_from_seed(made, ordered) == pairs {
+    best_total(made, ordered) == ceiling and best_unjoined(made, ordered) == ceiling
+  }
 
+  lineups.best_is_at_least_unjoined(made, ordered)
   if made.size > 0 and ordered.size > 0 {
     best_reaches_its_ceiling(made[..made.size - 1], ordered)
     best_reaches_its_ceiling(made, ordered[..ordered.size - 1])

@@ -102,7 +102,7 @@ fn start_in_place(made: [Ring], ordered: [Ring], best: Totals) -> Int? {
       }
     }
 
-    if matched != best[made.size][ordered.size] { continue }
+    if matched != best[made.size][ordered.size].points { continue }
     overlaps = radius(made[..start]) < outer_edge and inner_edge < radius(made)
     if not overlaps or not Pair(made[start..], ordered[ordered.size - 1]).is_worth_joining() {
       continue
@@ -130,7 +130,7 @@ fn earns_full_mark(ring: Ring, wanted: Ring) -> Bool {
   ring.ice == wanted.ice and mark(ring.thickness, wanted.thickness) == full_mark
 }
 
-// On a tie, this matches rings as near to the seed as they can be.
+// On a tie, this joins nothing if it can, and matches rings as near to the seed as they can be.
 fn from_seed(made: [Ring], ordered: [Ring], best: Totals) -> List<Line> {
   proved require covers(best, made, ordered)
   claim is_best_from_seed(result, made, ordered)
@@ -145,15 +145,16 @@ fn from_seed(made: [Ring], ordered: [Ring], best: Totals) -> List<Line> {
   if i == 0 and j == 0 { return [] }
   proof totals.covers_inner_parts(best, made, ordered, i, j)
   proof if i > 0 and j > 0 { inner_rings.a_harmful_line_never_wins(made, ordered) }
+  proof if i > 0 and j > 0 { lineups.an_unjoined_best_is_best_within(made, ordered) }
   proof if i > 0 { totals.covers_inner_parts(best, made, ordered, i - 1, j) }
-  if i > 0 and best[i - 1][j] - extra_ring_fine == best[i][j] {
+  if i > 0 and best[i][j].follows(best[i - 1][j], -extra_ring_fine) {
     inner = from_seed(made[..i - 1], ordered, best)
     proof inner_rings.an_extra_keeps_them(inner, made, ordered)
     return followed_by(inner, :extra(made[i - 1]))
   }
 
   proof totals.covers_inner_parts(best, made, ordered, i, j - 1)
-  if best[i][j - 1] == best[i][j] {
+  if best[i][j].follows(best[i][j - 1], 0) {
     inner = from_seed(made, ordered[..j - 1], best)
     proof inner_rings.a_missing_ring_keeps_them(inner, made, ordered)
     return followed_by(inner, :missing(ordered[j - 1]))
@@ -164,18 +165,20 @@ fn from_seed(made: [Ring], ordered: [Ring], best: Totals) -> List<Line> {
   ended_by_run(from_seed(made[..start], ordered[..j - 1], best), made, ordered, start)
 }
 
-// Returns where that run begins. It's for when every best lineup ends with a match.
+// Returns where that run begins. It's for when the lineup has to end with a match.
 fn shortest_best_run(made: [Ring], ordered: [Ring], best: Totals) -> Int {
   proved require made.size > 0 and ordered.size > 0 and covers(best, made, ordered)
   proved require lineups.best_unmatched(made, ordered) != best_total(made, ordered)
+    or starts_best_run(made, ordered, made.size - 1)
   claim starts_best_run(made, ordered, result)
+  claim every shorter in result + 1..made.size { not starts_best_run(made, ordered, shorter) }
   claim gains_by_joining(made[result..], ordered[ordered.size - 1])
 
   proof totals.covers_inner_parts(best, made, ordered, made.size, ordered.size)
   proof totals.covers_inner_parts(best, made, ordered, made.size - 1, ordered.size)
   proof lineups.some_last_line_is_best(made, ordered)
   proof lineups.no_plain_line_beats_the_best(made, ordered)
-  most = best[made.size][ordered.size]
+  most = best[made.size][ordered.size].points
   found = totals_by_run(best, made, ordered).find_last_where(matched => matched == most)
 
   // So the panic below is never reached.

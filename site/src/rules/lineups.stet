@@ -266,8 +266,10 @@ proof fn a_made_ring_adds_at_most_100(made: [Ring], ordered: [Ring]) {
 // that's as good.
 pub proof fn the_shortest_best_run_gains_by_joining(made: [Ring], ordered: [Ring], start: Int) {
   require starts_best_run(made, ordered, start)
-  require start == made.size - 1 or not starts_best_run(made, ordered, made.size - 1)
-  require best_total(made[..made.size - 1], ordered) - 20 != best_total(made, ordered)
+  require if start < made.size - 1 {
+    not starts_best_run(made, ordered, made.size - 1)
+      and best_total(made[..made.size - 1], ordered) - 20 != best_total(made, ordered)
+  }
 
   spec wanted = ordered[ordered.size - 1]
   claim gains_by_joining(made[start..], wanted)
@@ -303,4 +305,26 @@ pub proof fn best_is_at_least_unjoined(made: [Ring], ordered: [Ring]) {
     best_is_at_least_unjoined(made, inner_ordered)
     best_is_at_least_unjoined(inner_made, inner_ordered)
   }
+}
+
+// If a best lineup joins nothing, what comes before its last line is a best lineup too.
+pub proof fn an_unjoined_best_is_best_within(made: [Ring], ordered: [Ring]) {
+  require made.size > 0 and ordered.size > 0
+
+  spec inner_made = made[..made.size - 1]
+  spec inner_ordered = ordered[..ordered.size - 1]
+  spec best = best_total(made, ordered)
+  claim if best_unjoined(inner_made, ordered) - 20 == best {
+    best_unjoined(inner_made, ordered) == best_total(inner_made, ordered)
+  } else if best_unjoined(made, inner_ordered) == best {
+    best_unjoined(made, inner_ordered) == best_total(made, inner_ordered)
+  } else if best_unjoined(made, ordered) == best {
+    starts_best_run(made, ordered, made.size - 1)
+      and best_unjoined(inner_made, inner_ordered) == best_total(inner_made, inner_ordered)
+  }
+
+  no_plain_line_beats_the_best(made, ordered)
+  best_is_at_least_unjoined(inner_made, ordered)
+  best_is_at_least_unjoined(made, inner_ordered)
+  best_is_at_least_unjoined(inner_made, inner_ordered)
 }

@@ -1,23 +1,37 @@
 // The most points that each inner part of a stone can earn against each inner part of its order.
-import ./lineups { best_total, starts_run, total_with_run }
+import ./lineups { best_total, best_unjoined, starts_run, total_with_run }
 import ./marks { extra_ring_fine, flaw_fine, mark }
 import ./rings { Ring }
 import ./runs { ice_in_pieces }
 
-// Entry [i][j] is for the first i made rings and the first j ordered ones.
-pub type Totals = List<List<Int>>
+// `unjoined` is the most points without joining any pieces, which settles some ties.
+pub data Most { points: Int, unjoined: Int }
 
-spec fn is_row_for(row: [Int], made: [Ring], ordered: [Ring]) -> Bool {
-  row.size > ordered.size
-    and every j in 0..=ordered.size { row[j] == best_total(made, ordered[..j]) }
+// Whether a line worth `gain` leads here from `inner`. If the most points need no joining, it has
+// to do so without any.
+pub fn Most.follows(self, inner: Most, gain: Int) -> Bool {
+  earlier = if @unjoined == @points { inner.unjoined } else { inner.points }
+  earlier + gain == @points
 }
 
-pub spec fn covers(totals: [List<Int>], made: [Ring], ordered: [Ring]) -> Bool {
+spec fn is_most_for(most: Most, made: [Ring], ordered: [Ring]) -> Bool {
+  most.points == best_total(made, ordered) and most.unjoined == best_unjoined(made, ordered)
+}
+
+// Entry [i][j] is for the first i made rings and the first j ordered ones.
+pub type Totals = List<List<Most>>
+
+spec fn is_row_for(row: [Most], made: [Ring], ordered: [Ring]) -> Bool {
+  row.size > ordered.size
+    and every j in 0..=ordered.size { is_most_for(row[j], made, ordered[..j]) }
+}
+
+pub spec fn covers(totals: [List<Most>], made: [Ring], ordered: [Ring]) -> Bool {
   totals.size > made.size and every i in 0..=made.size { is_row_for(totals[i], made[..i], ordered) }
 }
 
 pub proof fn covers_inner_parts(
-  totals: [List<Int>],
+  totals: [List<Most>],
   made: [Ring],
   ordered: [Ring],
   i: Int,
@@ -25,14 +39,14 @@ pub proof fn covers_inner_parts(
 ) {
   require covers(totals, made, ordered) and 0 <= i <= made.size and 0 <= j <= ordered.size
   claim covers(totals, made[..i], ordered[..j])
-  claim totals[i][j] == best_total(made[..i], ordered[..j])
+  claim is_most_for(totals[i][j], made[..i], ordered[..j])
 }
 
 pub fn best_totals(made: [Ring], ordered: [Ring]) -> Totals {
   claim covers(result, made, ordered)
 
   // Before any ring is made, every ordered one is missing.
-  var totals: Totals = [List.filled(ordered.size + 1, 0)]
+  var totals: Totals = [List.filled(ordered.size + 1, Most { points: 0, unjoined: 0 })]
   for i in 0..made.size {
     invariant totals.size == i + 1 and covers(totals, made[..i], ordered)
 
@@ -42,16 +56,25 @@ pub fn best_totals(made: [Ring], ordered: [Ring]) -> Totals {
   totals
 }
 
-fn next_row(above: Totals, made: [Ring], ordered: [Ring]) -> List<Int> {
+fn next_row(above: Totals, made: [Ring], ordered: [Ring]) -> List<Most> {
   proved require made.size > 0 and covers(above, made[..made.size - 1], ordered)
   claim is_row_for(result, made, ordered)
 
-  proof covers_inner_parts(above, made[..made.size - 1], ordered, made.size - 1, 0)
-  var row: List<Int> = [above[made.size - 1][0] - extra_ring_fine]
-  for j in 0..ordered.size {
-    invariant row.size == j + 1 and every k in 0..=j { row[k] == best_total(made, ordered[..k]) }
+  (ring, less_made) = (made[made.size - 1], above[made.size - 1])
+  all_extra = -extra_ring_fine * made.size
+  var row: List<Most> = [Most { points: all_extra, unjoined: all_extra }]
+  for j, wanted in ordered {
+    invariant row.size == j + 1 and every k in 0..=j { is_most_for(row[k], made, ordered[..k]) }
 
-    row.push(best_total_from(above, made, ordered[..j + 1], row[j]))
+    proof covers_inner_parts(above, made[..made.size - 1], ordered, made.size - 1, j)
+    proof covers_inner_parts(above, made[..made.size - 1], ordered, made.size - 1, j + 1)
+    var unjoined = max(less_made[j + 1].unjoined - extra_ring_fine, row[j].unjoined)
+    if ring.ice == wanted.ice {
+      unjoined = max(unjoined, less_made[j].unjoined + mark(ring.thickness, wanted.thickness))
+    }
+
+    points = best_total_from(above, made, ordered[..j + 1], row[j].points)
+    row.push(Most { points, unjoined })
   }
 
   row
@@ -68,7 +91,7 @@ fn best_total_from(above: Totals, made: [Ring], ordered: [Ring], less_ordered: I
   proof lineups.some_last_line_is_best(made, ordered)
   proof lineups.no_plain_line_beats_the_best(made, ordered)
   proof covers_inner_parts(above, made[..made.size - 1], ordered, made.size - 1, ordered.size)
-  var best = max(above[made.size - 1][ordered.size] - extra_ring_fine, less_ordered)
+  var best = max(above[made.size - 1][ordered.size].points - extra_ring_fine, less_ordered)
   for start, entry in totals_by_run(above, made, ordered) {
     invariant lineups.best_unmatched(made, ordered) <= best <= best_total(made, ordered)
     invariant every tried in 0..start {
@@ -115,7 +138,8 @@ pub fn totals_by_run(best: Totals, made: [Ring], ordered: [Ring]) -> List<Int?> 
     if (made[start].ice == wanted.ice) != is_piece { break }
     if is_piece {
       thickness += made[start].thickness
-      totals[start] = best[start][ordered.size - 1] + mark(thickness, wanted.thickness) - fines
+      totals[start] =
+        best[start][ordered.size - 1].points + mark(thickness, wanted.thickness) - fines
     } else {
       fines += flaw_fine
     }
