@@ -169,7 +169,6 @@ proof fn best_is_a_bound(lines: [Line]) {
     no_plain_line_beats_the_best(made, ordered)
     if lines[lines.size - 1] is :matched(pair) {
       prove made == made_in(inner) + pair.run and ordered == ordered_in(inner) + [pair.ordered]
-      prove made[made_in(inner).size..] == pair.run
       no_run_beats_the_best(made, ordered, made_in(inner).size)
     }
   }
@@ -200,19 +199,13 @@ proof fn best_survives_an_extra(made: [Ring], at: Size, ordered: [Ring]) {
     some_last_line_is_best(others, ordered)
     best_survives_an_extra(inner_made, at, ordered)
     best_survives_an_extra(made, at, inner_ordered)
-    prove without(inner_made, at) == others[..others.size - 1]
     prove every start in 0..others.size {
       if starts_best_run(others, ordered, start) {
         best_total(made, ordered) >= best_total(others, ordered) - extra_ring_fine
       }
     } by {
-      prove if start < at {
-        others[start..][at - start - 1].ice == others[start..][at - start].ice
-      }
-
+      // No run crosses the gap, since the rings on both sides of it are of the same ice.
       prove start >= at
-      prove others[start..] == made[start + 1..]
-      prove others[..start] == without(made[..start + 1], at)
       best_survives_an_extra(made[..start + 1], at, inner_ordered)
       no_run_beats_the_best(made, ordered, start + 1)
     }

@@ -25,11 +25,6 @@ pub spec fn keeps_inner_rings(lines: [Line], made: [Ring], ordered: [Ring]) -> B
     and every i in 0..count { is_shown_right(lines[i], made[i], ordered[i]) }
 }
 
-pub proof fn nothing_to_keep(lines: [Line], made: [Ring], ordered: [Ring]) {
-  require (made.is_empty() or ordered.is_empty()) and lines.size == made.size + ordered.size
-  claim keeps_inner_rings(lines, made, ordered)
-}
-
 // A last line does no harm unless it takes one of those rings from its own ordered ring.
 pub proof fn an_extra_keeps_them(lines: [Line], made: [Ring], ordered: [Ring]) {
   require made.size > 0 and keeps_inner_rings(lines, made[..made.size - 1], ordered)
@@ -75,7 +70,6 @@ pub proof fn a_best_run_takes_no_inner_ring(made: [Ring], ordered: [Ring], start
   best_reaches_its_ceiling(made[..start], inner_ordered)
   best_reaches_its_ceiling(made[..count], ordered[..count])
   if count < min(made.size, ordered.size) {
-    no_plain_line_beats_the_best(made, ordered)
     outer_rings_cost_at_most_their_fines(inner_made, inner_ordered, count, count)
   }
 }
@@ -101,7 +95,6 @@ pub proof fn a_harmful_line_never_wins(made: [Ring], ordered: [Ring]) {
     best_unjoined(made, ordered[..ordered.size - 1]) == best_total(made, ordered)
   }
 
-  best_reaches_its_ceiling(made, ordered)
   best_reaches_its_ceiling(made[..made.size - 1], ordered)
   best_reaches_its_ceiling(made, ordered[..ordered.size - 1])
 }
@@ -159,6 +152,5 @@ proof fn best_reaches_its_ceiling(made: [Ring], ordered: [Ring]) {
     best_reaches_its_ceiling(made, ordered[..ordered.size - 1])
     best_reaches_its_ceiling(made[..made.size - 1], ordered[..ordered.size - 1])
     lineups.no_run_beats_a_right_ring(made, ordered)
-    no_plain_line_beats_the_best(made, ordered)
   }
 }

@@ -75,7 +75,6 @@ fn by_place(made: [Ring], ordered: [Ring], best: Totals) -> List<Line> {
   claim keeps_deserved_places(result, made, ordered)
 
   start = start_in_place(made, ordered, best) else return from_seed(made, ordered, best)
-  proof totals.covers_inner_parts(best, made, ordered, start, ordered.size - 1)
   inner = by_place(made[..start], ordered[..ordered.size - 1], best)
   ended_by_run(inner, made, ordered, start)
 }
@@ -91,7 +90,6 @@ fn start_in_place(made: [Ring], ordered: [Ring], best: Totals) -> Int? {
 
   if not has_mistake(made, ordered) { return none }
   proof totals.covers_inner_parts(best, made, ordered, made.size, ordered.size)
-  proof totals.covers_inner_parts(best, made, ordered, made.size - 1, ordered.size)
   (inner_edge, outer_edge) = (radius(ordered[..ordered.size - 1]), radius(ordered))
   var found: Int? = none
   for start, matched in reverse totals_by_run(best, made, ordered) {
@@ -141,7 +139,6 @@ fn from_seed(made: [Ring], ordered: [Ring], best: Totals) -> List<Line> {
   }
 
   (i, j) = (made.size, ordered.size)
-  proof inner_rings.nothing_to_keep([], [], [])
   if i == 0 and j == 0 { return [] }
   proof totals.covers_inner_parts(best, made, ordered, i, j)
   proof if i > 0 and j > 0 { inner_rings.a_harmful_line_never_wins(made, ordered) }
@@ -161,7 +158,6 @@ fn from_seed(made: [Ring], ordered: [Ring], best: Totals) -> List<Line> {
   }
 
   start = shortest_best_run(made, ordered, best)
-  proof totals.covers_inner_parts(best, made, ordered, start, j - 1)
   ended_by_run(from_seed(made[..start], ordered[..j - 1], best), made, ordered, start)
 }
 
@@ -174,8 +170,6 @@ fn shortest_best_run(made: [Ring], ordered: [Ring], best: Totals) -> Int {
   claim every shorter in result + 1..made.size { not starts_best_run(made, ordered, shorter) }
   claim gains_by_joining(made[result..], ordered[ordered.size - 1])
 
-  proof totals.covers_inner_parts(best, made, ordered, made.size, ordered.size)
-  proof totals.covers_inner_parts(best, made, ordered, made.size - 1, ordered.size)
   proof lineups.some_last_line_is_best(made, ordered)
   proof lineups.no_plain_line_beats_the_best(made, ordered)
   most = best[made.size][ordered.size].points

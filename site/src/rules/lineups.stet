@@ -130,8 +130,6 @@ pub proof fn some_last_line_is_best(made: [Ring], ordered: [Ring]) {
 pub proof fn no_run_beats_the_best(made: [Ring], ordered: [Ring], start: Int) {
   require starts_run(made, ordered, start)
   claim total_with_run(made, ordered, start) <= best_total(made, ordered)
-
-  trying_finds_the_best(made, ordered, made.size)
 }
 
 // A last line that's an extra ring, a missing ring or a match of one ring can always be added.
@@ -145,12 +143,7 @@ pub proof fn no_plain_line_beats_the_best(made: [Ring], ordered: [Ring]) {
       <= best
   }
 
-  if made.size > 0 and ordered.size > 0 {
-    trying_finds_the_best(made, ordered, made.size)
-    if made[made.size - 1].ice == ordered[ordered.size - 1].ice {
-      no_run_beats_the_best(made, ordered, made.size - 1)
-    }
-  }
+  if made.size > 0 and ordered.size > 0 { trying_finds_the_best(made, ordered, made.size) }
 }
 
 proof fn trying_finds_the_best(made: [Ring], ordered: [Ring], count: Int) {
@@ -213,7 +206,6 @@ pub proof fn matching_a_right_outer_ring_loses_nothing(made: [Ring], ordered: [R
     == best_total(made[..made.size - 1], ordered[..ordered.size - 1]) + 100
 
   (inner_made, inner_ordered) = (made[..made.size - 1], ordered[..ordered.size - 1])
-  no_plain_line_beats_the_best(made, ordered)
   an_ordered_ring_adds_at_most_120(inner_made, ordered)
   a_made_ring_adds_at_most_100(made, inner_ordered)
   no_run_beats_a_right_ring(made, ordered)
@@ -325,6 +317,4 @@ pub proof fn an_unjoined_best_is_best_within(made: [Ring], ordered: [Ring]) {
 
   no_plain_line_beats_the_best(made, ordered)
   best_is_at_least_unjoined(inner_made, ordered)
-  best_is_at_least_unjoined(made, inner_ordered)
-  best_is_at_least_unjoined(inner_made, inner_ordered)
 }

@@ -21,6 +21,4 @@ pub proof fn every_second_ring_is_a_flaw(run: [Ring], ice: Ice) {
 pub proof fn any_stretch_between_pieces_is_a_run(rings: [Ring], ice: Ice) {
   require rings.size > 0 and every i in 1..rings.size { rings[i - 1].ice != rings[i].ice }
   claim is_run(rings, ice) == (rings[0].ice == ice and rings[rings.size - 1].ice == ice)
-
-  prove every i in 0..rings.size { (rings[i].ice == rings[0].ice) == (i % 2 == 0) }
 }

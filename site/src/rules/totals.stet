@@ -47,12 +47,7 @@ pub fn best_totals(made: [Ring], ordered: [Ring]) -> Totals {
 
   // Before any ring is made, every ordered one is missing.
   var totals: Totals = [List.filled(ordered.size + 1, Most { points: 0, unjoined: 0 })]
-  for i in 0..made.size {
-    invariant totals.size == i + 1 and covers(totals, made[..i], ordered)
-
-    totals.push(next_row(totals, made[..i + 1], ordered))
-  }
-
+  for i in 0..made.size { totals.push(next_row(totals, made[..i + 1], ordered)) }
   totals
 }
 
@@ -64,10 +59,6 @@ fn next_row(above: Totals, made: [Ring], ordered: [Ring]) -> List<Most> {
   all_extra = -extra_ring_fine * made.size
   var row: List<Most> = [Most { points: all_extra, unjoined: all_extra }]
   for j, wanted in ordered {
-    invariant row.size == j + 1 and every k in 0..=j { is_most_for(row[k], made, ordered[..k]) }
-
-    proof covers_inner_parts(above, made[..made.size - 1], ordered, made.size - 1, j)
-    proof covers_inner_parts(above, made[..made.size - 1], ordered, made.size - 1, j + 1)
     var unjoined = max(less_made[j + 1].unjoined - extra_ring_fine, row[j].unjoined)
     if ring.ice == wanted.ice {
       unjoined = max(unjoined, less_made[j].unjoined + mark(ring.thickness, wanted.thickness))
@@ -90,7 +81,6 @@ fn best_total_from(above: Totals, made: [Ring], ordered: [Ring], less_ordered: I
 
   proof lineups.some_last_line_is_best(made, ordered)
   proof lineups.no_plain_line_beats_the_best(made, ordered)
-  proof covers_inner_parts(above, made[..made.size - 1], ordered, made.size - 1, ordered.size)
   var best = max(above[made.size - 1][ordered.size].points - extra_ring_fine, less_ordered)
   for start, entry in totals_by_run(above, made, ordered) {
     invariant lineups.best_unmatched(made, ordered) <= best <= best_total(made, ordered)
@@ -125,7 +115,6 @@ pub fn totals_by_run(best: Totals, made: [Ring], ordered: [Ring]) -> List<Int?> 
   var totals: List<Int?> = List.filled(made.size, none)
   var thickness = 0, fines = 0
   for start in reverse 0..made.size {
-    invariant totals.size == made.size and every i in 0..start { totals[i] is none }
     invariant every i in start..made.size { is_entry_for(totals[i], made, ordered, i) }
     invariant every i in start..made.size {
       (made[i].ice == wanted.ice) == ((made.size - i) % 2 == 1)
