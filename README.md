@@ -38,12 +38,13 @@ These are proved, mostly in site/src/rules. The proofs are about calls that retu
 - **A stone stands still while it waits or is paused,** and time alone never sets it going (round.stet).
 - **Each tick of a round passes the button on to its stone,** and brings a new seed only if no ice is left (round.stet).
 - **The verdict is the judge's lineup of that stone against that order,** and never changes (round.stet).
-- **The judge's lineup is the best there is.** It has every made and ordered ring once and in order, and no other lineup gets more points (judge.stet, fairness.stet).
+- **The judge's lineup is the best there is.** It has every made and ordered ring once and in order, and no other lineup gets more points, with runs or without (judge.stet, fairness.stet).
+- **The pieces of a split ring count together.** A run gets the mark for its pieces' sum, less 40 for each flaw (marks.stet). If the other rings are right, the stone gets at least that and 100 for each of them. No stone scores less than it would with its rings matched one to one (fairness.stet). Pieces are joined only where they earn a higher mark than any of them alone (judge.stet).
 - **One extra ring never makes the later ones wrong** (fairness.stet). Call a ring *right* if it's near enough to its ordered ring to be marked 100. In any stone of the order's size:
   - The right rings after the last mistake, and those before the first, each get a line with their own ordered ring and a mark of 100. So a slip inside one ring spoils only that ring.
-  - An extra ring costs at most 20 points, compared with judging just the other rings as they are. (A ring that it splits still counts as two.)
+  - An extra ring costs at most 20 points, compared with judging just the other rings as they are. (There a ring that it splits counts as two. If the judge joins them, it's a flaw instead.)
   - The total has at least the marks that the later rings would earn in their own places, whether or not they're right.
-  - From the rim in to the first mistake, a ring of any mark is shown beside its own ordered ring, so long as it and those outside it are of the ordered ice, grew at least partly in their places, and can keep them at no cost. Any other ring goes wherever the best lineup puts it (question 1).
+  - From the rim in to the first mistake, a ring or a run of any mark is shown beside its own ordered ring, so long as it and those outside it are of the ordered ice, grew at least partly in their places, and can keep them at no cost. A run has to be worth joining too (ties.stet). Any other ring goes wherever the best lineup puts it.
 - **The marks, the score and the stars are as the help says,** with a mark rounded up, a score rounded down, and neither below 0. A nearer ring is never marked lower, and a score is 100 just when every line's mark is (marks.stet).
 - **A best stone is replaced only by a better one.** A saved vault reads back the same. If some of its stones are damaged, the others are still read, so long as the text is JSON in a vault's shape that names each order once (vault.stet).
 - **No handler takes a key's repeat for a new press of the updraft** (game.stet). The guard on held keys also keeps a repeating Space or Enter from the browser (controls.stet). That the shortcuts heed it is only tested.
@@ -55,17 +56,20 @@ Each order is checked as it's made, which for the order of the day is at run tim
 These are only tested.
 
 - A round in flight has 240 ticks a second, and a stone that has melted away gets a new seed. How fast a stone moves isn't proved.
-- The page offers the vault each stone as it drops, with its own order and score, and the browser keeps what the vault holds. That's tried with reloads, two tabs at once and damaged saves.
+- The page offers the vault each stone as it drops, with its own order and score, and the browser keeps what the vault holds. That's tried with reloads, two tabs at once, damaged saves and a score from before pieces were joined.
 - A key that's still held doesn't dismiss the verdict, end a pause or launch the next seed. Stet's pages prevent the first by themselves too, so its test passes even without this game's guard.
 - Each of the twelve orders, and a hundred days' orders, can earn three stars.
 - The same presses make the same stone at 10 to 144 frames a second (test/frame_rates.mjs). A press that the browser reports only after a later frame counts from that frame.
+- A stone of 313 rings, from hovering at the frost line, is saved whole and has every ring in its verdict (test/hovering.mjs). Judging and showing it take about a tenth of a second, though the test allows 3 for a slow machine.
+- A verdict's rows add up to the judge's total, with one for each joined ring and one for each flaw.
 - The page: keys, mouse and touch, interrupted presses, pausing, windows down to 320 by 440 or 560 by 320, and the advice and figures that it shows. Tests read pixels back from the lanes, trail, gauge, beacons, slices and lineup.
 
 The order of the sound cues is tested, but not how they sound. Decoration isn't tested.
 
 ## Choices that the brief left open
 
-- Where lineups tie, rings keep the places where they grew, from the rim inward, and the rest are matched as near to the seed as they can be.
+- Where lineups tie, rings and runs keep the places where they grew, from the rim inward. If two runs could keep one place, the longer does just if its first piece reaches that place. The rest are left unjoined if that scores as much, and are matched as near to the seed as they can be.
+- The verdict gives a flaw that's under 0.005 mm to three places, so that it doesn't read as 0.00.
 - A damaged stone in a save counts as not yet made.
 - A falling stone neither grows nor melts. One that melts away is replaced by a new seed, at no cost.
 - No order is locked, and the order of the day follows the device's date.
