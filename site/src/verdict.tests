@@ -102,6 +102,10 @@ test "an early slip is fined, and the last ring still gets its full mark" with t
   // The lineup has a pointer over the flaw, and none over the pieces beside it.
   pointed_at = [88.0, 140.0, 269.0].map(x => tab.color_at(css(".stage"), x, 666.0).r > 240)
   expect pointed_at == [false, true, false]
+
+  // The flaw's thickness is still written on it, in dark figures.
+  across = List.filled_by(8, step => tab.color_at(css(".stage"), 132.0 + F64(step), 690.0))
+  expect across.any(pixel => pixel.r < 100)
 }
 
 test "the lineup points out a hairline, and ties both pieces to their ring" with test_tabs {

@@ -95,8 +95,12 @@ fn paint_ribbon(pen: Pen, above: Area, below: Area, tint: Color) {
 }
 
 fn paint_flaw(pen: Pen, flaw: Area, tint: Color) {
-  pen.fill_style = tint.css()
-  pen.fill_rect(flaw.left, flaw.top, flaw.width(), flaw.height())
+  // In the strip, a hairline is covered by the next ring.
+  if flaw.width() < 4.0 {
+    pen.fill_style = tint.css()
+    pen.fill_rect(flaw.left, flaw.top, flaw.width(), flaw.height())
+  }
+
   paint_pointer(pen, flaw.at(0.5, 0.0), -1.0)
 }
 
