@@ -13,6 +13,23 @@ It's written in Stet, whose pages are experimental. It has been tried only in Ch
     stet prove
     stet release         # writes the site to site/dist
 
+## The night shift
+
+A shift is a run of jobs against a dying storm. Start one from the order book, with a number from 1 to 9999 or at random. Shifts never change best stones or beacons.
+
+- **Jobs.** The same number always gives the same jobs. They begin with three rings, and gain one every second job, up to eight. They're drawn as the order of the day is, and each can earn three stars.
+- **Repairs.** Every third job is a spoiled stone, which waits in wet air. It's exact through the order's first clear ring, and then has a crust of three 0.1 mm rings for each ordered ring, cloudy first. The picture marks how far back to melt, and the advice says when to dive and when to climb.
+- **Storm.** It begins at 60 seconds, and runs down only in flight. Starting over brings back the job's stone as it arrived, and a stone that melts away becomes a plain seed. Neither gives back any storm.
+- **Pay.** A job is settled once, as its stone drops. With a star it pays its score times its ordered rings in crowns, doubled for a repair, and one, two or three stars add 8, 12 or 16 seconds.
+- **The end.** When the storm runs out the stone is lost, unless it drops on that very tick. You may also clock off, and must before you start another shift. A ledger follows. The order book keeps the five best totals above zero, and on a tie the earlier ranks higher.
+- **Leaving.** Reloading or choosing an ordinary order gives up the stone in flight, and the order book offers to resume. If a second tab takes up the shift, the first leaves it and says so. A damaged shift in the save is dropped, and costs no best stone or record.
+
+These must always hold.
+
+- The storm left is 60 seconds, plus what was earned, less what was flown, and never negative. The crowns are the sum of the ledger.
+- No job is settled twice, and no shift is recorded twice.
+- A repair's ice, like any other, is added only outside and melts in reverse order.
+
 ## What the owner has settled
 
 1. **The judge keeps to best match.** A ring may be matched away from where it grew when that scores more. So a slip in the Monocle that's nearer to 2.5 mm than the last ring is can take that ring's place. And after a skipped ring, the later ones may all move up.
