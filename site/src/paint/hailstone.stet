@@ -58,7 +58,7 @@ pub fn paint_in_flight(pen: Pen, scene: Scene) {
 
 pub fn paint_trail(pen: Pen, scene: Scene) {
   points = List.filled_by(scene.round.trail.size, i => {
-    place = i * trail_spacing
+    place = (scene.round.trail_start + i) * trail_spacing
     frost_line = scene.round.order.weather.frost_line(place, scene.round.flight.tick)
     point(scene.x_of(place), scene.y_of((frost_line + scene.round.trail[i]).clamp(0, ceiling)))
   })

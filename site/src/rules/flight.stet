@@ -1,6 +1,7 @@
 // One stone's time in the storm. It moves in fixed ticks and whole numbers, so the same presses
 // make the same stone on any screen.
 import ./order { Order }
+import ./repair { spoiled_rings }
 import ./rings { Ice, Thickness, ice_in }
 import ./stone { Stone, is_core_of }
 import ./weather { Air, Weather, ceiling, ice_from, meter }
@@ -43,6 +44,17 @@ pub fn Flight.new(order: Order) -> Flight {
   side = if order.rings[0].ice == :cloudy { 1 } else { -1 }
   altitude = order.weather.frost * meter + side * start_from_frost_line
   Flight { weather: order.weather, limit: order.thickness(), stone: Stone(), altitude }
+}
+
+pub fn Flight.spoiled(order: Order) -> Flight {
+  claim result.limit == ice_in(order.rings) and result.weather == order.weather
+  claim result.stone.rings == spoiled_rings(order) and not result.is_too_heavy()
+  claim result.air() == :wet
+
+  stone = Stone.with_rings(spoiled_rings(order))
+  if stone.thickness() >= order.thickness() { panic("the order is too small to have a crust") }
+  altitude = order.weather.frost_line(stone.thickness(), 0) - start_from_frost_line
+  Flight { weather: order.weather, limit: order.thickness(), stone, altitude }
 }
 
 pub fn Flight.air(self) -> Air {

@@ -3,6 +3,7 @@ import ./flight { Flight }
 import ./judge { line_up }
 import ./marks { Line }
 import ./order { Order }
+import ./repair { sound_thickness, spoiled_rings }
 import ./rings { ice_in }
 import ./weather { ticks_per_second }
 
@@ -23,14 +24,21 @@ pub type Round {
   pub readonly order: Order,
   pub readonly flight: Flight,
   pub readonly phase: Phase = :waiting,
+  // A repair is spoiled until it has climbed out of the warm air with none of its crust.
+  pub readonly is_spoiled: Bool = false,
   pub readonly trail: List<Int> = [],
+  // The trail leaves out this many points, for the ice that a repair arrived with.
+  pub readonly trail_start: Int = 0,
   pub readonly seconds_since_drop: F64 = 0.0,
   // This is empty until the stone drops.
   pub readonly verdict: List<Line> = [],
   ticks_owed: F64 = 0.0,
 }
   claim @flight.limit == ice_in(@order.rings) and @flight.weather == @order.weather
-  claim if @phase is :waiting | :melted { @flight.stone.rings.is_empty() }
+  claim if @phase is :waiting | :melted and not @is_spoiled { @flight.stone.rings.is_empty() }
+  claim if @phase == :waiting and @is_spoiled { @flight.stone.rings == spoiled_rings(@order) }
+  claim not (@phase == :melted and @is_spoiled)
+  claim every method { old @is_spoiled or not @is_spoiled }
 
   // The stone drops just when it's the order's size, and the verdict is on that stone and order.
   claim (@phase is :dropped | :judged) == (ice_in(@flight.stone.rings) == ice_in(@order.rings))
@@ -50,9 +58,17 @@ pub type Round {
   }
 
 pub fn Round.new(order: Order) -> Round {
-  claim result.order == order and result.phase == :waiting
+  claim result.order == order and result.phase == :waiting and not result.is_spoiled
 
   Round { order, flight: Flight(order) }
+}
+
+pub fn Round.spoiled(order: Order) -> Round {
+  claim result.order == order and result.phase == :waiting and result.is_spoiled
+
+  flight = Flight.spoiled(order)
+  trail_start = flight.stone.thickness().ceil_div(trail_spacing)
+  Round { order, flight, is_spoiled: true, trail_start }
 }
 
 pub fn Round.is_over(self) -> Bool { @phase is :dropped | :judged }
@@ -107,10 +123,16 @@ fn Round.tick(edit self, is_held: Bool) {
 
   // Melting takes back the trail along with the ice.
   place = @flight.stone.thickness()
-  length = place.ceil_div(trail_spacing)
+  trail_end = place.ceil_div(trail_spacing)
+  @trail_start = min(@trail_start, trail_end)
+  length = trail_end - @trail_start
   @trail.truncate(length)
   if @trail.size < length {
     @trail.push(@flight.altitude - @order.weather.frost_line(place, @flight.tick))
+  }
+
+  if @is_spoiled and place <= sound_thickness(@order) and @flight.air() != :warm {
+    @is_spoiled = false
   }
 
   if @flight.is_too_heavy() {
@@ -121,6 +143,7 @@ fn Round.tick(edit self, is_held: Bool) {
   if @flight.has_melted_away() {
     @flight = Flight(@order)
     @phase = :melted
+    @is_spoiled = false
     @ticks_owed = 0.0
   }
 }

@@ -12,6 +12,14 @@ pub type Stone { pub readonly rings: List<Ring> }
 // A bare seed.
 pub fn Stone.new() -> Stone { Stone { rings: [] } }
 
+// A stone that was grown elsewhere.
+pub fn Stone.with_rings(rings: [Ring]) -> Stone {
+  proved require every i in 1..rings.size { rings[i - 1].ice != rings[i].ice }
+  claim result.rings == rings
+
+  Stone { rings }
+}
+
 pub fn Stone.thickness(self) -> Int {
   claim result == ice_in(@rings)
 
