@@ -1,5 +1,6 @@
 // What the page says.
 import ./rules/marks { Score, star_scores, stars }
+import ./rules/mending { Step, next_step }
 import ./rules/order { Order }
 import ./rules/order_book { orders, position_of }
 import ./rules/rings { Ice, Ring }
@@ -31,12 +32,20 @@ pub fn advice(round: Round) -> Text {
   place = flight.stone.thickness()
   in_a_second = place + order.weather.growth * ticks_per_second
   match round.phase {
+    :waiting if round.is_spoiled => "Spoiled! Tap, then let go to dive and melt it."
     :waiting => "Hold to rise, let go to sink, tap to hover. Space works too."
     :paused => "Paused. Hold to carry on."
     :melted => "It melted to a raindrop! Hold to launch a new seed."
+    :flying if round.is_spoiled => repair_coaching(next_step(flight, order))
     :flying => coaching(flight.air(), order.ice_at(place), order.ice_at(in_a_second))
     :dropped | :judged => "Too heavy to lift. Down it goes!"
   }
+}
+
+table repair_coaching(step: Step) -> Str {
+  :dive  => "Dive! Let go to melt off the crust."
+  :melt  => "Melt back to the mark. Get ready to climb."
+  :climb => "Climb now! Hold to rise."
 }
 
 table coaching(air: Air, wanted_now: Ice?, wanted_soon: Ice?) -> Str {

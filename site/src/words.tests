@@ -1,3 +1,5 @@
+import ./rules/jobs
+
 expect [49, 50, 75, 90, 100].map(score => "{judgment(score)}. {next_goal(score)}") == [
   "Back to the cloud. It takes 50 to fill the order.",
   "It will do. The next star is at 75.",
@@ -31,4 +33,25 @@ test "the advice corrects a player just when their ice is wanted neither now nor
   now = each(Ice.clear, Ice.cloudy)
   soon: Ice? = each(some(Ice.clear), some(Ice.cloudy), none)
   expect coaching(air, now, soon).starts_with(correction) == (now != ice and soon != ice)
+}
+
+test "in a repair, the advice says to dive, then when to climb, and then goes on as usual" {
+  var round = Round.spoiled(jobs.order_for(1397, 3))
+  var said: List<Text> = [advice(round)]
+  round.press()
+  for _ in 0..45 {
+    round.pass(0.1, said.has("Climb now! Hold to rise."))
+    if said.last() != advice(round) { said.push(advice(round)) }
+  }
+
+  expect said == [
+    "Spoiled! Tap, then let go to dive and melt it.",
+    "Dive! Let go to melt off the crust.",
+    "Melt back to the mark. Get ready to climb.",
+    "Climb now! Hold to rise.",
+    "Cloudy ice is next. Get ready to rise.",
+    "Gathering cloudy ice.",
+  ]
+  expect round.flight.stone.rings.size == 2
+  expect marks.mark(round.flight.stone.rings[0].thickness, 4000) == 100
 }
