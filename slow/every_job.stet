@@ -36,7 +36,9 @@ fn main() -> u8 {
   var missed = 0
   for (ring_count, is_repair) in kinds {
     for weather in steady_weathers {
-      for first in Ice.all { missed += count_out_of_reach(weather, first, ring_count, is_repair) }
+      for first in Ice.all {
+        missed += count_out_of_reach(weather, first, ring_count, is_repair)
+      }
     }
   }
 

@@ -33,6 +33,7 @@ fn cue_for(round: Round) -> Cue {
     :dropped if round.seconds_since_drop < seconds_to_landing => :thunder
     :dropped if round.seconds_since_drop < seconds_to_slice => :landing
     :dropped => :slice
+    :lost => :thunder
     :judged => :fanfare(marks.stars(marks.score(round.verdict)))
   }
 }

@@ -39,6 +39,7 @@ pub fn advice(round: Round) -> Text {
     :flying if round.is_spoiled => repair_coaching(next_step(flight, order))
     :flying => coaching(flight.air(), order.ice_at(place), order.ice_at(in_a_second))
     :dropped | :judged => "Too heavy to lift. Down it goes!"
+    :lost => "The storm has died, and the stone is lost."
   }
 }
 

@@ -8,8 +8,8 @@ import ./rings { ice_in }
 import ./weather { ticks_per_second }
 
 // `melted` is like `waiting`, but follows a stone that was lost. `dropped` covers both the fall and
-// the slicing.
-pub type Phase = waiting | flying | paused | melted | dropped | judged
+// the slicing. A stone is `lost` if a shift's storm dies under it.
+pub type Phase = waiting | flying | paused | melted | dropped | judged | lost
 
 // These count from the moment that the stone is too heavy.
 pub const seconds_to_landing = 1.4
@@ -51,6 +51,7 @@ pub type Round {
   // The order never changes, the stone changes only in flight, and a verdict is final.
   claim every method { identical(@order, old @order) }
   claim every method { old @phase == :flying or identical(@flight, old @flight) }
+  claim every method { old @phase != :lost or @phase == :lost }
   claim every method {
     if old @is_over() {
       @verdict == old @verdict and (@phase == old @phase or @phase == :judged)
@@ -73,10 +74,16 @@ pub fn Round.spoiled(order: Order) -> Round {
 
 pub fn Round.is_over(self) -> Bool { @phase is :dropped | :judged }
 
-pub fn Round.press(edit self) {
-  claim if old @phase is not :dropped | :judged { @phase == :flying }
+pub fn Round.can_fly(self) -> Bool { @phase is not :dropped | :judged | :lost }
 
-  if not @is_over() { @phase = :flying }
+pub fn Round.press(edit self) {
+  claim if old @phase is not :dropped | :judged | :lost { @phase == :flying }
+
+  if @can_fly() { @phase = :flying }
+}
+
+pub fn Round.lose(edit self) {
+  if @can_fly() { @phase = :lost }
 }
 
 pub fn Round.pause(edit self) {
@@ -85,7 +92,19 @@ pub fn Round.pause(edit self) {
   if @phase == :flying { @phase = :paused }
 }
 
-pub fn Round.pass(edit self, seconds: F64, is_held: Bool) {
+// Returns how many ticks were flown.
+pub fn Round.pass(
+  edit self,
+  seconds: F64,
+  is_held: Bool,
+  most_ticks: Int = Int.max_value(),
+) -> ignorable Int {
+  require most_ticks >= 0
+  claim 0 <= result <= most_ticks
+  claim if old @phase != :flying { result == 0 }
+  claim @phase == :melted or @flight.tick == old @flight.tick + result
+  claim (@phase == :lost) == (old @phase == :lost)
+
   // Time alone never launches a seed or ends a pause, and isn't saved up meanwhile.
   claim if old @phase is :waiting | :paused | :melted { identical(self, old self) }
 
@@ -93,17 +112,19 @@ pub fn Round.pass(edit self, seconds: F64, is_held: Bool) {
   claim if is_held { @flight.updraft >= old @flight.updraft or @phase == :melted }
   claim if not is_held { @flight.updraft <= old @flight.updraft }
 
-  if @is_over() {
-    @seconds_since_drop += seconds
-    if @seconds_since_drop >= seconds_to_verdict { @phase = :judged }
-  }
+  if not @can_fly() { @seconds_since_drop += seconds }
+  if @is_over() and @seconds_since_drop >= seconds_to_verdict { @phase = :judged }
+  if @phase != :flying { return 0 }
 
-  if @phase != :flying { return }
   @ticks_owed += seconds * F64(ticks_per_second)
-  while @ticks_owed >= 0.5 and @phase == :flying {
+  var flown = 0
+  while @ticks_owed >= 0.5 and @phase == :flying and flown < most_ticks {
     @ticks_owed -= 1.0
     @tick(is_held)
+    flown += 1
   }
+
+  flown
 }
 
 spec fn after_a_tick(flight: Flight, is_held: Bool) -> Flight {
