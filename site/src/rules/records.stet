@@ -1,0 +1,60 @@
+// The best totals that shifts have ended with.
+import json { Json }
+import time { Date }
+import ./jobs { ShiftNumber }
+
+pub const records_kept = 5
+
+// `id` is the shift's.
+pub data Record { key id: Text, number: ShiftNumber, crowns: Int, date: Date }
+pub Record is Json
+
+pub type Records { pub readonly best: List<Record> = [] }
+  claim @best.size <= 5
+  claim every record in @best { record.crowns > 0 }
+
+  // The highest comes first, and no shift is there twice.
+  // allow(slow-guard): there are at most five.
+  claim every later in 0..@best.size {
+    every earlier in 0..later {
+      @best[earlier].crowns >= @best[later].crowns and @best[earlier].id != @best[later].id
+    }
+  }
+
+pub Records is Json
+
+// Saved records that haven't been read yet.
+data Sheaf is Json { best: List<json.RawJson> }
+
+pub fn Records.new() -> Records { Records {} }
+
+// A damaged record is left out, and costs none of the others.
+pub fn read_records(text: Str) -> Records? {
+  sheaf = try json.try_decode<Sheaf>(text)
+  var records = Records()
+  for packed in sheaf.best {
+    if json.try_decode<Record>(packed.text()) is some(record) { records.offer(record) }
+  }
+
+  records
+}
+
+pub fn Records.offer(edit self, record: Record) {
+  spec before = old @best
+  spec rank = before.find_where(kept => kept.crowns < record.crowns) else before.size
+  spec is_kept = record.crowns > 0 and rank < 5 and every kept in before { kept.id != record.id }
+
+  // It goes below every total that it doesn't beat, and only a sixth record is dropped.
+  claim if is_kept {
+    @best.size == min(before.size + 1, 5)
+      and @best[rank] == record
+      and (every i in 0..rank { @best[i] == before[i] })
+      and every i in rank + 1..@best.size { @best[i] == before[i - 1] }
+  } else {
+    @best == before
+  }
+
+  if record.crowns <= 0 or @best.any(kept => kept.id == record.id) { return }
+  @best.insert(@best.find_where(kept => kept.crowns < record.crowns) else @best.size, record)
+  @best.truncate(records_kept)
+}
