@@ -2,14 +2,16 @@ import widgets/tooltips { Tooltips }
 import ./controls { Bellows, HoldArea }
 import ./docket { Docket }
 import ./game
+import ./meters { Meters }
 import ./sound
 import ./stage { Stage }
 import ./toolbar { Toolbar }
 import ./verdict { Verdict }
 import ./words
+import ./office
 
-// Only these two may save anything, so no other handler or task can write over the saved stones.
-claim never uses Storage.set except [game.keep_stone, sound.toggle]
+// Only these may save anything, so no other handler or task can write over the saved stones.
+claim never uses Storage.set except [game.keep_stone, sound.toggle, office.open, office.take_up, office.update]
 
 view Page() {
   <main
@@ -22,12 +24,15 @@ view Page() {
     on.pointerdown={sound.wake()}
     on.pointerup={sound.wake()}
   >
-    <h1>"The Hailstone Foundry"</h1>
+    <h1 class.sr-only={game.work.shift is not none}>"The Hailstone Foundry"</h1>
     <HoldArea>
       <Stage/>
       if not game.round.is_over() {
-        <Docket order={game.round.order}/>
+        <Docket order={game.round.order} heading={words.heading(game.work)}/>
         <Bellows/>
+      }
+      if game.work.shift is some(shift) and game.work.job() is some(job) {
+        <Meters job={job} crowns={shift.crowns()} ticks_left={shift.ticks_left()}/>
       }
     </HoldArea>
     if game.round.phase == :dropped {

@@ -1,13 +1,12 @@
 // The order that's being worked on, which is written in the sky.
 import ./rules/order { Order }
 import ./slice { Slice }
-import ./words
 
-pub view Docket(order: Order) {
+pub view Docket(order: Order, heading: Str) {
   <section class="docket" aria-label="The order">
     <Slice rings={order.rings}/>
     <div>
-      <p class="eyebrow">{words.docket(order)}</p>
+      <p class="eyebrow">{heading}</p>
       <h2>{order.title}</h2>
       <p class="patron">"for {order.patron}"</p>
     </div>

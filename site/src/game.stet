@@ -1,10 +1,13 @@
 // The game's state, and the things that a player can do to it.
 import storage
+import ./office
+import ./rules/jobs { ShiftNumber, last_shift_number }
 import ./rules/marks
 import ./rules/order { Order }
 import ./rules/order_book { order_after, orders }
-import ./rules/round { Round }
 import ./rules/vault { Keepsake, Vault, read_vault }
+import ./rules/weather { ticks_per_second }
+import ./rules/work { Work }
 
 // Several keys and fingers may be down at once, and the updraft is fed until the last one lifts.
 pub type Grip = key(code: Text) | pointer(id: Int)
@@ -12,15 +15,19 @@ pub type Grip = key(code: Text) | pointer(id: Int)
 // A longer gap between frames, in milliseconds, slows the game rather than skipping part of it.
 const longest_frame = 125.0
 
+// A reload forgets what has been flown since a shift was last saved.
+const ticks_between_saves = ticks_per_second / 2
+
 live saved = storage.slot("vault", Vault(), from_text: read_vault)
 pub live kept = @saved.value
 
-pub var round = Round(@kept.first_unfilled(orders) else orders[0])
+pub var work = Work(@kept.first_unfilled(orders) else orders[0])
 var grips = Set<Grip>()
 
 // This is in milliseconds, on the clock that frames and events share.
 var played_until = 0.0
 
+pub live round = @work.round
 pub live is_held = @grips.size > 0
 pub live next_order = order_after(@round.order.id)
 
@@ -35,9 +42,9 @@ pub fn hold_pointer(event: PointerEvent) { hold(:pointer(event.id), event.time_s
 
 fn hold(grip: Grip, at: F64) {
   play_until(at)
-  if @round.is_over() { return }
+  if not @round.can_fly() { return }
   @grips.add(grip)
-  @round.press()
+  @work.press()
 }
 
 // Returns whether that grip was holding the button.
@@ -51,35 +58,66 @@ pub fn release(grip: Grip, at: F64) -> Bool {
 // This lets go of everything too, since the page may not hear of a release while it's paused.
 pub fn pause() {
   @grips = Set<Grip>()
-  @round.pause()
+  @work.pause()
+  save_shift()
 }
 
 pub fn toggle_pause() {
-  if @round.phase == :paused { @round.press() } else { pause() }
+  if @round.phase == :paused { @work.press() } else { pause() }
 }
 
-fn begin(order: Order) {
+fn begin(take next: Work) {
   @grips = Set<Grip>()
-  @round = Round(order)
+  @work = next
 }
 
 // Choosing the order in hand goes back to its stone, unless that's finished.
 pub fn choose(order: Order) {
-  if order.id != @round.order.id or @round.is_over() { begin(order) }
+  if order.id != @round.order.id or @round.is_over() { begin(Work(order)) }
 }
 
-pub fn start_over() { begin(@round.order) }
+pub fn start_over() {
+  pause()
+  @work.start_over()
+}
+
+pub fn draw_shift_number() -> ShiftNumber { 1 + Random.below(last_shift_number) }
+
+// Returns false if there's a shift to clock off first.
+pub fn start_shift(number: ShiftNumber) -> Bool {
+  shift = office.open(number) else return false
+  begin(Work.next_job_of(shift))
+  true
+}
+
+// Like `choose`, this goes back to the stone in hand, unless that's finished.
+pub fn resume_shift() {
+  if @work.shift is not none and @round.can_fly() { return }
+  if office.take_up() is some(shift) { begin(Work.next_job_of(shift)) }
+}
 
 // A press or a release calls this too, so that it counts from when it happened, between frames.
 fn play_until(now: F64) {
   if now <= @played_until { return }
   seconds = min(now - @played_until, longest_frame) / 1000.0
   @played_until = now
-  was_over = @round.is_over()
-  @round.pass(seconds, @is_held)
+  was_flying = @round.phase == :flying
+  @work.pass(seconds, @is_held)
+  if was_flying { save_progress() }
+}
 
-  // The stone is kept as soon as it drops, in case the player leaves before the verdict.
-  if @round.is_over() and not was_over { keep_stone() }
+// A stone is saved as soon as it drops, in case the player leaves before the verdict.
+fn save_progress() {
+  if @work.shift is some(shift) {
+    unsaved = shift.ticks_flown - (office.open_shift?.ticks_flown else 0)
+    if @round.phase != :flying or unsaved >= ticks_between_saves { save_shift() }
+  } else if @round.is_over() {
+    keep_stone()
+  }
+}
+
+fn save_shift() {
+  if @work.shift is some(shift) { _ = office.update(shift) }
 }
 
 fn keep_stone() {

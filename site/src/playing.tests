@@ -1,5 +1,9 @@
 // Steps that the page tests share.
+import json
 import test_tabs { BrowserTab, css, open_blank_tab, wait }
+import ./rules/jobs { ShiftNumber }
+import ./rules/marks { Score }
+import ./rules/shift { Shift }
 
 // Ten frames a second make the same stone as sixty do, and are much quicker to paint.
 pub fn open_game() -> BrowserTab {
@@ -54,4 +58,36 @@ pub fn save_stones(tab: BrowserTab, scores: [(Text, Int)]) {
   entries = scores.map(((id, score)) => "\"{id}\": \{\"score\": {score}, \"rings\": {rings}}")
   tab.store(:local, "vault", "\{\"best\": \{{entries.join(", ")}}}")
   wait(200ms)
+}
+
+// The job's number, the crowns and the storm.
+pub fn meters(tab: BrowserTab) -> Text { text_of(tab, ".meters dd") }
+
+pub fn start_shift(tab: BrowserTab, typed: Str) {
+  tab.click("Order book")
+  tab.type("Shift number", typed)
+  tab.press("enter")
+  wait(200ms)
+}
+
+// Saves a shift whose first jobs got these scores, and resumes it.
+pub fn resume_after(tab: BrowserTab, number: ShiftNumber, scores: [Score], ticks_left: Int) {
+  var shift = Shift("saved", number)
+  for i, score in scores { shift.settle(score, jobs.order_for(number, i + 1).rings) }
+  shift.spend(shift.ticks_left() - ticks_left)
+  tab.store(:local, "shift", "\{\"shift\": {json.encode(shift)}}")
+  resume(tab)
+}
+
+pub fn resume(tab: BrowserTab) {
+  tab.click("Order book")
+  tab.click(css("button", showing: "Resume at job"))
+  wait(200ms)
+}
+
+// A small window is quicker to paint.
+pub fn open_on_phone() -> BrowserTab {
+  tab = open_game()
+  tab.resize(360, 640)
+  tab
 }

@@ -4,6 +4,7 @@ import widgets/dialog
 import widgets/shortcuts { Command }
 import ./game
 import ./help { Help }
+import ./night_desk { NightDesk }
 import ./shelves { Shelves }
 import ./sound
 
@@ -79,6 +80,7 @@ pub view Toolbar() {
   </nav>
   if @open_panel == :order_book {
     <Titled title="The order book">
+      <NightDesk on.done={@open_panel = none}/>
       <Shelves
         on.choose={
           game.choose(value)

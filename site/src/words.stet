@@ -1,4 +1,5 @@
 // What the page says.
+import ./rules/jobs { is_repair }
 import ./rules/marks { Score, star_scores, stars }
 import ./rules/mending { Step, next_step }
 import ./rules/order { Order }
@@ -6,6 +7,7 @@ import ./rules/order_book { orders, position_of }
 import ./rules/rings { Ice, Ring }
 import ./rules/round { Round }
 import ./rules/weather { Air, ticks_per_second }
+import ./rules/work { Work }
 
 pub fn millimeters(microns: Int, places: Int = 1) -> Text {
   (F64(microns) / 1000.0).to_fixed(places)
@@ -25,6 +27,18 @@ pub fn docket(order: Order) -> Text {
   number =
     position_of(order.id).map(at => "Order {at + 1} of {orders.size}") else "Order of the day"
   "{number} · {order.weather.name}"
+}
+
+pub fn heading(work: Work) -> Text {
+  (some(shift), some(job)) = (work.shift, work.job()) else return docket(work.round.order)
+  kind = if is_repair(job) { " · repair" } else { "" }
+  "Shift {shift.number}{kind} · {work.round.order.weather.name}"
+}
+
+// This rounds up, so that it reads 0.0 only once the storm is spent.
+pub fn storm(ticks: Int) -> Text {
+  tenths = (ticks * 10).ceil_div(ticks_per_second)
+  "{tenths / 10}.{tenths % 10} s"
 }
 
 pub fn advice(round: Round) -> Text {

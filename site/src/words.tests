@@ -55,3 +55,5 @@ test "in a repair, the advice says to dive, then when to climb, and then goes on
   expect round.flight.stone.rings.size == 2
   expect marks.mark(round.flight.stone.rings[0].thickness, 4000) == 100
 }
+
+expect [0, 1, 24, 25, 14_400].map(storm) == ["0.0 s", "0.1 s", "0.1 s", "0.2 s", "60.0 s"]

@@ -1,0 +1,73 @@
+// The order book's page for night shifts.
+import ./game
+import ./office
+import ./rules/jobs { last_shift_number, read_shift_number }
+import ./rules/shift { Shift, opening_seconds }
+import ./words
+
+pub view NightDesk(on.done) {
+  <section class="night-desk" aria-label="The night shift">
+    <div>
+      <h3>"The night shift"</h3>
+      if office.open_shift is some(shift) {
+        <Resume shift={shift} on.done={on.done()}/>
+      } else {
+        <Start on.done={on.done()}/>
+      }
+    </div>
+  </section>
+}
+
+view Start(on.done) {
+  var typed = ""
+  var is_refused = false
+
+  fn start() {
+    chosen = if @typed.is_blank() { game.draw_shift_number() } else { read_shift_number(@typed) }
+    @is_refused = chosen is none
+    if chosen is some(number) and game.start_shift(number) { on.done() }
+  }
+
+  <p>
+    "Earn crowns on a run of jobs, before {opening_seconds} seconds of storm die away. "
+    "The same number always gives the same jobs."
+  </p>
+  <form class="actions" on.submit={start()}>
+    <label>
+      "Shift number"
+      <input
+        inputmode="numeric"
+        autocomplete="off"
+        placeholder="Random"
+        aria-invalid={@is_refused}
+        value={edit @typed}
+        on.input={@is_refused = false}
+      />
+    </label>
+    <button class="primary">"Start a shift"</button>
+  </form>
+  if @is_refused {
+    <p class="refusal" role="alert">
+      "A shift's number is a whole number from 1 to {last_shift_number}."
+    </p>
+  }
+}
+
+view Resume(shift: Shift, on.done) {
+  <p class="standing">
+    "Shift {shift.number} has earned {shift.crowns().with_commas()} crowns, "
+    "and has {words.storm(shift.ticks_left())} of storm left."
+  </p>
+  <div class="actions">
+    <button
+      class="primary"
+      autofocus={game.work.shift is not none}
+      on.click={
+        game.resume_shift()
+        on.done()
+      }
+    >
+      "Resume at job {shift.first_unsettled()}"
+    </button>
+  </div>
+}
