@@ -32,6 +32,11 @@ pub fn ice_shown(tab: BrowserTab, x: F64, y: F64) -> Text {
 
 // Holds or releases Space for a tenth of a second at a time, and then waits for the verdict.
 pub fn play(tab: BrowserTab, presses: [Bool]) {
+  fly(tab, presses)
+  wait(3100ms)
+}
+
+pub fn fly(tab: BrowserTab, presses: [Bool]) {
   tab.press("space")
   var was_held = false
   for is_held in presses + [false] {
@@ -40,8 +45,6 @@ pub fn play(tab: BrowserTab, presses: [Bool]) {
     was_held = is_held
     wait(100ms)
   }
-
-  wait(3100ms)
 }
 
 // In `pattern`, each # is a tenth of a second with Space held.

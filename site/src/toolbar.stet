@@ -69,6 +69,7 @@ pub view Toolbar() {
         class="ghost"
         aria-label={command.label}
         aria-pressed={is_switched_on(command.id)}
+        aria-disabled={command.id == :start_over and not game.work.can_start_over()}
         data-tip={command.label}
         data-tip-keys={command.keys.upper_ascii()}
         on.click={run(command.id)}

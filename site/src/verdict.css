@@ -26,7 +26,8 @@ h2 { font-size: 1.55rem; line-height: 1.15 }
 .subject { display: flex; justify-content: space-between; color: var(--mist) }
 .marks :global(:is(td, th)) { height: auto; padding-block: 6px; background: var(--card) }
 .marks :global(td:nth-child(2)) { white-space: normal }
-.goal { margin-top: 4px }
+.goal, .gains { margin-top: 4px }
+.gains { color: var(--gold); font-size: max(0.7em, 0.8rem); font-weight: 600 }
 .marks { min-height: 0; overflow-y: auto }
 .sum { margin-top: 8px; text-align: right }
 .fault { color: #ff9378 }

@@ -56,11 +56,19 @@ pub view Verdict(lines: List<Line>, on.browse) {
       <div>
         <Stars count={marks.stars(@score)}/>
         <h2>{words.judgment(@score)}</h2>
-        <p class="goal">{words.next_goal(@score)}</p>
+        if game.work.settlement() is some(entry) {
+          <p class="gains">{words.gains(entry)}</p>
+        } else {
+          <p class="goal">{words.next_goal(@score)}</p>
+        }
       </div>
     </div>
     <Marks lines={lines}/>
-    <Choices is_filled={marks.stars(@score) > 0} on.browse={on.browse()}/>
+    if game.work.shift is none {
+      <Choices is_filled={marks.stars(@score) > 0} on.browse={on.browse()}/>
+    } else {
+      <JobChoices/>
+    }
   </section>
 }
 
@@ -104,5 +112,11 @@ view Choices(is_filled: Bool, on.browse) {
         "See all orders"
       </button>
     }
+  </div>
+}
+
+view JobChoices() {
+  <div class="choices">
+    <button class="primary" autofocus on.click={game.resume_shift()}>"Next job"</button>
   </div>
 }

@@ -6,6 +6,7 @@ import ./rules/order { Order }
 import ./rules/order_book { orders, position_of }
 import ./rules/rings { Ice, Ring }
 import ./rules/round { Round }
+import ./rules/shift { Entry }
 import ./rules/weather { Air, ticks_per_second }
 import ./rules/work { Work }
 
@@ -90,4 +91,9 @@ pub fn next_goal(score: Score) -> Text {
   } else {
     "The next star is at {needed}."
   }
+}
+
+pub fn gains(entry: Entry) -> Text {
+  if stars(entry.score) == 0 { return "No star, so no crowns or storm." }
+  "+{entry.crowns().with_commas()} crowns, +{entry.seconds()} s of storm"
 }

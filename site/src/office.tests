@@ -1,0 +1,61 @@
+import test_tabs { BrowserTab, css, wait }
+import ./playing {
+  fly, hold_space, meters, open_on_phone, play, resume, size, start_shift, taps, text_of,
+}
+import ./rules/flown
+
+with test_tabs
+
+fn on_first_job() -> BrowserTab {
+  tab = open_on_phone()
+  start_shift(tab, "{flown.shift_number}")
+  tab
+}
+
+test "a shift of three jobs earns 960 crowns, and lights no beacon" {
+  set_time_limit(240s)
+  tab = on_first_job()
+  play(tab, taps(flown.first_for_80))
+  expect text_of(tab, ".score, .gains") == "80 of 100 | +240 crowns, +12 s of storm"
+  expect meters(tab) == "1 | 240 | 63.0 s"
+
+  tab.press("space")
+  play(tab, taps(flown.second_for_49))
+  tab.press("r")
+  expect text_of(tab, ".score, .gains") == "49 of 100 | No star, so no crowns or storm."
+  expect meters(tab) == "2 | 240 | 53.0 s" and not tab.is_visible("Try again")
+
+  tab.click("Next job")
+  play(tab, taps(flown.third_for_90))
+  expect text_of(tab, ".score, .gains") == "90 of 100 | +720 crowns, +16 s of storm"
+  expect meters(tab) == "3 | 960 | 58.0 s"
+
+  tab.click("Order book")
+  expect text_of(tab, ".tally") == "0 of 12 beacons lit · 0 of 36 stars"
+  expect tab.stored(:local, "vault") is none
+}
+
+test "a reload keeps a falling stone's pay, and gives no storm back" {
+  set_time_limit(120s)
+  tab = on_first_job()
+  fly(tab, taps(flown.first_for_80))
+  expect tab.is_visible("Too heavy to lift. Down it goes!")
+  tab.reload()
+  resume(tab)
+  expect meters(tab) == "2 | 240 | 63.0 s"
+
+  hold_space(tab, 5s)
+  tab.reload()
+  resume(tab)
+  expect meters(tab) == "2 | 240 | 58.0 s" and size(tab) == "0.0 of 19.2 mm"
+}
+
+test "a page that goes with no warning has saved all but the last half second" {
+  tab = on_first_job()
+  hold_space(tab, 1900ms)
+  saved_in_flight = tab.stored(:local, "shift")
+  tab.reload()
+  tab.store(:local, "shift", saved_in_flight)
+  resume(tab)
+  expect meters(tab) == "1 | 0 | 58.5 s"
+}
