@@ -5,6 +5,8 @@ import ./rules/jobs { ShiftNumber, last_shift_number }
 import ./rules/marks
 import ./rules/order { Order }
 import ./rules/order_book { order_after, orders }
+import ./rules/round { seconds_to_verdict }
+import ./rules/shift { Shift }
 import ./rules/vault { Keepsake, Vault, read_vault }
 import ./rules/weather { ticks_per_second }
 import ./rules/work { Work }
@@ -20,8 +22,13 @@ const ticks_between_saves = ticks_per_second / 2
 
 live saved = storage.slot("vault", Vault(), from_text: read_vault)
 pub live kept = @saved.value
+live first_unfilled = @kept.first_unfilled(orders) else orders[0]
 
-pub var work = Work(@kept.first_unfilled(orders) else orders[0])
+pub var work = Work(@first_unfilled)
+
+// A shift that has just ended, until its ledger has been read.
+pub var ended_shift: Shift? = none
+
 var grips = Set<Grip>()
 
 // This is in milliseconds, on the clock that frames and events share.
@@ -67,6 +74,7 @@ pub fn toggle_pause() {
 }
 
 fn begin(take next: Work) {
+  if @work.shift is some(shift) and shift.is_spent() { @ended_shift = shift }
   @grips = Set<Grip>()
   @work = next
 }
@@ -87,6 +95,7 @@ pub fn draw_shift_number() -> ShiftNumber { 1 + Random.below(last_shift_number) 
 pub fn start_shift(number: ShiftNumber) -> Bool {
   shift = office.open(number) else return false
   begin(Work.next_job_of(shift))
+  close_ledger()
   true
 }
 
@@ -96,6 +105,17 @@ pub fn resume_shift() {
   if office.take_up() is some(shift) { begin(Work.next_job_of(shift)) }
 }
 
+pub fn clock_off(id: Str) {
+  @ended_shift = office.close(id)
+  leave_shift()
+}
+
+pub fn leave_shift() {
+  if @work.shift is not none { begin(Work(@first_unfilled)) }
+}
+
+pub fn close_ledger() { @ended_shift = none }
+
 // A press or a release calls this too, so that it counts from when it happened, between frames.
 fn play_until(now: F64) {
   if now <= @played_until { return }
@@ -104,6 +124,9 @@ fn play_until(now: F64) {
   was_flying = @round.phase == :flying
   @work.pass(seconds, @is_held)
   if was_flying { save_progress() }
+
+  // The ledger waits, so that a player who's still tapping doesn't dismiss it.
+  if @round.phase == :lost and @round.seconds_since_drop >= seconds_to_verdict { leave_shift() }
 }
 
 // A stone is saved as soon as it drops, in case the player leaves before the verdict.

@@ -56,7 +56,7 @@ view Start(on.done) {
 view Resume(shift: Shift, on.done) {
   <p class="standing">
     "Shift {shift.number} has earned {shift.crowns().with_commas()} crowns, "
-    "and has {words.storm(shift.ticks_left())} of storm left."
+    "and has {words.storm(shift.ticks_left())} of storm left. Clock off to start another."
   </p>
   <div class="actions">
     <button
@@ -68,6 +68,14 @@ view Resume(shift: Shift, on.done) {
       }
     >
       "Resume at job {shift.first_unsettled()}"
+    </button>
+    <button
+      on.click={
+        game.clock_off(shift.id)
+        on.done()
+      }
+    >
+      "Clock off"
     </button>
   </div>
 }

@@ -28,3 +28,6 @@ pub fn update(shift: Shift) -> Bool {
   tab = copy @this_tab
   @card.change(it => it.update(shift, tab))
 }
+
+// This is none if that shift has ended already.
+pub fn close(id: Str) -> Shift? { @card.change(it => it.close(id)) }

@@ -30,6 +30,12 @@ test "a shift of three jobs earns 960 crowns, and lights no beacon" {
   expect text_of(tab, ".score, .gains") == "90 of 100 | +720 crowns, +16 s of storm"
   expect meters(tab) == "3 | 960 | 58.0 s"
 
+  tab.click("Clock off")
+  expect text_of(tab, ".ledger h2, .total") == "The ledger of shift 3029 | Total 960 crowns"
+  expect text_of(tab, ".ledger tbody tr") == "1 80 240 | 2 49 0 | 3, repair 90 720"
+  expect tab.count(css(".ledger .slice")) == 3
+
+  tab.click("Close")
   tab.click("Order book")
   expect text_of(tab, ".tally") == "0 of 12 beacons lit · 0 of 36 stars"
   expect tab.stored(:local, "vault") is none

@@ -4,6 +4,7 @@ import widgets/dialog
 import widgets/shortcuts { Command }
 import ./game
 import ./help { Help }
+import ./ledger { Ledger }
 import ./night_desk { NightDesk }
 import ./shelves { Shelves }
 import ./sound
@@ -92,6 +93,9 @@ pub view Toolbar() {
   }
   if @open_panel == :help {
     <Titled title="How to play"><Help><shortcuts.Sheet commands={commands}/></Help></Titled>
+  }
+  if @open_panel is none and game.ended_shift is some(shift) {
+    <Ledger shift={shift} on.browse={browse()}/>
   }
 }
 

@@ -4,6 +4,7 @@ import extra/data_table
 import ./game
 import ./rules/marks { Line, Pair, flaw_fine }
 import ./rules/rings { Ring }
+import ./rules/shift { Shift }
 import ./stars { Stars }
 import ./words
 
@@ -64,10 +65,10 @@ pub view Verdict(lines: List<Line>, on.browse) {
       </div>
     </div>
     <Marks lines={lines}/>
-    if game.work.shift is none {
-      <Choices is_filled={marks.stars(@score) > 0} on.browse={on.browse()}/>
+    if game.work.shift is some(shift) {
+      <JobChoices shift={shift}/>
     } else {
-      <JobChoices/>
+      <Choices is_filled={marks.stars(@score) > 0} on.browse={on.browse()}/>
     }
   </section>
 }
@@ -115,8 +116,13 @@ view Choices(is_filled: Bool, on.browse) {
   </div>
 }
 
-view JobChoices() {
+view JobChoices(shift: Shift) {
   <div class="choices">
-    <button class="primary" autofocus on.click={game.resume_shift()}>"Next job"</button>
+    if shift.is_spent() {
+      <button class="primary" autofocus on.click={game.leave_shift()}>"See the ledger"</button>
+    } else {
+      <button on.click={game.clock_off(shift.id)}>"Clock off"</button>
+      <button class="primary" autofocus on.click={game.resume_shift()}>"Next job"</button>
+    }
   </div>
 }

@@ -43,10 +43,14 @@ pub fn paint_whole(pen: Pen, center: Point, radius: F64, surface: Ice?, turn: F6
 
 pub fn paint_in_flight(pen: Pen, scene: Scene) {
   (center, radius, flight) = (scene.stone_center(), scene.stone_radius(), scene.round.flight)
-  paint_whole(pen, center, radius, flight.stone.surface(), F64(flight.tick) / 90.0)
+
+  // A lost stone falls out of the storm.
+  if scene.is_still and scene.round.phase == :lost { return }
+  fall = point(0.0, scene.layout.height * scene.round.seconds_since_drop.powi(2))
+  paint_whole(pen, center + fall, radius, flight.stone.surface(), F64(flight.tick) / 90.0)
 
   // A ripple draws the eye to a stone that's waiting.
-  if scene.round.phase != :flying {
+  if scene.round.phase is :waiting | :paused | :melted {
     spread = (scene.clock * 0.7 + 0.4).floor_mod(1.0)
     pen.stroke_style = gold.css(1.0 - spread)
     pen.line_width = 2

@@ -1,0 +1,25 @@
+:global(dialog.ledger) {
+  display: flex;
+  flex-direction: column;
+  gap: 10px;
+  width: min(520px, 100% - 20px);
+  max-height: calc(100% - 20px);
+}
+
+p { margin: 0 }
+.ending { color: var(--mist) }
+.entries { min-height: 0; margin: 0; overflow-y: auto }
+.entries :global(:is(td, th)) { height: auto; padding: 4px 6px; background: var(--popover) }
+.entries :global(.slice) { display: block; width: 56px }
+.scored { display: flex; align-items: center; gap: 6px }
+
+.foot { display: flex; flex-wrap: wrap; gap: 8px 10px; margin: 0 }
+.foot button { flex: auto; min-height: 44px }
+.total { display: flex; flex: 100%; justify-content: space-between; align-items: baseline }
+.total strong { font: 700 1.5rem / 1.1 var(--font-heading); color: var(--gold) }
+
+@media (width < 760px) or (height < 520px) {
+  :global(dialog.ledger) { padding: 12px }
+  .dialog-title h2 { font-size: 1.2rem }
+  .entries :global(.slice) { width: 44px }
+}

@@ -1,0 +1,73 @@
+// What a shift came to, once it has ended.
+import fields
+import icons { Icon }
+import extra/data_table
+import widgets/dialog
+import ./game
+import ./rules/jobs { ShiftNumber, is_repair }
+import ./rules/marks
+import ./rules/shift { Entry, Shift }
+import ./slice { Slice }
+import ./stars { Stars }
+
+// `stone` is a position in the ledger.
+data Row { stone: Int, job: Text, score: Text, pay: Text }
+Row is fields.Fields
+
+fn row_for(entry: Entry) -> Row {
+  job = if is_repair(entry.job) { "{entry.job}, repair" } else { "{entry.job}" }
+  Row { stone: entry.job - 1, job, score: "{entry.score}", pay: entry.crowns().with_commas() }
+}
+
+pub view Ledger(shift: Shift, on.browse) {
+  // If another tab has begun a shift meanwhile, the order book says so.
+  fn start(number: ShiftNumber) {
+    game.close_ledger()
+    if not game.start_shift(number) { on.browse() }
+  }
+
+  <dialog.AlertDialog class="ledger" aria-label="The ledger" on.close={game.close_ledger()}>
+    <div class="dialog-title">
+      <div>
+        <h2>"The ledger of shift {shift.number}"</h2>
+        <p class="ending">
+          if shift.is_spent() { "The storm has died." } else { "You clocked off." }
+        </p>
+      </div>
+      <button class="ghost icon" aria-label="Close" on.click={game.close_ledger()}>
+        <Icon name={icons.x}/>
+      </button>
+    </div>
+    // The focus starts here, where a stray tap of Space presses nothing.
+    <div class="entries" tabindex="0" autofocus><Entries entries={shift.ledger}/></div>
+    <div class="foot">
+      <p class="total">"Total " <strong>"{shift.crowns().with_commas()} crowns"</strong></p>
+      <button on.click={start(shift.number)}>"Same shift again"</button>
+      <button class="primary" on.click={start(game.draw_shift_number())}>"New shift"</button>
+    </div>
+  </dialog.AlertDialog>
+}
+
+view Entries(entries: List<Entry>) {
+  live rows = entries.map(row_for)
+  live columns = [
+    data_table.column("stone", "Stone", sortable: false),
+    data_table.column("job", "Job", sortable: false),
+    data_table.column("score", "Score", sortable: false),
+    data_table.column("pay", "Pay", sortable: false, numeric: true),
+  ]
+  live table = data_table.table(@rows, row => row.job, @columns, query: data_table.Query {
+    page_size: max(@rows.size, 1),
+  })
+
+  <data_table.Table table={@table} label="Settled jobs" empty="No job was settled." cards={false}>
+    view cell(row, field) {
+      entry = entries.get(row.stone) else return
+      match field {
+        "stone" => <Slice rings={entry.rings}/>
+        "score" => <span class="scored"><Stars count={marks.stars(entry.score)}/>{row.score}</span>
+        else => "{@table.cell_text(row, field)}"
+      }
+    }
+  </data_table.Table>
+}
