@@ -11,7 +11,14 @@ import ./words
 import ./office
 
 // Only these may save anything, so no other handler or task can write over the saved stones.
-claim never uses Storage.set except [game.keep_stone, sound.toggle, office.open, office.take_up, office.update, office.close]
+claim never uses Storage.set except [
+  game.keep_stone,
+  sound.toggle,
+  office.open,
+  office.take_up,
+  office.update,
+  office.close,
+]
 
 view Page() {
   <main

@@ -1,15 +1,11 @@
-import test_tabs { BrowserTab, css }
+import test_tabs { css }
 import ./playing {
-  advice, fly, hold_space, meters, open_on_phone, play, resume_after, taps, text_of,
+  advice, best_shifts_after_reload, clock_off, fly, hold_space, meters, open_on_phone, play,
+  resume_after, taps, text_of,
 }
 import ./rules/flown
 
 with test_tabs
-
-fn clock_off(tab: BrowserTab) {
-  tab.click("Order book")
-  tab.click("Clock off")
-}
 
 test "a star on the storm's last tick saves the shift" {
   set_time_limit(120s)
@@ -65,4 +61,15 @@ test "the ledger offers the same shift again, or a new one" {
   expect text_of(tab, ".eyebrow").starts_with("Shift 77 ") == is_same
   hold_space(tab, 1s)
   expect meters(tab) == "1 | 0 | 59.0 s"
+}
+
+test "a shift is recorded as its storm dies, and only once" {
+  tab = open_on_phone()
+  resume_after(tab, 77, [80], 100)
+  hold_space(tab, 500ms)
+  if each(true, false) {
+    for key in ["r", "p", "o"] { tab.press(key) }
+  }
+
+  expect best_shifts_after_reload(tab) == ["Shift 77 Mar 1, 2027 240"]
 }

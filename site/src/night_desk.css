@@ -15,3 +15,7 @@ p { margin: 0; color: var(--mist) }
 .actions label { width: 6.5rem; margin: 0 }
 .actions :is(button, input) { min-height: 44px; margin: 0 }
 .refusal { margin-top: 8px; color: #ff9378 }
+
+.best-shifts { align-self: center; min-width: 0 }
+.best-shifts p { font-style: italic; text-align: center }
+.best-shifts :global(:is(td, th)) { height: auto; padding: 4px; background: var(--night) }

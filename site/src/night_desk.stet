@@ -1,9 +1,15 @@
 // The order book's page for night shifts.
+import fields
+import locale
+import extra/data_table
 import ./game
 import ./office
 import ./rules/jobs { last_shift_number, read_shift_number }
 import ./rules/shift { Shift, opening_seconds }
 import ./words
+
+data Row { id: Text, crowns: Text, number: Text, date: Text }
+Row is fields.Fields
 
 pub view NightDesk(on.done) {
   <section class="night-desk" aria-label="The night shift">
@@ -15,6 +21,7 @@ pub view NightDesk(on.done) {
         <Start on.done={on.done()}/>
       }
     </div>
+    <BestShifts/>
   </section>
 }
 
@@ -77,5 +84,29 @@ view Resume(shift: Shift, on.done) {
     >
       "Clock off"
     </button>
+  </div>
+}
+
+view BestShifts() {
+  live rows = office.best_shifts.map(record => Row {
+    id: record.id,
+    crowns: record.crowns.with_commas(),
+    number: "Shift {record.number}",
+    date: locale.date(record.date),
+  })
+
+  live columns = [
+    data_table.column("number", "Best shifts", sortable: false),
+    data_table.column("date", "Date", sortable: false),
+    data_table.column("crowns", "Crowns", sortable: false, numeric: true),
+  ]
+  live table = data_table.table(@rows, row => row.id, @columns)
+
+  <div class="best-shifts">
+    if @rows.is_empty() {
+      <p>"Your five best shifts will be kept here."</p>
+    } else {
+      <data_table.Table table={@table} label="Best shifts" cards={false}/>
+    }
   </div>
 }

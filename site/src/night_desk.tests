@@ -1,4 +1,4 @@
-import test_tabs { css, open_tab, role, wait }
+import test_tabs { css, open_blank_tab, open_tab, role, wait }
 import ./playing {
   hold_space, meters, open_on_phone, resume, resume_after, size, start_shift, text_of,
 }
@@ -79,4 +79,27 @@ test "choosing an ordinary order gives up the stone, and leaves the storm as it 
   expect meters(tab) == ""
   resume(tab)
   expect meters(tab) == "2 | 240 | 61.7 s" and size(tab) == "0.0 of 12.5 mm"
+}
+
+test "the order book keeps the five best shifts, with the player's own date" {
+  set_time_limit(120s)
+  tab = open_blank_tab()
+  tab.set_frame_rate(1)
+
+  // The test's clock starts at 09:00 UTC on March 1.
+  tab.set_time_zone("Pacific/Honolulu")
+  tab.visit("/")
+  for i, score in [90, 80, 78, 60, 50, 78, 60] {
+    resume_after(tab, i + 1, [score], 100)
+    playing.clock_off(tab)
+    tab.press("escape")
+  }
+
+  expect playing.best_shifts_after_reload(tab) == [
+    "Shift 1 Feb 28, 2027 270",
+    "Shift 2 Feb 28, 2027 240",
+    "Shift 3 Feb 28, 2027 234",
+    "Shift 6 Feb 28, 2027 234",
+    "Shift 4 Feb 28, 2027 180",
+  ]
 }

@@ -1,6 +1,7 @@
 import test_tabs { BrowserTab, css, wait }
 import ./playing {
-  fly, hold_space, meters, open_on_phone, play, resume, size, start_shift, taps, text_of,
+  best_shifts_after_reload, clock_off, fly, hold_space, meters, open_on_phone, play, resume,
+  resume_after, size, start_shift, taps, text_of,
 }
 import ./rules/flown
 
@@ -37,6 +38,7 @@ test "a shift of three jobs earns 960 crowns, and lights no beacon" {
 
   tab.click("Close")
   tab.click("Order book")
+  expect text_of(tab, ".best-shifts tbody tr") == "Shift 3029 Mar 1, 2027 960"
   expect text_of(tab, ".tally") == "0 of 12 beacons lit · 0 of 36 stars"
   expect tab.stored(:local, "vault") is none
 }
@@ -64,4 +66,24 @@ test "a page that goes with no warning has saved all but the last half second" {
   tab.store(:local, "shift", saved_in_flight)
   resume(tab)
   expect meters(tab) == "1 | 0 | 58.5 s"
+}
+
+test "a damaged shift is dropped, and costs no best stone or record" {
+  set_time_limit(120s)
+  tab = open_on_phone()
+  playing.save_stones(tab, [("eye", 90)])
+  resume_after(tab, 77, [80], 240)
+  sound = tab.stored(:local, "shift") else panic("the shift wasn't saved")
+  clock_off(tab)
+  for damaged in [
+    sound.first_bytes(40), sound.replace(":80", ":800"), sound.replace("17040", "17280"), "7",
+  ] {
+    tab.store(:local, "shift", damaged)
+    tab.reload()
+    start_shift(tab, "5")
+    expect meters(tab) == "1 | 0 | 60.0 s"
+    clock_off(tab)
+    expect best_shifts_after_reload(tab) == ["Shift 77 Mar 1, 2027 240"]
+    expect tab.texts(css(".record"))[0] == "Best 90"
+  }
 }

@@ -75,7 +75,7 @@ pub fn start_shift(tab: BrowserTab, typed: Str) {
 
 // Saves a shift whose first jobs got these scores, and resumes it.
 pub fn resume_after(tab: BrowserTab, number: ShiftNumber, scores: [Score], ticks_left: Int) {
-  var shift = Shift("saved", number)
+  var shift = Shift("saved-{number}", number)
   for i, score in scores { shift.settle(score, jobs.order_for(number, i + 1).rings) }
   shift.spend(shift.ticks_left() - ticks_left)
   tab.store(:local, "shift", "\{\"shift\": {json.encode(shift)}}")
@@ -86,6 +86,19 @@ pub fn resume(tab: BrowserTab) {
   tab.click("Order book")
   tab.click(css("button", showing: "Resume at job"))
   wait(200ms)
+}
+
+pub fn clock_off(tab: BrowserTab) {
+  tab.click("Order book")
+  tab.click("Clock off")
+}
+
+// This also expects that no shift is left to resume.
+pub fn best_shifts_after_reload(tab: BrowserTab) -> List<Text> {
+  tab.reload()
+  tab.click("Order book")
+  expect tab.is_visible("Start a shift")
+  tab.texts(css(".best-shifts tbody tr"))
 }
 
 // A small window is quicker to paint.

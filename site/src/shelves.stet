@@ -1,6 +1,6 @@
 // The order book, which shows the best stone made for each order.
-import time
 import ./game
+import ./office
 import ./rules/daily
 import ./rules/order { Order }
 import ./rules/order_book { orders }
@@ -9,7 +9,7 @@ import ./stars { Stars }
 import ./words
 
 pub view Shelves(on.choose: Order) {
-  var today = time.date(Clock.now() + 1m * Window.utc_offset_minutes())
+  var today = office.today()
   live filled = orders.count(order => game.kept.stars_for(order.id) > 0)
   live star_count = orders.sum(order => game.kept.stars_for(order.id))
 

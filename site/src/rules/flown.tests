@@ -6,18 +6,22 @@ pub const shift_number: ShiftNumber = 3029
 // That shift's first three jobs, in 9, 10 and 11 seconds.
 pub const first_for_80 =
   ".##..#.#.##.#....####.#.#.#..###.#........#.#...###...#..#.#..#....#.#########.#.#######.."
+
 pub const second_for_49 = "##..##....##..#...#...#.##.###.#.##...###..##..#..###.#...###."
   + "#..#...#.##...##.#.#..#..#.#.##.###.#."
+
 pub const third_for_90 = ".........###########..#.####...#.#..##.###.#.###.......#....."
   + "###..##...##..###.##.##########..##.##..#.#.###.."
 
 // Both of these take 1,800 ticks.
 pub const first_for_50 =
   "#.#.###.##.....#.#.#..##.#.###.##.##.....##....#....##.#.###..#.###.#.##.#."
+
 pub const first_for_49 =
   "##..##...###..##.###.....#.###.##.#......#..#..#..#.#....#####.#..#.#######"
 
 // This shift's third job is a repair of clear 4.0, cloudy 3.0, clear 3.5 and cloudy 4.0.
 pub const repair_shift_number: ShiftNumber = 1397
+
 pub const repair_for_100 = "..................#..###############..#...##.#.#...#..#.##...#...."
   + "#..####..#..#.###.#.#.#.#########.###....#.####.#....#.######"
