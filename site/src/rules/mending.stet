@@ -9,10 +9,11 @@ pub type Step = dive | melt | climb
 const climbing_speed = 20
 
 // A player may take up to a quarter of a second to follow the advice.
-const reaction_ticks = [0, 15, 30, 45, 60]
+const reaction_ticks = 60
+const ticks_between_tries = 15
 
-// A climb isn't called off for missing the mark by this many microns.
-const near_enough = 100
+// Each try has to pass the mark by this many microns, which covers the moments between them.
+const margin = 100
 
 // The place to melt back to. It's beneath the crust, since the stone gathers clear ice again on its
 // way up through the wet air.
@@ -27,14 +28,17 @@ pub fn melt_mark(order: Order) -> Int {
 pub fn next_step(flight: Flight, order: Order) -> Step {
   if flight.air() != :warm { return :dive }
   mark = melt_mark(order)
-  is_time = if flight.updraft > 0 {
-    left_after_climbing(flight, 0) <= mark + near_enough
-  } else {
-    // The bottom of the cloud stops a dive short, so a later climb can melt less than a prompt one.
-    reaction_ticks.all(delay => left_after_climbing(flight, delay) <= mark)
+  if left_after_climbing(flight, 0) > mark { return :melt }
+  if flight.updraft > 0 { return :climb }
+
+  // The bottom of the cloud stops a dive short, so a later climb can melt less than a prompt one.
+  // Each tick tries the same moments as the last did, so that the advice doesn't waver.
+  soonest = (-flight.tick).floor_mod(ticks_between_tries)
+  for delay in 0..=reaction_ticks by ticks_between_tries {
+    if left_after_climbing(flight, soonest + delay) > mark - margin { return :melt }
   }
 
-  if is_time { :climb } else { :melt }
+  :climb
 }
 
 // How thick the stone would come out of the warm air, if it were let go for a while and then held.

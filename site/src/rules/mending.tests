@@ -17,14 +17,18 @@ fn expect_advice_to_mend(order: Order, ticks_late: Int) {
   expect flight.stone.rings.size == if order.rings[0].ice == :clear { 1 } else { 2 }
 }
 
-test "climbing when told, or a quarter of a second late, takes off the crust and no other ring" (
+type TicksLate = Int where 0 <= it <= 60
+
+test "climbing when told, or up to a quarter of a second late, takes off just the crust" (
   shift: ShiftNumber,
+  ticks_late: TicksLate,
 ) {
-  expect_advice_to_mend(order_for(shift, each(3, 6, 9, 12)), each(0, 30, 60))
+  expect_advice_to_mend(order_for(shift, each(3, 6, 9, 12)), ticks_late)
 }
 
 test "the advice to climb isn't taken back when the stone hits the bottom of the cloud" {
   expect_advice_to_mend(order_for(2430, 3), 60)
+  expect_advice_to_mend(order_for(4492, 3), 7)
 }
 
 // slow/every_job.stet tries them all.
