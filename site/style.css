@@ -54,6 +54,8 @@ h2 { font-family: var(--font-heading); letter-spacing: 0 }
 .tools button { min-width: 36px; padding-inline: 9px; color: inherit }
 
 dialog { width: min(960px, 100% - 20px); max-width: none }
+dialog.notice { width: min(420px, 100% - 20px) }
+.notice p { outline: none }
 .dialog-title { display: flex; justify-content: space-between; align-items: center }
 .dialog-title h2 { margin: 0; font-size: 1.6rem }
 

@@ -14,6 +14,9 @@ import ./rules/work { Work }
 // Several keys and fingers may be down at once, and the updraft is fed until the last one lifts.
 pub type Grip = key(code: Text) | pointer(id: Int)
 
+// What another tab can do to the shift that this one is working.
+pub type Interruption = taken_up | ended
+
 // A longer gap between frames, in milliseconds, slows the game rather than skipping part of it.
 const longest_frame = 125.0
 
@@ -28,6 +31,7 @@ pub var work = Work(@first_unfilled)
 
 // A shift that has just ended, until its ledger has been read.
 pub var ended_shift: Shift? = none
+pub var interruption: Interruption? = none
 
 var grips = Set<Grip>()
 
@@ -65,6 +69,7 @@ pub fn release(grip: Grip, at: F64) -> Bool {
 // This lets go of everything too, since the page may not hear of a release while it's paused.
 pub fn pause() {
   @grips = Set<Grip>()
+  if @round.phase != :flying { return }
   @work.pause()
   save_shift()
 }
@@ -105,6 +110,12 @@ pub fn resume_shift() {
   if office.take_up() is some(shift) { begin(Work.next_job_of(shift)) }
 }
 
+pub fn next_job() {
+  // A tab that was frozen may not have heard that another has its shift.
+  save_shift()
+  if @work.shift is some(shift) { begin(Work.next_job_of(shift)) }
+}
+
 pub fn clock_off(id: Str) {
   @ended_shift = office.close(id)
   leave_shift()
@@ -115,6 +126,7 @@ pub fn leave_shift() {
 }
 
 pub fn close_ledger() { @ended_shift = none }
+pub fn dismiss_interruption() { @interruption = none }
 
 // A press or a release calls this too, so that it counts from when it happened, between frames.
 fn play_until(now: F64) {
@@ -140,7 +152,19 @@ fn save_progress() {
 }
 
 fn save_shift() {
-  if @work.shift is some(shift) { _ = office.update(shift) }
+  if @work.shift is some(shift) and not office.update(shift) { give_way() }
+}
+
+fn give_way() {
+  @interruption = if office.open_shift?.id == @work.shift?.id { :taken_up } else { :ended }
+  @grips = Set<Grip>()
+  @work = Work(@first_unfilled)
+}
+
+task give_way_to_another_tab {
+  run while @work.shift is some(shift) and not shift.is_spent() and not office.is_held_here
+
+  give_way()
 }
 
 fn keep_stone() {

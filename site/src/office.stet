@@ -16,6 +16,7 @@ live card = storage.slot("shift", Timecard())
 live saved_records = storage.slot("records", Records(), from_text: read_records)
 
 pub live open_shift = @card.value.shift
+pub live is_held_here = @card.value.is_held_by(@this_tab)
 pub live best_shifts = @saved_records.value.best
 
 pub fn today() -> time.Date { time.date(Clock.now() + 1m * Window.utc_offset_minutes()) }

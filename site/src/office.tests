@@ -1,3 +1,4 @@
+import json
 import test_tabs { BrowserTab, css, wait }
 import ./playing {
   best_shifts_after_reload, clock_off, fly, hold_space, meters, open_on_phone, play, resume,
@@ -86,4 +87,63 @@ test "a damaged shift is dropped, and costs no best stone or record" {
     expect best_shifts_after_reload(tab) == ["Shift 77 Mar 1, 2027 240"]
     expect tab.texts(css(".record"))[0] == "Best 90"
   }
+}
+
+test "a second tab takes up a paused shift, which ends with one line for that job and one record" {
+  set_time_limit(240s)
+  (first, second) = (open_on_phone(), open_on_phone())
+  resume_after(first, flown.shift_number, [80], 63 * 240)
+  hold_space(first, 1300ms)
+  first.hide()
+  resume(second)
+  expect meters(second) == "2 | 240 | 61.7 s" and meters(first) == ""
+  expect text_of(first, ".notice p").starts_with("Another tab has taken it up.")
+
+  play(second, taps(flown.second_for_49))
+  second.click("Clock off")
+  expect text_of(second, ".ledger tbody tr") == "1 80 240 | 2 49 0"
+  first.show()
+  first.click("OK")
+  expect best_shifts_after_reload(first) == ["Shift 3029 Mar 1, 2027 240"]
+}
+
+test "a tab that didn't hear that its shift was taken up can't settle the job" {
+  set_time_limit(120s)
+  tab = on_first_job()
+  tab.key_down("space")
+  wait(7300ms)
+  var theirs = json.decode<Timecard>(tab.stored(:local, "shift") else "")
+  _ = theirs.take_up("another tab")
+  tab.store(:local, "shift", json.encode(theirs), is_heard: false)
+
+  // The stone drops at 7.5 seconds.
+  wait(300ms)
+  expect text_of(tab, ".notice p").starts_with("Another tab has taken it up.")
+  expect tab.stored(:local, "shift") == json.encode(theirs)
+}
+
+test "clocking off in another tab ends a flight, and then only one tab can start a shift" {
+  set_time_limit(120s)
+  (first, second) = (open_on_phone(), open_on_phone())
+  resume_after(first, 77, [80], 63 * 240)
+  hold_space(first, 300ms)
+  clock_off(second)
+  expect text_of(first, ".notice p") == "It has ended in another tab."
+
+  first.press("escape")
+  start_shift(first, "5")
+  second.click("Same shift again")
+  expect text_of(second, ".standing").starts_with("Shift 5 has") and meters(second) == ""
+  expect text_of(second, ".best-shifts tbody tr") == "Shift 77 Mar 1, 2027 240"
+  expect meters(first) == "1 | 0 | 60.0 s"
+}
+
+test "a shift can be worked to its end when the browser can't save it" {
+  tab = open_on_phone()
+  resume_after(tab, 77, [80], 63 * 240)
+  tab.set_storage_full(true)
+  hold_space(tab, 1200ms)
+  expect meters(tab) == "2 | 240 | 61.8 s"
+  clock_off(tab)
+  expect text_of(tab, ".total") == "Total 240 crowns"
 }

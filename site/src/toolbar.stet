@@ -97,6 +97,20 @@ pub view Toolbar() {
   if @open_panel is none and game.ended_shift is some(shift) {
     <Ledger shift={shift} on.browse={browse()}/>
   }
+  if game.interruption is some(cause) { <Interrupted cause={cause}/> }
+}
+
+view Interrupted(cause: game.Interruption) {
+  <dialog.AlertDialog class="notice" aria-label="This tab has left the shift" on.close={game.dismiss_interruption()}>
+    <h2>"This tab has left the shift"</h2>
+    <p tabindex="-1" autofocus>
+      match cause {
+        :taken_up => "Another tab has taken it up. You can take it back from the order book."
+        :ended => "It has ended in another tab."
+      }
+    </p>
+    <button class="primary" on.click={game.dismiss_interruption()}>"OK"</button>
+  </dialog.AlertDialog>
 }
 
 view Titled(title: Str, children: view()) {

@@ -122,7 +122,7 @@ view JobChoices(shift: Shift) {
       <button class="primary" autofocus on.click={game.leave_shift()}>"See the ledger"</button>
     } else {
       <button on.click={game.clock_off(shift.id)}>"Clock off"</button>
-      <button class="primary" autofocus on.click={game.resume_shift()}>"Next job"</button>
+      <button class="primary" autofocus on.click={game.next_job()}>"Next job"</button>
     }
   </div>
 }
