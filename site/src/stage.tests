@@ -1,5 +1,6 @@
 import test_tabs { css, open_tab, wait }
 import ./playing { hold_space, ice_shown, open_game }
+import ./rules/flown
 
 with test_tabs
 
@@ -64,4 +65,19 @@ test "the stone and its trail are drawn where it has flown" {
   expect tab.color_at(css(".stage"), 530.0, 263.0).b > 230
   trail = tab.color_at(css(".stage"), 450.0, 268.0)
   expect trail.r > 220 and trail.b < 160
+}
+
+test "a repair shows its crust, and a mark to melt back to until that's gone" {
+  set_time_limit(120s)
+  tab = open_game()
+  playing.resume_after(tab, flown.repair_shift_number, [0, 0], 9600)
+
+  // A millimeter is 73 pixels. The crust runs from x = 402 to 490, and the mark is at 3 mm.
+  expect [390.0, 405.0, 412.0, 479.0, 485.0, 500.0].map(x => ice_shown(tab, x, 701.0)).join(" ")
+    == "clear cloudy clear cloudy clear none"
+  expect [324.0, 328.5, 333.0].map(x => tab.color_at(css(".stage"), x, 660.0).r > 200)
+    == [false, true, false]
+
+  playing.fly(tab, playing.taps(flown.repair_for_100)[..35])
+  expect tab.color_at(css(".stage"), 328.5, 660.0).r < 100
 }

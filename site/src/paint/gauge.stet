@@ -37,11 +37,17 @@ pub fn paint_strip(pen: Pen, strip: Area, rings: [Ring], whole: Int) {
 }
 
 // The gauge is under the storm and shares its scale, so its needle is right below the stone.
-pub fn paint(pen: Pen, scene: Scene) {
-  (field, flight) = (scene.field, scene.round.flight)
+pub fn strips(scene: Scene) -> (Area, Area) {
+  field = scene.field
   (gap, height) = if scene.layout.is_short() { (26.0, 14.0) } else { (48.0, 18.0) }
   ordered = Area { ..field, top: field.bottom + gap, bottom: field.bottom + gap + height }
   made = Area { ..field, top: ordered.bottom + 4.0, bottom: ordered.bottom + 4.0 + height }
+  (ordered, made)
+}
+
+pub fn paint(pen: Pen, scene: Scene) {
+  (field, flight) = (scene.field, scene.round.flight)
+  (ordered, made) = strips(scene)
   paint_strip(pen, ordered, scene.round.order.rings, flight.limit)
   paint_strip(pen, made, flight.stone.rings, flight.limit)
 

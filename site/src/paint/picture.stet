@@ -10,6 +10,7 @@ import ./gauge
 import ./hailstone
 import ./layout { Layout }
 import ./lightning
+import ./melt_mark
 import ./particles
 import ./ribbons
 import ./scene { Scene }
@@ -56,6 +57,7 @@ fn paint_storm(pen: Pen, scene: Scene, scenery: HTMLCanvasElement) {
   air.paint_limit(pen, scene)
   air.paint_labels(pen, scene)
   gauge.paint(pen, scene)
+  melt_mark.paint(pen, scene)
   hailstone.paint_trail(pen, scene)
   if not scene.round.is_over() { hailstone.paint_in_flight(pen, scene) }
   particles.paint_spray(pen, scene)
