@@ -1,4 +1,4 @@
-import test_tabs { css, open_tab, wait }
+import test_tabs { BrowserTab, css, open_tab, wait }
 import ./playing { hold_space, ice_shown, open_game }
 import ./rules/flown
 
@@ -80,4 +80,23 @@ test "a repair shows its crust, and a mark to melt back to until that's gone" {
 
   playing.fly(tab, playing.taps(flown.repair_for_100)[..35])
   expect tab.color_at(css(".stage"), 328.5, 660.0).r < 100
+}
+
+// Whether there's any pale lettering along the next 12 pixels.
+fn has_lettering(tab: BrowserTab, x: F64, y: F64) -> Bool {
+  List
+    .filled_by(12, step => tab.color_at(css(".stage"), x + F64(step), y))
+    .any(pixel => pixel.g > 180)
+}
+
+test "the airs are labeled in the margin, and not in the stone's path" {
+  set_time_limit(120s)
+  tab = open_game()
+  expect [385.0, 473.0, 561.0].all(y => has_lettering(tab, 80.0, y))
+  expect not [284.0, 494.0, 582.0].any(y => has_lettering(tab, 600.0, y))
+
+  tab.resize(360, 640)
+  wait(200ms)
+  expect [314.0, 404.0, 436.0].all(y => has_lettering(tab, 3.0, y))
+  expect not [258.0, 382.0, 438.0].any(y => has_lettering(tab, 135.0, y))
 }

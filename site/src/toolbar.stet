@@ -101,7 +101,11 @@ pub view Toolbar() {
 }
 
 view Interrupted(cause: game.Interruption) {
-  <dialog.AlertDialog class="notice" aria-label="This tab has left the shift" on.close={game.dismiss_interruption()}>
+  <dialog.AlertDialog
+    class="notice"
+    aria-label="This tab has left the shift"
+    on.close={game.dismiss_interruption()}
+  >
     <h2>"This tab has left the shift"</h2>
     <p tabindex="-1" autofocus>
       match cause {

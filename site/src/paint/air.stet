@@ -3,7 +3,7 @@ import browser
 import math { pi }
 import ../rules/rings { Ring }
 import ./brush { Pen, Point, fade, point, polygon, trace_path, write }
-import ./color { Color, ember, gold, ice_color, rgb, white }
+import ./color { Color, ember, gold, ice_color, night, white }
 import ./scene { Scene }
 
 fn curve(from: F64, to: F64, y_at: fn(F64) -> F64) -> List<Point> {
@@ -84,17 +84,57 @@ pub fn paint_limit(pen: Pen, scene: Scene) {
   pen.restore()
 }
 
+table Label | title: Str | effect: Str  | brief_effect: Str | tint: Str {
+  cold      | "COLD"     | "cloudy ice" | "cloudy"          | "#ffffff"
+  wet       | "WET"      | "clear ice"  | "clear"           | "#a5e6ff"
+  warm      | "WARM"     | "melts"      | "melts"           | "#ffd5c4"
+}
+
+// The labels are in the left margin, where the stone never flies.
 pub fn paint_labels(pen: Pen, scene: Scene) {
-  x = scene.layout.width / 2.0
-  size = if scene.layout.is_narrow() or scene.layout.is_short() { 11 } else { 13 }
-  warm_y = (scene.thaw_y(x) + scene.field.bottom) / 2.0 - 4.0
-  write(pen, "COLD AIR · cloudy ice", point(x, scene.field.top + 16.0), size, white.css(0.9))
-  write(
-    pen,
-    "WET AIR · clear ice",
-    point(x, scene.thaw_y(x) * 0.6 + scene.frost_y(x) * 0.4),
-    size,
-    rgb(0xa5e6ff).css(),
-  )
-  write(pen, "WARM AIR · melts", point(x, warm_y), size, rgb(0xffc4ad).css())
+  edge = scene.field.left
+  (frost, thaw) = (scene.frost_y(edge), scene.thaw_y(edge))
+
+  // `side` is -1 for a label that goes above its point, and 1 for one that goes below.
+  places = [
+    (Label.cold, frost, -1.0),
+    (Label.wet, (frost + thaw) / 2.0, 0.0),
+    (Label.warm, thaw, 1.0),
+  ]
+
+  pen.save()
+  pen.shadow_color = night.css()
+  pen.shadow_blur = 4
+  for (label, y, side) in places {
+    if scene.layout.is_narrow() {
+      paint_sideways(pen, label, point(9.0, y), side, thaw - frost)
+    } else {
+      paint_level(pen, label, point(edge - 10.0, y), side)
+    }
+  }
+
+  pen.restore()
+}
+
+fn paint_level(pen: Pen, label: Label, end: Point, side: F64) {
+  (title, effect, size) = if end.x >= 76.0 {
+    ("{label.title} AIR", label.effect, 12)
+  } else {
+    (Text(label.title), label.brief_effect, 10)
+  }
+
+  half_line = point(0.0, F64(size) * 0.6)
+  middle = end + half_line * side * 2.4
+  write(pen, title, middle - half_line, size, label.tint, align: :right)
+  write(pen, effect, middle + half_line, size, label.tint, align: :right)
+}
+
+fn paint_sideways(pen: Pen, label: Label, at: Point, side: F64, room: F64) {
+  words = if room >= 72.0 { "{label.title} · {label.brief_effect}" } else { Text(label.title) }
+  align: CanvasTextAlign = if side < 0.0 { :left } else if side > 0.0 { :right } else { :center }
+  pen.save()
+  pen.translate(at.x, at.y + side * 6.0)
+  pen.rotate(-pi / 2.0)
+  write(pen, words, Point {}, 10, label.tint, align: align)
+  pen.restore()
 }
