@@ -1,19 +1,29 @@
 :global(dialog.ledger) {
   display: flex;
   flex-direction: column;
-  gap: 10px;
   width: min(520px, 100% - 20px);
   max-height: calc(100% - 20px);
 }
 
 p { margin: 0 }
+.dialog-title { margin-bottom: 8px }
 .ending { color: var(--mist) }
 .entries { min-height: 0; margin: 0; overflow-y: auto }
 .entries :global(:is(td, th)) { height: auto; padding: 4px 6px; background: var(--popover) }
 .entries :global(.slice) { display: block; width: 56px }
 .scored { display: flex; align-items: center; gap: 6px }
 
-.foot { display: flex; flex-wrap: wrap; gap: 8px 10px; margin: 0 }
+.foot {
+  --surface: var(--popover);
+
+  position: relative;
+  display: flex;
+  flex-wrap: wrap;
+  gap: 8px 10px;
+  margin: 0;
+  padding-top: 10px;
+}
+
 .foot button { flex: auto; min-height: 44px }
 .total { display: flex; flex: 100%; justify-content: space-between; align-items: baseline }
 .total strong { font: 700 1.5rem / 1.1 var(--font-heading); color: var(--gold) }

@@ -4,19 +4,19 @@ import icons { Icon }
 import extra/data_table
 import widgets/dialog
 import ./game
+import ./more_below { MoreBelow }
 import ./rules/jobs { ShiftNumber, is_repair }
 import ./rules/marks
 import ./rules/shift { Entry, Shift }
 import ./slice { Slice }
 import ./stars { Stars }
 
-// `stone` is a position in the ledger.
-data Row { stone: Int, job: Text, score: Text, pay: Text }
+data Row { position: Int, stone: Text = "", job: Text, score: Text, pay: Text }
 Row is fields.Fields
 
 fn row_for(entry: Entry) -> Row {
   job = if is_repair(entry.job) { "{entry.job}, repair" } else { "{entry.job}" }
-  Row { stone: entry.job - 1, job, score: "{entry.score}", pay: entry.crowns().with_commas() }
+  Row { position: entry.job - 1, job, score: "{entry.score}", pay: entry.crowns().with_commas() }
 }
 
 pub view Ledger(shift: Shift, on.browse) {
@@ -41,6 +41,7 @@ pub view Ledger(shift: Shift, on.browse) {
     // The focus starts here, where a stray tap of Space presses nothing.
     <div class="entries" tabindex="0" autofocus><Entries entries={shift.ledger}/></div>
     <div class="foot">
+      <MoreBelow end=".ledger table" footer=".ledger .foot"/>
       <p class="total">"Total " <strong>"{shift.crowns().with_commas()} crowns"</strong></p>
       <button on.click={start(shift.number)}>"Same shift again"</button>
       <button class="primary" on.click={start(game.draw_shift_number())}>"New shift"</button>
@@ -62,7 +63,7 @@ view Entries(entries: List<Entry>) {
 
   <data_table.Table table={@table} label="Settled jobs" empty="No job was settled." cards={false}>
     view cell(row, field) {
-      entry = entries.get(row.stone) else return
+      entry = entries.get(row.position) else return
       match field {
         "stone" => <Slice rings={entry.rings}/>
         "score" => <span class="scored"><Stars count={marks.stars(entry.score)}/>{row.score}</span>

@@ -1,4 +1,4 @@
-import test_tabs { css }
+import test_tabs { css, wait }
 import ./playing {
   advice, best_shifts_after_reload, clock_off, fly, hold_space, meters, open_on_phone, play,
   resume_after, taps, text_of,
@@ -72,4 +72,16 @@ test "a shift is recorded as its storm dies, and only once" {
   }
 
   expect best_shifts_after_reload(tab) == ["Shift 77 Mar 1, 2027 240"]
+}
+
+test "a long ledger has every stone, and a sign that it scrolls" {
+  set_time_limit(120s)
+  tab = open_on_phone()
+  resume_after(tab, 77, List.filled(30, 100), 100)
+  clock_off(tab)
+  wait(200ms)
+  expect tab.count(css(".ledger .slice")) == 30 and tab.is_visible("Scroll for more")
+
+  // These jobs order 210 rings, and the repairs among them 72.
+  expect text_of(tab, ".total") == "Total 28,200 crowns"
 }

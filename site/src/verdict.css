@@ -1,12 +1,14 @@
 /* Layout.bench leaves this much of the canvas free. */
 .verdict {
+  --space: 16px;
+
   position: absolute;
   top: 50%;
   right: 24px;
   translate: 0 calc(-50% + 18px);
   display: flex;
   flex-direction: column;
-  gap: 16px;
+  gap: var(--space);
   width: calc(min(46%, 440px) - 24px);
   max-height: calc(100% - 96px);
   padding: 24px;
@@ -28,10 +30,11 @@ h2 { font-size: 1.55rem; line-height: 1.15 }
 .marks :global(td:nth-child(2)) { white-space: normal }
 .goal, .gains { margin-top: 4px }
 .gains { color: var(--gold); font-size: max(0.7em, 0.8rem); font-weight: 600 }
-.marks { min-height: 0; overflow-y: auto }
+.marks { flex: auto; min-height: 0; overflow-y: auto }
 .sum { margin-top: 8px; text-align: right }
+.foot { --surface: var(--card); position: relative; margin-top: calc(-1 * var(--space)); padding-top: var(--space) }
 .fault { color: #ff9378 }
-.choices { display: flex; gap: 10px; margin-top: auto }
+.choices { display: flex; gap: 10px }
 .choices button { flex: 1; min-height: 44px }
 
 @media (width < 760px) and (height >= 520px), (width < 560px) and (height >= 440px) {
@@ -39,7 +42,7 @@ h2 { font-size: 1.55rem; line-height: 1.15 }
 }
 
 @media (width < 760px) or (height < 520px) {
-  .verdict { gap: 8px; padding: 12px }
+  .verdict { --space: 8px; padding: 12px }
   .summary { font-size: 1rem }
   .score strong { font-size: 2.6rem }
   h2 { font-size: 1.2rem }
@@ -51,5 +54,11 @@ h2 { font-size: 1.55rem; line-height: 1.15 }
   .subject { font-size: 0.75rem }
   .marks { flex: none }
   .marks :global(:is(td, th)) { padding-inline: 2px; font-size: 0.75rem }
-  .choices { position: sticky; bottom: 0; z-index: 3; padding-block: 4px 8px; background: var(--card) }
+  .foot { position: sticky; bottom: 0; z-index: 3; margin-top: auto; padding-block: 4px 8px; background: var(--card) }
+}
+
+/* Here the sign's words would hide the summary, so there's only its arrow. */
+@media (width < 560px) and (440px <= height < 480px) {
+  .foot :global(.more-below) { right: -10px; justify-content: end; background: none }
+  .foot :global(.more-below span) { gap: 0; font-size: 0 }
 }

@@ -2,6 +2,7 @@
 import fields
 import extra/data_table
 import ./game
+import ./more_below { MoreBelow }
 import ./rules/marks { Line, Pair, flaw_fine }
 import ./rules/rings { Ring }
 import ./rules/shift { Shift }
@@ -65,11 +66,14 @@ pub view Verdict(lines: List<Line>, on.browse) {
       </div>
     </div>
     <Marks lines={lines}/>
-    if game.work.shift is some(shift) {
-      <JobChoices shift={shift}/>
-    } else {
-      <Choices is_filled={marks.stars(@score) > 0} on.browse={on.browse()}/>
-    }
+    <div class="foot">
+      <MoreBelow end=".verdict .sum" footer=".verdict .foot"/>
+      if game.work.shift is some(shift) {
+        <JobChoices shift={shift}/>
+      } else {
+        <Choices is_filled={marks.stars(@score) > 0} on.browse={on.browse()}/>
+      }
+    </div>
   </section>
 }
 

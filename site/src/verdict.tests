@@ -159,3 +159,23 @@ test "a right last ring is shown in its place after skipped ones, and that stone
   expect text_of(tab, "li:nth-child(7) .record") == "Best 16"
   expect tab.name_of(css("li:nth-child(7) .slice")) == "19.6 mm cloudy, then 4.4 mm clear"
 }
+
+test "a sign shows just while there are marks to scroll to" with test_tabs {
+  set_time_limit(120s)
+  tab = playing.open_on_phone()
+  play(tab, playing.brushing_the_frost_line())
+  expect tab.is_visible("Scroll for more")
+  tab.scroll_by(css(".marks"), 0.0, 500.0)
+  wait(300ms)
+  expect not tab.is_visible("Scroll for more")
+
+  for (width, height, has_more) in [(1280, 800, false), (560, 320, true)] {
+    tab.resize(width, height)
+    wait(200ms)
+    expect tab.is_visible("Scroll for more") == has_more
+  }
+
+  tab.scroll_by(css(".summary"), 0.0, 500.0)
+  wait(300ms)
+  expect not tab.is_visible("Scroll for more")
+}
