@@ -10,4 +10,7 @@ p { margin: 0 0 12px }
 
 @media (width >= 760px) {
   .help { grid-template-columns: 3fr 3fr 2fr }
+  .shifts { grid-column: 1 / -1; columns: 2; column-gap: 32px }
+  .shifts h3 { column-span: all }
+  .shifts p { break-inside: avoid }
 }

@@ -1,4 +1,5 @@
 import ./rules/marks { extra_ring_fine, flaw_fine, star_scores }
+import ./rules/shift { opening_seconds, seconds_for_stars }
 
 pub view Help(children: view()) {
   <div class="help">
@@ -39,6 +40,26 @@ pub view Help(children: view()) {
     <section>
       <h3>"Other keys"</h3>
       children()
+    </section>
+    <section class="shifts">
+      <h3>"Work a night shift"</h3>
+      <p>
+        "Start a shift from the order book. Its number decides its jobs, which grow from three rings to eight. "
+        "You have {opening_seconds} seconds of storm, which run down only while a stone is in flight. Starting over gives none back."
+      </p>
+      <p>
+        "A job is settled as its stone drops, and there's no trying again. "
+        "With a star, it pays its score times its ordered rings in crowns. "
+        "One, two or three stars also add {seconds_for_stars[1]}, {seconds_for_stars[2]} or {seconds_for_stars[3]} seconds of storm."
+      </p>
+      <p>
+        "Every third job is a repair, and pays double. Its stone has a crust of thin rings. "
+        "Dive into the warm air to melt it back to the mark, and climb when you're told to, since a stone is slow to turn."
+      </p>
+      <p>
+        "The shift ends when you clock off, or when the storm runs out and the stone in flight is lost. "
+        "The order book keeps your five best totals. If you leave a shift, you can resume it there with the storm that was left."
+      </p>
     </section>
   </div>
 }

@@ -146,3 +146,10 @@ test "the help explains flaws" {
   tab.press("h")
   expect tab.has_text(css("dialog"), "a flaw, which costs 40 however thin it is")
 }
+
+test "the help explains shifts" {
+  tab = open_game()
+  tab.press("h")
+  expect tab.has_text(css("dialog"), "You have 60 seconds of storm")
+  expect tab.has_text(css("dialog"), "also add 8, 12 or 16 seconds")
+}
