@@ -1,6 +1,6 @@
-import test_tabs { BrowserTab, css, wait }
+import test_tabs { BrowserTab, css, open_blank_tab, wait }
 import ./paint/layout { Layout }
-import ./playing { open_game, play }
+import ./playing { meters, open_game, play, resume_after }
 import ./rules/order_book { orders }
 import ./rules/pilot
 
@@ -60,9 +60,63 @@ test "the verdict fits a small screen, and leaves the sliced stone in view" {
   }
 }
 
+fn misfits_in_any_window(tab: BrowserTab, groups: [List<Str>]) -> List<Text> {
+  var found = List<Text>()
+  for (width, height) in windows {
+    tab.resize(width, height)
+    for parts in groups { found.append(misfits(tab, layout_of(width, height), parts)) }
+  }
+
+  found
+}
+
+test "a long shift's job, verdict, ledger and record fit a small screen" {
+  set_time_limit(300s)
+  tab = open_game()
+  resume_after(tab, 9999, List.filled(17, 100), 130 * 240)
+  expect misfits_in_any_window(tab, [
+    [".tools", ".docket", ".meters", ".advice", ".updraft", ".size"],
+  ]) == []
+
+  tab.resize(320, 440)
+  tab.key_down("space")
+  expect test_tabs.becomes_true(30s, () => tab.is_visible("Next job"))
+  tab.key_up("space")
+  expect misfits_in_any_window(tab, [[".tools", ".meters", ".verdict"], [".summary", ".choices"]])
+    == []
+
+  tab.click("Clock off")
+  expect misfits_in_any_window(tab, [[".ledger"], [".dialog-title", ".entries", ".ledger .foot"]])
+    == []
+
+  tab.resize(320, 440)
+  expect not tab.overflows_horizontally(css(".data-table"))
+  tab.click("Close")
+  tab.click("Order book")
+  expect not tab.overflows_horizontally(css(".data-table"))
+  expect not tab.overflows_horizontally(css("dialog"))
+}
+
+test "a shift can be started, flown and ended by touch" {
+  tab = open_blank_tab()
+  tab.add_touch_screen()
+  tab.resize(320, 440)
+  tab.set_frame_rate(10)
+  tab.visit("/")
+  for label in ["Order book", "Start a shift"] { tab.tap(label) }
+  wait(200ms)
+  tab.finger_down(css(".meters"), 10.0, 10.0)
+  wait(1s)
+  tab.finger_up()
+  expect meters(tab) == "1 | 0 | 59.0 s"
+  for label in ["Order book", "Clock off", "New shift"] { tab.tap(label) }
+  expect meters(tab) == "1 | 0 | 60.0 s"
+}
+
 test "the page survives random use" {
   set_time_limit(180s)
   tab = open_game()
+  if each(false, true) { resume_after(tab, 77, [80, 49], 100) }
   tab.set_frame_rate(1)
   tab.run_random_steps(30)
 }

@@ -9,7 +9,8 @@ p { margin: 0 }
 .dialog-title { margin-bottom: 8px }
 .ending { color: var(--mist) }
 .entries { min-height: 0; margin: 0; overflow-y: auto }
-.entries :global(:is(td, th)) { height: auto; padding: 4px 6px; background: var(--popover) }
+.entries :global(.data-table) { margin-inline: 0 }
+.entries :global(:is(td, th)) { height: auto; padding: 4px; background: var(--popover); white-space: normal }
 .entries :global(.slice) { display: block; width: 56px }
 .scored { display: flex; align-items: center; gap: 6px }
 

@@ -11,9 +11,9 @@
 
 h3 { margin: 0 0 4px; font: 700 1.2rem var(--font-heading); color: var(--gold) }
 p { margin: 0; color: var(--mist) }
-.actions { display: flex; flex-flow: row wrap; align-items: end; gap: 10px; margin-top: 10px }
+.actions { display: flex; flex-flow: row wrap; gap: 10px; margin-top: 10px }
 .actions label { width: 6.5rem; margin: 0 }
-.actions :is(button, input) { min-height: 44px; margin: 0 }
+.actions :is(button, input) { align-self: end; min-height: 44px; margin: 0 }
 .refusal { margin-top: 8px; color: #ff9378 }
 
 .best-shifts { align-self: center; min-width: 0 }
