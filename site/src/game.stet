@@ -42,6 +42,10 @@ pub live round = @work.round
 pub live is_held = @grips.size > 0
 pub live next_order = order_after(@round.order.id)
 
+// The order book opens at the shift, unless an ordinary order's stone has been launched.
+pub live is_shift_next =
+  office.open_shift is not none and (@work.shift is not none or @round.phase == :waiting)
+
 pub fn hold_key(event: KeyEvent) {
   // A key that's still down mustn't end a pause, or launch the next seed.
   proved require not event.repeat

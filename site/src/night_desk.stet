@@ -68,7 +68,7 @@ view Resume(shift: Shift, on.done) {
   <div class="actions">
     <button
       class="primary"
-      autofocus={game.work.shift is not none}
+      autofocus={game.is_shift_next}
       on.click={
         game.resume_shift()
         on.done()

@@ -103,3 +103,18 @@ test "the order book keeps the five best shifts, with the player's own date" {
     "Shift 4 Feb 28, 2027 180",
   ]
 }
+
+test "after a reload the order book opens at the shift, until an ordinary stone is launched" {
+  tab = open_on_phone()
+  start_shift(tab, "77")
+  tab.reload()
+  tab.press("o")
+  expect tab.is_focused("Resume at job 1")
+
+  tab.press("escape")
+  wait(200ms)
+  hold_space(tab, 1s)
+  tab.press("o")
+  tab.press("space")
+  expect size(tab) == "1.2 of 9.0 mm"
+}

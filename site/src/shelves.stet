@@ -32,7 +32,7 @@ view Shelf(order: Order, on.choose) {
       class="plain shelf"
       class.untried={@best is none}
       aria-current={@is_current}
-      autofocus={@is_current}
+      autofocus={@is_current and not game.is_shift_next}
       on.click={on.choose()}
     >
       <Slice rings={@best?.rings else order.rings}/>
