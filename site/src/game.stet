@@ -172,6 +172,9 @@ task give_way_to_another_tab {
 }
 
 fn keep_stone() {
+  // A job's stone never goes in the vault.
+  proved require @work.shift is none
+
   id = copy @round.order.id
   stone = Keepsake { score: marks.score(@round.verdict), rings: @round.flight.stone.rings }
   @saved.change(it => it.offer(id, stone))

@@ -18,6 +18,11 @@ pub type Work { pub readonly round: Round, pub readonly shift: Shift? = none }
       and entry.rings == @round.flight.stone.rings
   }
 
+  // The order in hand is the one that the job is paid for.
+  claim if @shift is some(shift) {
+    @round.order == jobs.order_for(shift.number, shift.first_unsettled() - settled_in(@round))
+  }
+
   // The ledger gains one entry as the stone drops, and none at any other time.
   claim every method {
     match old @shift {
@@ -71,8 +76,11 @@ pub fn Work.start_over(edit self) {
 }
 
 pub fn Work.pass(edit self, seconds: F64, is_held: Bool) {
-  // The storm is charged for each tick that the stone flies, and for nothing else.
-  claim if old @shift is some(before) and @shift is some(after) and @round.phase != :melted {
+  // The storm is charged for each tick that the stone flies, and for nothing else. A new seed
+  // counts its ticks afresh, so this leaves out a frame in which the stone melts away.
+  claim if old @shift is some(before)
+      and @shift is some(after)
+      and not @round.flight.stone.rings.is_empty() {
     after.ticks_flown - before.ticks_flown == @round.flight.tick - old @round.flight.tick
   }
 
