@@ -11,6 +11,7 @@ It's written in Stet, whose pages are experimental. It has been tried only in Ch
     stet run --watch     # serves it (needs Node 22.15 or later)
     stet test --scripts  # needs Chromium
     stet prove
+    stet build slow/every_job.stet && tmp/every_job   # takes five minutes
     stet release         # writes the site to site/dist
 
 ## The night shift
@@ -66,9 +67,19 @@ These are proved, mostly in site/src/rules. The proofs are about calls that retu
 - **A best stone is replaced only by a better one.** A saved vault reads back the same. If some of its stones are damaged, the others are still read, so long as the text is JSON in a vault's shape that names each order once (vault.stet).
 - **No handler takes a key's repeat for a new press of the updraft** (game.stet). The guard on held keys also keeps a repeating Space or Enter from the browser (controls.stet). That the shortcuts heed it is only tested.
 
-The compiler checks that the page writes to the browser's storage only where it keeps a stone and where it mutes (app.stet).
+And for shifts:
 
-Each order is checked as it's made, which for the order of the day is at run time. Its rings have to alternate, and none may be thin enough to hide in the errors that the judge forgives (order.stet). The proof about the rings before a mistake needs that.
+- **The books balance.** The storm left is 60 seconds, plus the ledger's seconds, less the ticks flown, and never negative. The crowns are the ledger's sum, and each entry's crowns and seconds are as the help says (shift.stet).
+- **The storm is charged for each tick in flight, and at no other time.** Starting over changes nothing in the books (work.stet). The charge for the frame in which a stone melts away is only tested.
+- **A job is settled just once, as its stone drops,** with that stone and the judge's score against that job's order. After that, starting over does nothing. A stone that hasn't dropped is lost just when the storm is spent (work.stet). A ledger has jobs 1, 2, 3 and so on, once each (shift.stet), and each orders the right number of rings (jobs.stet).
+- **A saved shift only moves forward.** No entry changes, and no tick that was saved as flown comes back. Only the tab that last took it up can add to it, and no other shift begins until it ends (timecard.stet). That each tab has its own name, and saves when it should, is only tested.
+- **There are at most five records, all above zero, and no shift has two.** A new one goes below every total that it doesn't beat, and only a sixth is dropped (records.stet).
+- **A repair waits in wet air, exact through its first clear ring and then crusted** (repair.stet, flight.stet). It's an ordinary stone, so all the rules about ice, air and the judge hold for it.
+- **The page keeps a best stone only when it isn't working a shift** (game.stet).
+
+The compiler checks that the page writes to the browser's storage only where it keeps a stone, where it mutes, and where it opens, takes up, updates or closes a shift (app.stet).
+
+Each order is checked as it's made, which for a job or the order of the day is at run time. Its rings have to alternate, and none may be thin enough to hide in the errors that the judge forgives (order.stet). The proof about the rings before a mistake needs that. A repair is also checked as it arrives, to be smaller than its order.
 
 These are only tested.
 
@@ -76,10 +87,13 @@ These are only tested.
 - The page offers the vault each stone as it drops, with its own order and score, and the browser keeps what the vault holds. That's tried with reloads, two tabs at once, damaged saves and a score from before pieces were joined.
 - A key that's still held doesn't dismiss the verdict, end a pause or launch the next seed. Stet's pages prevent the first by themselves too, so its test passes even without this game's guard.
 - Each of the twelve orders, and a hundred days' orders, can earn three stars.
+- Every order that a job could be can earn three stars, given enough storm, and so can every repair. A pilot that decides ten times a second flies all of them (slow/every_job.stet), and the gate flies a sample.
+- A player who climbs when the advice says to, or up to a quarter of a second later, takes off a repair's crust and keeps its clear ring.
+- The page saves a shift as each stone drops and every half second of flight, and records it as it ends. That's tried with reloads, two tabs, a tab that missed the other's save, damaged saves, full storage, and a shift of 30 jobs (test/long_shift.mjs).
 - The same presses make the same stone at 10 to 144 frames a second (test/frame_rates.mjs). A press that the browser reports only after a later frame counts from that frame.
 - A stone of 313 rings, from hovering at the frost line, is saved whole and has every ring in its verdict (test/hovering.mjs). Judging and showing it take about a tenth of a second, though the test allows 3 for a slow machine.
 - A verdict's rows add up to the judge's total, with one for each joined ring and one for each flaw.
-- The page: keys, mouse and touch, interrupted presses, pausing, windows down to 320 by 440 or 560 by 320, and the advice and figures that it shows. Tests read pixels back from the lanes, trail, gauge, beacons, slices and lineup.
+- The page: keys, mouse and touch, interrupted presses, pausing, windows down to 320 by 440 or 560 by 320, and the advice and figures that it shows. Tests read pixels back from the lanes, trail, gauge, beacons, air labels, melt mark, slices and lineup.
 
 The order of the sound cues is tested, but not how they sound. Decoration isn't tested.
 
@@ -88,13 +102,20 @@ The order of the sound cues is tested, but not how they sound. Decoration isn't 
 - Where lineups tie, rings and runs keep the places where they grew, from the rim inward. If two runs could keep one place, the longer does just if its first piece reaches that place. The rest are left unjoined if that scores as much, and are matched as near to the seed as they can be.
 - The verdict gives a flaw that's under 0.005 mm to three places, so that it doesn't read as 0.00.
 - A damaged stone in a save counts as not yet made.
-- A falling stone neither grows nor melts. One that melts away is replaced by a new seed, at no cost.
+- A falling stone neither grows nor melts. One that melts away is replaced by a new seed, which costs nothing outside a shift.
 - No order is locked, and the order of the day follows the device's date.
 - Choosing the order in hand from the order book goes back to its stone. Choosing another, starting over or reloading gives up a stone in flight.
 - Until the verdict, Space always feeds the updraft, so press Enter for a toolbar button.
+- A repair's mark is inside its clear ring, by about as much as the climb through the wet air puts back. That's 1 mm in calm weather. The advice to climb comes before the stone is there, since it's slow to turn.
+- A blank shift number draws one at random. Clocking off, from the order book or a verdict, isn't confirmed, and any tab may do it.
+- A lost stone falls for three seconds before the ledger opens, so that a player who's still tapping doesn't dismiss it. Closing the ledger goes back to the ordinary orders.
+- A shift is recorded the moment that it ends, with the device's date. Its ledger isn't kept, so a reload after that shows only the record.
+- The storm is shown in tenths of a second, rounded up.
+- The shift and the records are saved apart from each other and from the vault, with the limits under "What the owner has settled". A damaged record costs no other, so long as the text is still JSON in the records' shape. If the browser can't save, the page says so and the shift goes on, but a reload then goes back to the last save that worked.
+- On an upright phone the air labels run sideways up the margin, and give only each air's name where there's no room for more.
 
 ## The code
 
-site/src/rules has the rules, with no vars or views. game.stet has the state, paint/ draws the canvas, and the other files in site/src are the views and the sound.
+site/src/rules has the rules, with no vars or views. game.stet has the state, office.stet saves the shifts, paint/ draws the canvas, and the other files in site/src are the views and the sound.
 
-It uses Stet's look, icons, dialog, tooltips, shortcuts and data_table. It leaves out diff_view, which compares text and not rings, and toasts, since the advice line already says what has happened. The updraft's keys bypass shortcuts, which doesn't hear a key being let go.
+It uses Stet's look, icons, dialog, tooltips, shortcuts and data_table. It leaves out diff_view, which compares text and not rings, and toasts, since the advice line already says what has happened, and the news that another tab has the shift has to wait for a player who is away. The updraft's keys bypass shortcuts, which doesn't hear a key being let go.
