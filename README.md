@@ -70,7 +70,7 @@ These are proved, mostly in site/src/rules. The proofs are about calls that retu
 And for shifts:
 
 - **The books balance.** The storm left is 60 seconds, plus the ledger's seconds, less the ticks flown, and never negative. The crowns are the ledger's sum, and each entry's crowns and seconds are as the help says (shift.stet).
-- **The storm is charged for each tick in flight, and at no other time.** Starting over changes nothing in the books (work.stet). The charge for the frame in which a stone melts away is only tested.
+- **The storm is charged for each tick in flight, and at no other time.** Starting over brings back the stone as it arrived, and changes nothing in the books (work.stet). The charge for the frame in which a stone melts away is only tested.
 - **A job is settled just once, as its stone drops,** with that stone and the judge's score against that job's order. After that, starting over does nothing. A stone that hasn't dropped is lost just when the storm is spent (work.stet). A ledger has jobs 1, 2, 3 and so on, once each (shift.stet), and each orders the right number of rings (jobs.stet).
 - **A saved shift only moves forward.** No entry changes, and no tick that was saved as flown comes back. Only the tab that last took it up can add to it, and no other shift begins until it ends (timecard.stet). That each tab has its own name, and saves when it should, is only tested.
 - **There are at most five records, all above zero, and no shift has two.** A new one goes below every total that it doesn't beat, and only a sixth is dropped (records.stet).

@@ -67,6 +67,14 @@ pub fn Shift.follows(self, earlier: Shift) -> Bool {
     and every i in 0..earlier.ledger.size { @ledger[i] == earlier.ledger[i] }
 }
 
+// The save tests `follows` and its claims name it too, so this says what it has to mean.
+pub proof fn following_undoes_nothing(later: Shift, earlier: Shift) {
+  require later.follows(earlier)
+  claim later.id == earlier.id and later.number == earlier.number
+  claim earlier.ticks_flown <= later.ticks_flown
+  claim every i, entry in earlier.ledger { later.ledger.get(i) == entry }
+}
+
 pub fn Shift.first_unsettled(self) -> JobNumber { @ledger.size + 1 }
 
 pub fn Shift.crowns(self) -> Int {

@@ -70,6 +70,9 @@ pub fn Work.can_start_over(self) -> Bool { @shift is none or @round.can_fly() }
 pub fn Work.start_over(edit self) {
   claim identical(@shift, old @shift)
   claim if @shift is not none and not old @round.can_fly() { identical(self, old self) }
+  claim if old @round.can_fly() and @job() is some(job) {
+    @round.phase == :waiting and @round.is_spoiled == (job % 3 == 0)
+  }
 
   if not @can_start_over() { return }
   @round = if @shift is some(shift) { arrival(shift) } else { Round(copy @round.order) }
