@@ -23,12 +23,15 @@ A shift is a run of jobs against a dying storm. Start one from the order book, w
 - **Storm.** It begins at 60 seconds, and runs down only in flight. Starting over brings back the job's stone as it arrived, and a stone that melts away becomes a plain seed. Neither gives back any storm.
 - **Pay.** A job is settled once, as its stone drops. With a star it pays its score times its ordered rings in crowns, doubled for a repair, and one, two or three stars add 8, 12 or 16 seconds.
 - **The end.** When the storm runs out the stone is lost, unless it drops on that very tick. You may also clock off, and must before you start another shift. A ledger follows. The order book keeps the five best totals above zero, and on a tie the earlier ranks higher.
+- **Going back.** After a clock-off, the ledger offers "Back to work", free and any number of times. The shift goes on as if it had been resumed, at its first unsettled job, and any stone in flight is given up. Closing the ledger, reloading or starting another shift from it makes the clock-off final.
 - **Leaving.** Reloading or choosing an ordinary order gives up the stone in flight, and the order book offers to resume. If a second tab takes up the shift, the first leaves it and says so. A damaged shift in the save is dropped, and costs no best stone or record.
 
 These must always hold.
 
 - The storm left is 60 seconds, plus what was earned, less what was flown, and never negative. The crowns are the sum of the ledger.
 - No job is settled twice, and no shift is recorded twice.
+- Going back to work neither gains nor loses a crown, a settled stone or a tick of storm.
+- A storm that has died stays dead.
 - A repair's ice, like any other, is added only outside and melts in reverse order.
 
 ## What the owner has settled
@@ -110,6 +113,8 @@ The order of the sound cues is tested, but not how they sound. Decoration isn't 
 - A blank shift number draws one at random. Clocking off, from the order book or a verdict, isn't confirmed, and any tab may do it.
 - A lost stone falls for three seconds before the ledger opens, so that a player who's still tapping doesn't dismiss it. Closing the ledger goes back to the ordinary orders.
 - A shift is recorded the moment that it ends, with the device's date. Its ledger isn't kept, so a reload after that shows only the record.
+- A shift that has gone back to work isn't among the five best, and a total that it pushed out is listed again. For that, the save keeps the sixth best too. When the shift ends again, its new total and date replace the old, and that ending is the one that counts in a tie.
+- Only the tab that clocked off can go back. While another tab has a shift open, it's refused, and the ledger says why and keeps its offer.
 - The storm is shown in tenths of a second, rounded up.
 - The shift and the records are saved apart from each other and from the vault, with the limits under "What the owner has settled". A damaged record costs no other, so long as the text is still JSON in the records' shape. If the browser can't save, the page says so and the shift goes on, but a reload then goes back to the last save that worked.
 - On an upright phone the air labels run sideways up the margin, and give only each air's name where there's no room for more.
