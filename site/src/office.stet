@@ -17,7 +17,12 @@ live saved_records = storage.slot("records", Records(), from_text: read_records)
 
 pub live open_shift = @card.value.shift
 pub live is_held_here = @card.value.is_held_by(@this_tab)
-pub live best_shifts = @saved_records.value.best
+
+// A shift that has gone back to work isn't listed until it ends again.
+pub live best_shifts = match @open_shift {
+  some(shift) => @saved_records.value.without(shift.id).best
+  none => @saved_records.value.best
+}
 
 pub fn today() -> time.Date { time.date(Clock.now() + 1m * Window.utc_offset_minutes()) }
 
@@ -49,5 +54,5 @@ pub fn close(id: Str) -> Shift? {
 
 fn record(shift: Shift) {
   total = Record { id: shift.id, number: shift.number, crowns: shift.crowns(), date: today() }
-  @saved_records.change(it => it.offer(total))
+  @saved_records.change(it => it.enter(total))
 }

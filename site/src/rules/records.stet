@@ -9,7 +9,8 @@ pub const records_kept = 5
 pub data Record { key id: Text, number: ShiftNumber, crowns: Int, date: Date }
 pub Record is Json
 
-pub type Records { pub readonly best: List<Record> = [] }
+// The runner-up is the sixth best. It moves up if one of the five goes back to work.
+pub type Records { pub readonly best: List<Record> = [], runner_up: Record? = none }
   claim @best.size <= 5
   claim every record in @best { record.crowns > 0 }
 
@@ -24,13 +25,14 @@ pub type Records { pub readonly best: List<Record> = [] }
 pub Records is Json
 
 // Saved records that haven't been read yet.
-data Sheaf is Json { best: List<json.RawJson> }
+data Sheaf is Json { best: List<json.RawJson>, runner_up: json.RawJson? = none }
 
 pub fn Records.new() -> Records { Records {} }
 
 // A damaged record is left out, and costs none of the others.
 pub fn read_records(text: Str) -> Records? {
-  sheaf = try json.try_decode<Sheaf>(text)
+  var sheaf = try json.try_decode<Sheaf>(text)
+  if sheaf.runner_up.take() is some(packed) { sheaf.best.push(packed) }
   var records = Records()
   for packed in sheaf.best {
     if json.try_decode<Record>(packed.text()) is some(record) { records.offer(record) }
@@ -56,5 +58,22 @@ pub fn Records.offer(edit self, record: Record) {
 
   if record.crowns <= 0 or @best.any(kept => kept.id == record.id) { return }
   @best.insert(@best.find_where(kept => kept.crowns < record.crowns) else @best.size, record)
-  @best.truncate(records_kept)
+  if @best.size <= records_kept { return }
+  sixth = @best.remove(records_kept)
+  if sixth.id != record.id or record.crowns > (@runner_up?.crowns else 0) { @runner_up = sixth }
+}
+
+// The records as they'd be if that shift hadn't ended.
+pub fn Records.without(self, id: Str) -> Records {
+  var rest = Records { best: @best.filter(kept => kept.id != id) }
+  if @runner_up is some(next) and next.id != id { rest.offer(next) }
+  rest
+}
+
+// A shift that went back to work ends again, and that replaces its earlier ending. Its total can
+// be lower only if saves were lost meanwhile.
+pub fn Records.enter(edit self, record: Record) {
+  if @best.any(kept => kept.id == record.id and kept.crowns > record.crowns) { return }
+  self = @without(record.id)
+  @offer(record)
 }
