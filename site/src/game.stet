@@ -1,4 +1,5 @@
 // The game's state, and the things that a player can do to it.
+import page
 import storage
 import ./office
 import ./rules/jobs { ShiftNumber, last_shift_number }
@@ -101,8 +102,18 @@ pub fn start_over() {
 pub fn draw_shift_number() -> ShiftNumber { 1 + Random.below(last_shift_number) }
 
 // Returns false if there's a shift to clock off first.
-pub fn start_shift(number: ShiftNumber) -> Bool {
-  shift = office.open(number) else return false
+pub fn start_shift(number: ShiftNumber) -> Bool { clock_on(Shift(page.uuid(), number)) }
+
+// This takes back the clock-off whose ledger is open, unless another tab has begun a shift since.
+pub fn go_back_to_work() {
+  shift = copy @ended_shift else return
+  if not shift.is_spent() { _ = clock_on(shift) }
+}
+
+fn clock_on(shift: Shift) -> Bool {
+  proved require not shift.is_spent()
+
+  if not office.open(shift) { return false }
   begin(Work.next_job_of(shift))
   close_ledger()
   true

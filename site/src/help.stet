@@ -58,6 +58,7 @@ pub view Help(children: view()) {
       </p>
       <p>
         "The shift ends when you clock off, or when the storm runs out and the stone in flight is lost. "
+        "If you clock off by mistake, choose “Back to work” in the ledger, and the shift goes on with all that it had. "
         "The order book keeps your five best totals. If you leave a shift, you can resume it there with the storm that was left."
       </p>
     </section>

@@ -45,6 +45,10 @@ pub view Ledger(shift: Shift, on.browse) {
       <p class="total">"Total " <strong>"{shift.crowns().with_commas()} crowns"</strong></p>
       <button on.click={start(shift.number)}>"Same shift again"</button>
       <button class="primary" on.click={start(game.draw_shift_number())}>"New shift"</button>
+      // This comes last, since on a phone that's where a second tap on "Clock off" would land.
+      if not shift.is_spent() {
+        <button class="back" on.click={game.go_back_to_work()}>"Back to work"</button>
+      }
     </div>
   </dialog.AlertDialog>
 }

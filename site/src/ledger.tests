@@ -26,6 +26,7 @@ test "with no star on the last tick, the ledger follows the verdict" {
   tab.press("space")
   tab.press("space")
   expect text_of(tab, ".ledger tbody tr, .total") == "1 49 0 | Total 0 crowns"
+  expect text_of(tab, ".ledger .foot button") == "Same shift again | New shift"
   expect sliced == "The sliced stone has {tab.name_of(css(".ledger .slice"))}."
 }
 
@@ -40,6 +41,7 @@ test "with one tick less, the stone is lost, and isn't in the ledger" {
   // The player goes on tapping.
   fly(tab, taps("###...".repeat(6)))
   expect text_of(tab, ".ending") == "The storm has died." and tab.is_visible("No job was settled.")
+  expect text_of(tab, ".ledger .foot button") == "Same shift again | New shift"
 }
 
 test "a player who chooses an order as the storm dies still gets the ledger" {

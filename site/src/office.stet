@@ -2,7 +2,6 @@
 import page
 import storage
 import time
-import ./rules/jobs { ShiftNumber }
 import ./rules/records { Record, Records, read_records }
 import ./rules/shift { Shift }
 import ./rules/timecard { Timecard }
@@ -26,10 +25,13 @@ pub live best_shifts = match @open_shift {
 
 pub fn today() -> time.Date { time.date(Clock.now() + 1m * Window.utc_offset_minutes()) }
 
-// This is none if a shift is open already.
-pub fn open(number: ShiftNumber) -> Shift? {
-  (shift, tab) = (Shift(page.uuid(), number), copy @this_tab)
-  if @card.change(it => it.open(shift, tab)) { shift } else { none }
+// The shift is a new one, or one that was clocked off. Returns false if a shift is open already.
+pub fn open(shift: Shift) -> Bool {
+  // A storm that has died stays dead.
+  proved require not shift.is_spent()
+
+  tab = copy @this_tab
+  @card.change(it => it.open(shift, tab))
 }
 
 pub fn take_up() -> Shift? {

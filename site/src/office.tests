@@ -1,18 +1,12 @@
 import json
-import test_tabs { BrowserTab, css, wait }
+import test_tabs { css, wait }
 import ./playing {
-  best_shifts_after_reload, clock_off, fly, hold_space, meters, open_on_phone, play, resume,
-  resume_after, size, start_shift, taps, text_of,
+  best_shifts_after_reload, clock_off, fly, hold_space, meters, on_first_job, open_on_phone, play,
+  resume, resume_after, size, start_shift, taps, text_of,
 }
 import ./rules/flown
 
 with test_tabs
-
-fn on_first_job() -> BrowserTab {
-  tab = open_on_phone()
-  start_shift(tab, "{flown.shift_number}")
-  tab
-}
 
 test "a shift of three jobs earns 960 crowns, and lights no beacon" {
   set_time_limit(240s)

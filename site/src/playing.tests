@@ -1,6 +1,7 @@
 // Steps that the page tests share.
 import json
 import test_tabs { BrowserTab, css, open_blank_tab, wait }
+import ./rules/flown
 import ./rules/jobs { ShiftNumber }
 import ./rules/marks { Score }
 import ./rules/shift { Shift }
@@ -105,5 +106,11 @@ pub fn best_shifts_after_reload(tab: BrowserTab) -> List<Text> {
 pub fn open_on_phone() -> BrowserTab {
   tab = open_game()
   tab.resize(360, 640)
+  tab
+}
+
+pub fn on_first_job() -> BrowserTab {
+  tab = open_on_phone()
+  start_shift(tab, "{flown.shift_number}")
   tab
 }

@@ -152,4 +152,5 @@ test "the help explains shifts" {
   tab.press("h")
   expect tab.has_text(css("dialog"), "You have 60 seconds of storm")
   expect tab.has_text(css("dialog"), "also add 8, 12 or 16 seconds")
+  expect tab.has_text(css("dialog"), "choose “Back to work” in the ledger")
 }

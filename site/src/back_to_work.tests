@@ -1,0 +1,184 @@
+// Taking back a clock-off.
+import test_tabs { BrowserTab, css, wait }
+import ./playing {
+  advice, best_shifts_after_reload, clock_off, hold_space, meters, on_first_job, open_on_phone,
+  play, resume_after, size, taps, text_of,
+}
+import ./rules/flown
+
+with test_tabs
+
+fn go_back(tab: BrowserTab) {
+  tab.click("Back to work")
+  wait(200ms)
+}
+
+fn clocked_off_after_first_job() -> BrowserTab {
+  tab = on_first_job()
+  play(tab, taps(flown.first_for_80))
+  tab.click("Clock off")
+  expect text_of(tab, ".total") == "Total 240 crowns"
+  tab
+}
+
+test "back at work, the next job waits with the crowns and storm, and is there after a reload" {
+  set_time_limit(240s)
+  tab = clocked_off_after_first_job()
+  go_back(tab)
+  expect meters(tab) == "2 | 240 | 63.0 s" and size(tab) == "0.0 of 19.2 mm"
+  expect text_of(tab, ".eyebrow").starts_with("Shift 3029 ") and tab.count(css("dialog")) == 0
+  tab.set_frame_rate(1)
+  wait(1m)
+  expect meters(tab) == "2 | 240 | 63.0 s"
+
+  tab.reload()
+  tab.click("Order book")
+  expect text_of(tab, ".standing").starts_with("Shift 3029 has earned 240 crowns, and has 63.0 s")
+  expect text_of(tab, ".night-desk button") == "Resume at job 2 | Clock off"
+  expect text_of(tab, ".best-shifts") == "Your five best shifts will be kept here."
+}
+
+test "a repair that was in flight waits with its whole crust, and no storm comes back" {
+  set_time_limit(240s)
+  tab = on_first_job()
+  for flight in [flown.first_for_80, flown.second_for_49] {
+    play(tab, taps(flight))
+    tab.click("Next job")
+  }
+
+  as_it_arrived = (size(tab), advice(tab))
+  hold_space(tab, 3s)
+  expect size(tab) != as_it_arrived.0
+  clock_off(tab)
+  go_back(tab)
+  expect meters(tab) == "3 | 240 | 50.0 s" and (size(tab), advice(tab)) == as_it_arrived
+  clock_off(tab)
+  expect text_of(tab, ".ledger tbody tr") == "1 80 240 | 2 49 0"
+}
+
+test "going back is free, any number of times" {
+  set_time_limit(120s)
+  tab = on_first_job()
+  hold_space(tab, 2s)
+  for _ in 0..3 {
+    clock_off(tab)
+    go_back(tab)
+    expect meters(tab) == "1 | 0 | 58.0 s" and size(tab).starts_with("0.0 of")
+  }
+
+  play(tab, taps(flown.first_for_80))
+  expect meters(tab) == "1 | 240 | 61.0 s"
+  for label in ["Clock off", "Close", "Order book"] { tab.click(label) }
+  expect text_of(tab, ".best-shifts tbody tr") == "Shift 3029 Mar 1, 2027 240"
+}
+
+test "going back gives up an ordinary order's stone, and changes no best stone" {
+  set_time_limit(120s)
+  tab = open_on_phone()
+  playing.save_stones(tab, [("doorknob", 10)])
+  vault = tab.stored(:local, "vault")
+  resume_after(tab, 77, [80], 63 * 240)
+  tab.click("Order book")
+  tab.click(css(".shelf", showing: "A Doorknob"))
+  hold_space(tab, 1s)
+  clock_off(tab)
+  go_back(tab)
+  expect meters(tab) == "2 | 240 | 63.0 s" and size(tab) == "0.0 of 12.5 mm"
+
+  tab.click("Order book")
+  tab.click(css(".shelf", showing: "A Doorknob"))
+  expect size(tab) == "0.0 of 11.5 mm" and tab.stored(:local, "vault") == vault
+}
+
+test "closing the ledger or reloading makes the clock-off final" {
+  set_time_limit(120s)
+  tab = open_on_phone()
+  resume_after(tab, 77, [80], 63 * 240)
+  clock_off(tab)
+  match each("Close", "escape", "reload") {
+    "Close" => tab.click("Close")
+    "escape" => tab.press("escape")
+    else => tab.reload()
+  }
+
+  tab.click("Order book")
+  expect text_of(tab, ".best-shifts tbody tr") == "Shift 77 Mar 1, 2027 240"
+  expect text_of(tab, ".night-desk button") == "Start a shift"
+  tab.press("escape")
+  expect tab.count(css("dialog")) == 0
+}
+
+test "starting another shift makes the clock-off final" {
+  set_time_limit(120s)
+  tab = open_on_phone()
+  resume_after(tab, 77, [80], 63 * 240)
+  clock_off(tab)
+  tab.click(each("Same shift again", "New shift"))
+  clock_off(tab)
+  go_back(tab)
+  expect meters(tab) == "1 | 0 | 60.0 s"
+  tab.click("Order book")
+  expect text_of(tab, ".best-shifts tbody tr") == "Shift 77 Mar 1, 2027 240"
+}
+
+test "a shift that went back to work is recorded once, with all that it earned" {
+  set_time_limit(240s)
+  tab = open_on_phone()
+  resume_after(tab, flown.shift_number, [80, 49], 53 * 240)
+  clock_off(tab)
+  go_back(tab)
+  tab.reload()
+  playing.resume(tab)
+  play(tab, taps(flown.third_for_90))
+  tab.click("Clock off")
+  expect best_shifts_after_reload(tab) == ["Shift 3029 Mar 1, 2027 960"]
+}
+
+test "the storm can die after going back, and then there's no way back" {
+  set_time_limit(120s)
+  tab = open_on_phone()
+  resume_after(tab, 77, [80], 100)
+  clock_off(tab)
+  go_back(tab)
+  hold_space(tab, 4s)
+  expect text_of(tab, ".ledger .foot button") == "Same shift again | New shift"
+  expect best_shifts_after_reload(tab) == ["Shift 77 Mar 1, 2027 240"]
+}
+
+test "going back lists the total that the clock-off had pushed out of the five best" {
+  set_time_limit(120s)
+  tab = open_on_phone()
+  tab.set_frame_rate(1)
+  for i, score in [90, 80, 70, 60, 50, 100] {
+    resume_after(tab, i + 1, [score], 100)
+    clock_off(tab)
+    tab.click(if i < 5 { "Close" } else { "Back to work" })
+  }
+
+  tab.reload()
+  tab.click("Order book")
+  expect text_of(tab, ".best-shifts td:last-child") == "270 | 240 | 210 | 180 | 150"
+  for label in ["Clock off", "Close", "Order book"] { tab.click(label) }
+  expect text_of(tab, ".best-shifts td:last-child") == "300 | 270 | 240 | 210 | 180"
+}
+
+test "a stray Space presses nothing, and the keys alone lead back to work" {
+  set_time_limit(120s)
+  tab = open_on_phone()
+  resume_after(tab, 77, [80], 63 * 240)
+  clock_off(tab)
+  tab.press("space")
+  expect text_of(tab, ".ledger .foot button") == "Same shift again | New shift | Back to work"
+
+  // The table and the other two buttons come first.
+  for _ in 0..4 { tab.press("tab") }
+  expect tab.is_focused("Back to work")
+  key = each("space", "enter")
+  tab.key_down(key)
+  tab.key_repeat(key)
+  tab.key_up(key)
+  wait(1s)
+  expect meters(tab) == "2 | 240 | 63.0 s" and tab.count(css("dialog")) == 0
+  hold_space(tab, 1s)
+  expect meters(tab) == "2 | 240 | 62.0 s"
+}
