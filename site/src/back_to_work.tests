@@ -1,10 +1,12 @@
 // Taking back a clock-off.
+import json
 import test_tabs { BrowserTab, css, wait }
 import ./playing {
   advice, best_shifts_after_reload, clock_off, hold_space, meters, on_first_job, open_on_phone,
   play, resume_after, size, taps, text_of,
 }
 import ./rules/flown
+import ./rules/shift { Shift }
 
 with test_tabs
 
@@ -181,4 +183,83 @@ test "a stray Space presses nothing, and the keys alone lead back to work" {
   expect meters(tab) == "2 | 240 | 63.0 s" and tab.count(css("dialog")) == 0
   hold_space(tab, 1s)
   expect meters(tab) == "2 | 240 | 62.0 s"
+}
+
+const refusal = "Another tab has begun a shift. You can go back to work once that has ended."
+
+test "going back waits for another tab's shift to end, and costs it nothing" {
+  set_time_limit(240s)
+  (first, second) = (open_on_phone(), open_on_phone())
+  resume_after(first, 77, [80], 63 * 240)
+  clock_off(first)
+  resume_after(second, 5, [90], 50 * 240)
+  go_back(first)
+  expect first.is_visible(refusal) and meters(first) == ""
+  hold_space(second, 1s)
+  expect meters(second) == "2 | 270 | 49.0 s"
+
+  clock_off(second)
+  expect not first.is_visible(refusal)
+  go_back(first)
+  go_back(second)
+  expect meters(first) == "2 | 240 | 63.0 s" and second.is_visible(refusal)
+  first.click("Order book")
+  expect text_of(first, ".best-shifts tbody tr") == "Shift 5 Mar 1, 2027 270"
+}
+
+test "a tab that didn't hear of another's shift doesn't write over it" {
+  tab = open_on_phone()
+  resume_after(tab, 77, [80], 63 * 240)
+  clock_off(tab)
+  theirs = "\{\"shift\": {json.encode(Shift("theirs", 5))}}"
+  tab.store(:local, "shift", theirs, is_heard: false)
+  go_back(tab)
+  expect tab.is_visible(refusal) and meters(tab) == ""
+  tab.reload()
+  playing.resume(tab)
+  expect text_of(tab, ".eyebrow").starts_with("Shift 5 ")
+}
+
+test "the tab that clocked off another's shift is the one that goes back to work" {
+  set_time_limit(120s)
+  (first, second) = (open_on_phone(), open_on_phone())
+  resume_after(first, 77, [80], 63 * 240)
+  hold_space(first, 1300ms)
+  first.hide()
+  clock_off(second)
+  go_back(second)
+  expect meters(second) == "2 | 240 | 61.7 s"
+  expect meters(first) == "" and not first.is_visible("Back to work")
+}
+
+test "clocking off has its way back even as this tab's own storm dies" {
+  tab = open_on_phone()
+  resume_after(tab, 77, [80], 100)
+  hold_space(tab, 500ms)
+  tab.store(:local, "shift", "\{\"shift\": {json.encode(Shift("theirs", 5))}}")
+  clock_off(tab)
+  go_back(tab)
+  expect meters(tab) == "1 | 0 | 60.0 s" and text_of(tab, ".eyebrow").starts_with("Shift 5 ")
+}
+
+test "going back loses nothing when the browser can't save" {
+  set_time_limit(120s)
+  tab = open_on_phone()
+  resume_after(tab, 77, [80], 63 * 240)
+  tab.set_storage_full(true)
+  hold_space(tab, 1200ms)
+  clock_off(tab)
+  go_back(tab)
+  hold_space(tab, 1s)
+  expect meters(tab) == "2 | 240 | 60.8 s"
+}
+
+test "if going back can't be saved, a reload still has the clock-off's record" {
+  tab = open_on_phone()
+  resume_after(tab, 77, [80], 63 * 240)
+  clock_off(tab)
+  tab.set_storage_full(true)
+  go_back(tab)
+  expect meters(tab) == "2 | 240 | 63.0 s"
+  expect best_shifts_after_reload(tab) == ["Shift 77 Mar 1, 2027 240"]
 }

@@ -132,8 +132,11 @@ pub fn next_job() {
 }
 
 pub fn clock_off(id: Str) {
-  @ended_shift = office.close(id)
+  closed = office.close(id)
   leave_shift()
+
+  // This ledger has the way back, so it comes before that of a storm that has died in this tab.
+  if closed is not none { @ended_shift = closed }
 }
 
 pub fn leave_shift() {

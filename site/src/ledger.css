@@ -27,6 +27,7 @@ p { margin: 0 }
 
 .foot button { flex: auto; min-height: 44px }
 .foot .back { flex: 100% }
+.refusal { flex: 100%; color: #ff9378; font-size: 0.8rem; line-height: 1.2 }
 .total { display: flex; flex: 100%; justify-content: space-between; align-items: baseline }
 .total strong { font: 700 1.5rem / 1.1 var(--font-heading); color: var(--gold) }
 

@@ -5,6 +5,7 @@ import extra/data_table
 import widgets/dialog
 import ./game
 import ./more_below { MoreBelow }
+import ./office
 import ./rules/jobs { ShiftNumber, is_repair }
 import ./rules/marks
 import ./rules/shift { Entry, Shift }
@@ -43,6 +44,11 @@ pub view Ledger(shift: Shift, on.browse) {
     <div class="foot">
       <MoreBelow end=".ledger table" footer=".ledger .foot"/>
       <p class="total">"Total " <strong>"{shift.crowns().with_commas()} crowns"</strong></p>
+      if not shift.is_spent() and office.open_shift is not none {
+        <p class="refusal" role="alert">
+          "Another tab has begun a shift. You can go back to work once that has ended."
+        </p>
+      }
       <button on.click={start(shift.number)}>"Same shift again"</button>
       <button class="primary" on.click={start(game.draw_shift_number())}>"New shift"</button>
       // This comes last, since on a phone that's where a second tap on "Clock off" would land.
