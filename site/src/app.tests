@@ -1,4 +1,4 @@
-import test_tabs { BrowserTab, css, open_blank_tab, wait }
+import test_tabs { BoundingBox, BrowserTab, css, open_blank_tab, wait }
 import ./paint/layout { Layout }
 import ./playing { meters, open_game, play, resume_after }
 import ./rules/order_book { orders }
@@ -70,6 +70,11 @@ fn misfits_in_any_window(tab: BrowserTab, groups: [List<Str>]) -> List<Text> {
   found
 }
 
+// Whether a tap there could press one of the ledger's buttons that start a shift.
+fn could_start_a_shift(tab: BrowserTab, spot: BoundingBox) -> Bool {
+  ["Same shift again", "New shift"].any(label => tab.bounding_box(label).overlaps(spot))
+}
+
 test "a long shift's job, verdict, ledger and record fit a small screen" {
   set_time_limit(300s)
   tab = open_game()
@@ -85,9 +90,23 @@ test "a long shift's job, verdict, ledger and record fit a small screen" {
   expect misfits_in_any_window(tab, [[".tools", ".meters", ".verdict"], [".summary", ".choices"]])
     == []
 
+  var spots = List<BoundingBox>()
+  for (width, height) in windows {
+    tab.resize(width, height)
+    spots.push(tab.bounding_box("Clock off"))
+  }
+
   tab.click("Clock off")
-  expect misfits_in_any_window(tab, [[".ledger"], [".dialog-title", ".entries", ".ledger .foot"]])
-    == []
+  for i, (width, height) in windows {
+    tab.resize(width, height)
+    expect not could_start_a_shift(tab, spots[i])
+  }
+
+  expect misfits_in_any_window(tab, [
+    [".ledger"],
+    [".dialog-title", ".entries", ".ledger .foot"],
+    [".total", ".ledger .primary", ".ledger .back"],
+  ]) == []
 
   tab.resize(320, 440)
   expect not tab.overflows_horizontally(css(".data-table"))
@@ -97,20 +116,55 @@ test "a long shift's job, verdict, ledger and record fit a small screen" {
   expect not tab.overflows_horizontally(css("dialog"))
 }
 
-test "a shift can be started, flown and ended by touch" {
+fn open_touch_screen(width: Int, height: Int) -> BrowserTab {
   tab = open_blank_tab()
   tab.add_touch_screen()
-  tab.resize(320, 440)
+  tab.resize(width, height)
   tab.set_frame_rate(10)
   tab.visit("/")
+  tab
+}
+
+test "a shift can be started, flown and ended by touch" {
+  tab = open_touch_screen(320, 440)
   for label in ["Order book", "Start a shift"] { tab.tap(label) }
   wait(200ms)
   tab.finger_down(css(".meters"), 10.0, 10.0)
   wait(1s)
   tab.finger_up()
   expect meters(tab) == "1 | 0 | 59.0 s"
+  for label in ["Order book", "Clock off", "Back to work"] { tab.tap(label) }
+  expect meters(tab) == "1 | 0 | 59.0 s"
   for label in ["Order book", "Clock off", "New shift"] { tab.tap(label) }
   expect meters(tab) == "1 | 0 | 60.0 s"
+}
+
+test "a second tap where the verdict's Clock off was starts no shift, however long the ledger" {
+  set_time_limit(300s)
+  tab = open_touch_screen(360, 640)
+  resume_after(tab, 77, List.filled(8, 80), 63 * 240)
+  tab.key_down("space")
+  expect test_tabs.becomes_true(30s, () => tab.is_visible("Next job"))
+  tab.key_up("space")
+  (spot, books) = (tab.bounding_box("Clock off"), tab.texts(css(".meters dd"))[1..].join(" | "))
+  tab.tap("Clock off")
+
+  // Stet's pages drop a second tap by themselves, if it comes within half a second.
+  wait(1s)
+  ledger = tab.bounding_box(css(".ledger"))
+  (x, y) = (spot.x + spot.width / 2.0, spot.y + spot.height / 2.0)
+  tab.finger_down(css(".ledger"), x - ledger.x, y - ledger.y)
+  tab.finger_up()
+  wait(500ms)
+  expect meters(tab) == "10 | {books}"
+
+  for jobs in 0..=10 {
+    playing.clock_off(tab)
+    wait(300ms)
+    expect not could_start_a_shift(tab, spot)
+    tab.tap("Close")
+    resume_after(tab, 77, List.filled(jobs, 80), 100)
+  }
 }
 
 test "the page survives random use" {

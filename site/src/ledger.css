@@ -26,10 +26,16 @@ p { margin: 0 }
 }
 
 .foot button { flex: auto; min-height: 44px }
-.foot .back { flex: 100% }
 .refusal { flex: 100%; color: #ff9378; font-size: 0.8rem; line-height: 1.2 }
 .total { display: flex; flex: 100%; justify-content: space-between; align-items: baseline }
 .total strong { font: 700 1.5rem / 1.1 var(--font-heading); color: var(--gold) }
+
+/* This takes the side of the foot where the verdict had "Clock off": the right, or else the bottom. */
+.foot .back { flex-basis: 44% }
+
+@media (width < 760px) and (height >= 520px), (width < 560px) {
+  .foot .back { flex-basis: 100% }
+}
 
 @media (width < 760px) or (height < 520px) {
   :global(dialog.ledger) { padding: 12px }

@@ -51,7 +51,7 @@ pub view Ledger(shift: Shift, on.browse) {
       }
       <button on.click={start(shift.number)}>"Same shift again"</button>
       <button class="primary" on.click={start(game.draw_shift_number())}>"New shift"</button>
-      // This comes last, since on a phone that's where a second tap on "Clock off" would land.
+      // This comes last, since that's where a second tap on the verdict's "Clock off" would land.
       if not shift.is_spent() {
         <button class="back" on.click={game.go_back_to_work()}>"Back to work"</button>
       }
