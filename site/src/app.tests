@@ -116,6 +116,31 @@ test "a long shift's job, verdict, ledger and record fit a small screen" {
   expect not tab.overflows_horizontally(css("dialog"))
 }
 
+test "on an upright phone, the glow of the last ten seconds keeps off the storm's labels" {
+  set_time_limit(120s)
+  tab = open_game()
+  resume_after(tab, 77, [], 2400)
+  for (width, height) in windows + [(360, 640)] {
+    tab.resize(width, height)
+    (layout, glows) = (layout_of(width, height), tab.bounding_boxes(css(".glow")))
+    if layout.is_narrow() {
+      // The warm air's label runs on below the field.
+      field = layout.field()
+      labels = BoundingBox {
+        x: 0.0,
+        y: field.top,
+        width: layout.width,
+        height: field.height() + 48.0,
+      }
+
+      expect glows.size == 2
+        and glows.all(glow => glow.height >= 80.0 and not glow.overlaps(labels))
+    } else {
+      expect glows[0].width == layout.width and glows[0].height == layout.height
+    }
+  }
+}
+
 fn open_touch_screen(width: Int, height: Int) -> BrowserTab {
   tab = open_blank_tab()
   tab.add_touch_screen()

@@ -9,7 +9,19 @@ dd { color: white; font-size: 1.45rem; font-weight: 700 }
 .urgent dt { color: white }
 
 /* A player's eyes are on the stone, so the whole window warns them. */
-.alarm { position: absolute; inset: 0; box-shadow: inset 0 0 48px 6px #ff3b2a; pointer-events: none }
+.alarm, .glow { position: absolute; inset: 0; pointer-events: none }
+.glow { box-shadow: inset 0 0 48px 6px #ff3b2a }
+.lower { display: none }
+
+/* Here the storm's labels are at the window's very edges, so the glow stays above and below them. */
+@media (width < 760px) and (height >= 520px), (width < 560px) and (height >= 440px) {
+  .glow { height: 210px; mask-image: linear-gradient(black 30%, transparent 85%) }
+  .lower { display: block; top: auto; height: 100px; rotate: 180deg }
+}
+
+@media (width < 560px) and (440px <= height < 520px) {
+  .glow { height: 80px }
+}
 
 @keyframes throb { to { opacity: 0.35 } }
 

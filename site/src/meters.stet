@@ -8,7 +8,9 @@ const urgent_ticks = 10 * ticks_per_second
 pub view Meters(job: Int, crowns: Int, ticks_left: Int) {
   live is_urgent = ticks_left <= urgent_ticks
 
-  if @is_urgent and game.round.can_fly() { <div class="alarm"></div> }
+  if @is_urgent and game.round.can_fly() {
+    <div class="alarm"><div class="glow"></div><div class="glow lower"></div></div>
+  }
   <dl class="meters number" class.under-docket={not game.round.is_over()} aria-label="The shift">
     <div><dt>"Job"</dt><dd>"{job}"</dd></div>
     <div><dt>"Crowns"</dt><dd>{crowns.with_commas()}</dd></div>
