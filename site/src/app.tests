@@ -1,8 +1,11 @@
 import test_tabs { BoundingBox, BrowserTab, css, open_blank_tab, wait }
+import ./paint/gauge
 import ./paint/layout { Layout }
+import ./paint/scene { Scene }
 import ./playing { meters, open_game, play, resume_after }
 import ./rules/order_book { orders }
 import ./rules/pilot
+import ./rules/round { Round }
 
 with test_tabs
 
@@ -41,6 +44,25 @@ test "nothing overlaps or is cut off on a small screen" {
     tab.resize(width, height)
     parts = [".tools", ".docket", ".advice", ".updraft", ".size"]
     expect misfits(tab, layout_of(width, height), parts) == []
+  }
+}
+
+test "the opening advice stays below the gauge" {
+  set_time_limit(120s)
+  tab = open_game()
+  for (width, height) in windows {
+    tab.resize(width, height)
+    layout = layout_of(width, height)
+    scene = Scene {
+      round: Round(orders[0]),
+      layout,
+      field: layout.field(),
+      clock: 0.0,
+      is_still: true,
+    }
+
+    (_, made) = gauge.strips(scene)
+    expect tab.bounding_box(css(".advice")).y >= made.bottom + 4.0
   }
 }
 
