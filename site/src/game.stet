@@ -105,13 +105,19 @@ pub fn draw_shift_number() -> ShiftNumber { 1 + Random.below(last_shift_number) 
 pub fn start_shift(number: ShiftNumber) -> Bool { clock_on(Shift(page.uuid(), number)) }
 
 // This takes back the clock-off whose ledger is open, unless another tab has begun a shift since.
-pub fn go_back_to_work() {
-  shift = copy @ended_shift else return
-  if not shift.is_spent() { _ = clock_on(shift) }
+pub fn go_back_to_work() -> ignorable Bool {
+  // No crown, stone or tick is gained or lost.
+  claim if result { old @ended_shift is some(shift) and @work.shift == shift }
+
+  shift = copy @ended_shift else return false
+  not shift.is_spent() and clock_on(shift)
 }
 
 fn clock_on(shift: Shift) -> Bool {
   proved require not shift.is_spent()
+  claim if result {
+    @work.shift == shift and @work.round.phase == :waiting and @ended_shift is none
+  }
 
   if not office.open(shift) { return false }
   begin(Work.next_job_of(shift))

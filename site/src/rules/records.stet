@@ -22,6 +22,13 @@ pub type Records { pub readonly best: List<Record> = [], runner_up: Record? = no
     }
   }
 
+  // The runner-up is some other shift, which beats none of the five.
+  claim if @runner_up is some(next) {
+    @best.size == 5
+      and next.crowns > 0
+      and every kept in @best { kept.crowns >= next.crowns and kept.id != next.id }
+  }
+
 pub Records is Json
 
 // Saved records that haven't been read yet.
@@ -60,20 +67,55 @@ pub fn Records.offer(edit self, record: Record) {
   @best.insert(@best.find_where(kept => kept.crowns < record.crowns) else @best.size, record)
   if @best.size <= records_kept { return }
   sixth = @best.remove(records_kept)
+
+  // A total that's pushed out of the five was ahead of the runner-up. A new one has to beat it.
   if sixth.id != record.id or record.crowns > (@runner_up?.crowns else 0) { @runner_up = sixth }
 }
 
 // The records as they'd be if that shift hadn't ended.
 pub fn Records.without(self, id: Str) -> Records {
-  var rest = Records { best: @best.filter(kept => kept.id != id) }
-  if @runner_up is some(next) and next.id != id { rest.offer(next) }
-  rest
+  claim every kept in result.best { kept.id != id }
+  claim every kept in @best { kept.id == id or result.best.has(kept) }
+  claim if not @best.any(kept => kept.id == id) { result.best == @best }
+
+  var best = copy @best, runner_up = @runner_up
+  if best.find_where(kept => kept.id == id) is some(rank) {
+    _ = best.remove(rank)
+    if runner_up.take() is some(next) { best.push(next) }
+  }
+
+  Records { best, runner_up: if runner_up?.id == id { none } else { runner_up } }
+}
+
+spec fn after_offer(records: Records, record: Record) -> Records {
+  var next = records
+  next.offer(record)
+  next
 }
 
 // A shift that went back to work ends again, and that replaces its earlier ending. Its total can
 // be lower only if saves were lost meanwhile.
 pub fn Records.enter(edit self, record: Record) {
+  // It's ranked as any new total is, among the other shifts.
+  spec had_more = any kept in old @best { kept.id == record.id and kept.crowns > record.crowns }
+  claim @best
+    == if had_more { old @best } else { after_offer((old self).without(record.id), record).best }
+
+  // A shift is never listed with less than it has ended with.
+  claim every kept in @best { kept.id != record.id or kept.crowns >= record.crowns }
+
   if @best.any(kept => kept.id == record.id and kept.crowns > record.crowns) { return }
   self = @without(record.id)
   @offer(record)
+}
+
+spec fn after_ending(records: Records, record: Record) -> Records {
+  var next = records
+  next.enter(record)
+  next
+}
+
+// The five best are then as they were before that clock-off, even if it had pushed one out.
+pub proof fn going_back_costs_no_record(records: Records, record: Record) {
+  claim after_ending(records, record).without(record.id).best == records.without(record.id).best
 }

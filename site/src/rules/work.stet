@@ -51,6 +51,8 @@ fn arrival(shift: Shift) -> Round {
 pub fn Work.next_job_of(shift: Shift) -> Work {
   require not shift.is_spent()
   claim result.shift == shift
+  claim result.job() == shift.first_unsettled() and result.round.phase == :waiting
+  claim result.round.is_spoiled == (shift.first_unsettled() % 3 == 0)
 
   Work { round: arrival(shift), shift }
 }
