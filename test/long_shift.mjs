@@ -1,6 +1,7 @@
 #!/usr/bin/env node
-// Resumes a shift that's longer than a player could make it, in the built page. It flies a repair
-// until the storm dies, and times the frames, some of which save the whole ledger.
+// Resumes a shift that's longer than a player could make it, in the built page. It clocks off and
+// goes back to work, flies a repair until the storm dies, and times the frames, some of which save
+// the whole ledger.
 import assert from "node:assert/strict";
 import { runInPage } from "./chromium.mjs";
 
@@ -33,6 +34,10 @@ async function player({ shift, rate }) {
 
   await click("Order book");
   await click("Resume at job 30");
+  for (const label of ["Order book", "Clock off"]) await click(label);
+  const clockedOff = await realTime();
+  await click("Back to work");
+  const goingBack = (await realTime()) - clockedOff;
   send("keydown", 0);
   send("keyup", 0);
   const took = [];
@@ -53,14 +58,15 @@ async function player({ shift, rate }) {
 
   const { best } = JSON.parse(localStorage.getItem("records"));
   const showing = took.pop();
-  return { took, showing, secondsFlown, best, stones: all(".ledger .slice").length };
+  return { took, showing, goingBack, secondsFlown, best, stones: all(".ledger .slice").length };
 }
 
 for (const rate of [10, 60]) {
-  const { took, showing, secondsFlown, best, stones } = await runInPage(player, { shift, rate });
+  const { took, showing, goingBack, secondsFlown, best, stones } = await runInPage(player, { shift, rate });
   took.sort((a, b) => a - b);
   const [usual, slowest] = [took[took.length >> 1], took.at(-1)].map(Math.round);
   console.log(`At ${rate} a second, a frame took ${usual} ms, the slowest ${slowest} and the ledger's ${Math.round(showing)}`);
+  console.log(`Going back to work took ${Math.round(goingBack)} ms`);
 
   // These jobs order 202 rings, and the repairs among them 64.
   assert.equal(secondsFlown, 6);
@@ -68,5 +74,5 @@ for (const rate of [10, 60]) {
   assert.deepEqual(best.map((record) => record.crowns), [26_600]);
 
   // The limit leaves room for a slow, busy machine.
-  assert.ok(slowest < 3000 && showing < 10_000);
+  assert.ok(slowest < 3000 && showing < 10_000 && goingBack < 10_000);
 }
