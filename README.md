@@ -76,7 +76,9 @@ And for shifts:
 - **The storm is charged for each tick in flight, and at no other time.** Starting over brings back the stone as it arrived, and changes nothing in the books (work.stet). The charge for the frame in which a stone melts away is only tested.
 - **A job is settled just once, as its stone drops,** with that stone and the judge's score against that job's order. After that, starting over does nothing. A stone that hasn't dropped is lost just when the storm is spent (work.stet). A ledger has jobs 1, 2, 3 and so on, once each (shift.stet), and each orders the right number of rings (jobs.stet).
 - **A saved shift only moves forward.** No entry changes, and no tick that was saved as flown comes back. Only the tab that last took it up can add to it, and no other shift begins until it ends (timecard.stet). That each tab has its own name, and saves when it should, is only tested.
-- **There are at most five records, all above zero, and no shift has two.** A new one goes below every total that it doesn't beat, and only a sixth is dropped (records.stet).
+- **Going back to work brings back just the shift that the ledger shows,** with every entry and tick, and a stone waiting at its first unsettled job (game.stet, work.stet). That the ledger shows all that was flown, and that the button works whenever no other shift is open, is only tested.
+- **There's no going back from a ledger whose storm is spent,** and the save never holds such a shift (office.stet, timecard.stet). A death that the browser fails to save can still be forgotten, like any other lost save.
+- **There are at most five records, all above zero, and no shift has two.** A new one goes below every total that it doesn't beat, and only a sixth drops off the list. A shift that ends again is ranked afresh, unless it's listed with more. Leaving a shift out gives the five best as they were before it ended (records.stet). That the order book leaves out the open shift is only tested.
 - **A repair waits in wet air, exact through its first clear ring and then crusted** (repair.stet, flight.stet). It's an ordinary stone, so all the rules about ice, air and the judge hold for it.
 - **The page keeps a best stone only when it isn't working a shift** (game.stet).
 
@@ -93,6 +95,7 @@ These are only tested.
 - Every order that a job could be can earn three stars, given enough storm, and so can every repair. A pilot that decides ten times a second flies all of them (slow/every_job.stet), and the gate flies a sample.
 - A player who climbs when the advice says to, or up to a quarter of a second later, takes off a repair's crust and keeps its clear ring.
 - The page saves a shift as each stone drops and every half second of flight, and records it as it ends. That's tried with reloads, two tabs, a tab that missed the other's save, damaged saves, full storage, and a shift of 30 jobs (test/long_shift.mjs).
+- "Back to work" is offered just after a clock-off, until that ledger goes. That's tried by key, mouse and touch, with reloads, two tabs and full storage. In each window size that's tried, the buttons that start a shift are clear of where the verdict had "Clock off".
 - The same presses make the same stone at 10 to 144 frames a second (test/frame_rates.mjs). A press that the browser reports only after a later frame counts from that frame.
 - A stone of 313 rings, from hovering at the frost line, is saved whole and has every ring in its verdict (test/hovering.mjs). Judging and showing it take about a tenth of a second, though the test allows 3 for a slow machine.
 - A verdict's rows add up to the judge's total, with one for each joined ring and one for each flaw.
@@ -115,9 +118,10 @@ The order of the sound cues is tested, but not how they sound. Decoration isn't 
 - A shift is recorded the moment that it ends, with the device's date. Its ledger isn't kept, so a reload after that shows only the record.
 - A shift that has gone back to work isn't among the five best, and a total that it pushed out is listed again. For that, the save keeps the sixth best too. When the shift ends again, its new total and date replace the old, and that ending is the one that counts in a tie.
 - Only the tab that clocked off can go back. While another tab has a shift open, it's refused, and the ledger says why and keeps its offer.
+- "Back to work" lies where a long ledger covers the verdict's "Clock off", so a second tap there takes back the first. Stet's pages ignore one that comes within half a second.
 - The storm is shown in tenths of a second, rounded up.
 - The shift and the records are saved apart from each other and from the vault, with the limits under "What the owner has settled". A damaged record costs no other, so long as the text is still JSON in the records' shape. If the browser can't save, the page says so and the shift goes on, but a reload then goes back to the last save that worked.
-- On an upright phone the air labels run sideways up the margin, and give only each air's name where there's no room for more.
+- On an upright phone the air labels run sideways up the margin, and give only each air's name where there's no room for more. There the red glow of the last ten seconds stays above and below the storm, to keep off them.
 
 ## The code
 
