@@ -50,7 +50,13 @@ The owner also accepts these.
 
 ## The rules that it keeps
 
-These are proved, mostly in site/src/rules. The proofs are about calls that return, and don't show that nothing panics. None of them says what the page draws.
+These are proved, mostly in site/src/rules. They all share three limits.
+
+- The proofs don't show that nothing panics or hangs, and don't say what the page draws.
+- It's only tested that the page hands the rules the right presses, scores and totals, heeds their answers, and saves when it should.
+- If the browser loses a save, the game goes back to an earlier one. A best stone or a record can then be lost, a settled job offered again, or a dead storm resumed.
+
+For every stone:
 
 - **Ice is added only on the outside, and melts in reverse order.** Neither changes what's beneath, and neighboring rings always differ (stone.stet).
 - **Cold air adds cloudy ice, wet air adds clear ice, and warm air melts.** It's cold from the frost line up, and warm below the thaw line. Each tick adds the weather's measure of ice, or melts 0.009 mm (flight.stet). Higher air is never warmer, and every storm has room for all three (weather.stet).
@@ -63,22 +69,22 @@ These are proved, mostly in site/src/rules. The proofs are about calls that retu
 - **The pieces of a split ring count together.** A run gets the mark for its pieces' sum, less 40 for each flaw (marks.stet). If the other rings are right, the stone gets at least that and 100 for each of them. No stone scores less than it would with its rings matched one to one (fairness.stet). Pieces are joined only where they earn a higher mark than any of them alone (judge.stet).
 - **One extra ring never makes the later ones wrong** (fairness.stet). Call a ring *right* if it's near enough to its ordered ring to be marked 100. In any stone of the order's size:
   - The right rings after the last mistake, and those before the first, each get a line with their own ordered ring and a mark of 100. So a slip inside one ring spoils only that ring.
-  - An extra ring costs at most 20 points, compared with judging just the other rings as they are. (There a ring that it splits counts as two. If the judge joins them, it's a flaw instead.)
-  - The total has at least the marks that the later rings would earn in their own places, whether or not they're right.
-  - From the rim in to the first mistake, a ring or a run of any mark is shown beside its own ordered ring, so long as it and those outside it are of the ordered ice, grew at least partly in their places, and can keep them at no cost. A run has to be worth joining too (ties.stet). Any other ring goes wherever the best lineup puts it.
-- **The marks, the score and the stars are as the help says,** with a mark rounded up, a score rounded down, and neither below 0. A nearer ring is never marked lower, and a score is 100 just when every line's mark is (marks.stet).
+  - An extra ring costs at most 20 points more than if it were left out, with any ring that it splits still judged as two. The ice that it takes from other rings may lower their marks as well.
+  - Even if they aren't right, the later rings add at least the marks that they'd earn in their own places, counted from the rim. Fines for earlier rings still come off the total.
+  - Where lineups tie, the outer rings keep their places, whatever their marks. Working in from the rim to the first mistake, each ring or run is shown beside its own ordered ring, until one is of the wrong ice, grew wholly elsewhere, isn't worth joining or would cost points there (ties.stet). The rest go wherever the best lineup puts them.
+- **The marks, the score and the stars are as the help says,** with a mark rounded up, a score rounded down, and neither below 0. A nearer ring is never marked lower, and a score is 100 just when every ordered ring is marked 100, with no extra ring or flaw (marks.stet).
 - **A best stone is replaced only by a better one.** A saved vault reads back the same. If some of its stones are damaged, the others are still read, so long as the text is JSON in a vault's shape that names each order once (vault.stet).
-- **No handler takes a key's repeat for a new press of the updraft** (game.stet). The guard on held keys also keeps a repeating Space or Enter from the browser (controls.stet). That the shortcuts heed it is only tested.
+- **A key that's held down never counts as a new press of the updraft** (game.stet). A repeating Space or Enter is kept from the browser too (controls.stet). That the shortcuts ignore repeats is only tested.
 
 And for shifts:
 
 - **The books balance.** The storm left is 60 seconds, plus the ledger's seconds, less the ticks flown, and never negative. The crowns are the ledger's sum, and each entry's crowns and seconds are as the help says (shift.stet).
-- **The storm is charged for each tick in flight, and at no other time.** Starting over brings back the stone as it arrived, and changes nothing in the books (work.stet). The charge for the frame in which a stone melts away is only tested.
+- **The storm runs down only in flight.** It's proved that each tick flown is charged, that time spent waiting or paused isn't, and that starting over brings back the stone as it arrived and changes nothing in the books (work.stet). It's only tested that launching, pausing and taking the next job are free, and that the frame in which a stone melts away is charged correctly.
 - **A job is settled just once, as its stone drops,** with that stone and the judge's score against that job's order. After that, starting over does nothing. A stone that hasn't dropped is lost just when the storm is spent (work.stet). A ledger has jobs 1, 2, 3 and so on, once each (shift.stet), and each orders the right number of rings (jobs.stet).
-- **A saved shift only moves forward.** No entry changes, and no tick that was saved as flown comes back. Only the tab that last took it up can add to it, and no other shift begins until it ends (timecard.stet). That each tab has its own name, and saves when it should, is only tested.
+- **A saved shift only moves forward, until it ends.** No entry changes, and no tick that was saved as flown comes back. The save takes changes only from the tab that last took the shift up, and refuses any other shift meanwhile (timecard.stet). Telling the tabs apart is only tested.
 - **Going back to work brings back just the shift that the ledger shows,** with every entry and tick, and a stone waiting at its first unsettled job (game.stet, work.stet). That the ledger shows all that was flown, and that the button works whenever no other shift is open, is only tested.
-- **There's no going back from a ledger whose storm is spent,** and the save never holds such a shift (office.stet, timecard.stet). A death that the browser fails to save can still be forgotten, like any other lost save.
-- **There are at most five records, all above zero, and no shift has two.** A new one goes below every total that it doesn't beat, and only a sixth drops off the list. A shift that ends again is ranked afresh, unless it's listed with more. Leaving a shift out gives the five best as they were before it ended (records.stet). That the order book leaves out the open shift is only tested.
+- **There's no going back from a ledger whose storm is spent,** and the save never holds such a shift (office.stet, timecard.stet). That it stays dead after a reload is only tested.
+- **There are at most five records, all above zero, and no shift has two.** A new one goes below every total that it doesn't beat, and only a sixth drops off the list. A shift that goes back to work and ends again is ranked afresh, unless its earlier total was higher. Taking a shift's record back restores the five best as they were before it ended (records.stet). It's only tested that the records read back from the save, and that the order book leaves out the open shift.
 - **A repair waits in wet air, exact through its first clear ring and then crusted** (repair.stet, flight.stet). It's an ordinary stone, so all the rules about ice, air and the judge hold for it.
 - **The page keeps a best stone only when it isn't working a shift** (game.stet).
 
