@@ -1,4 +1,5 @@
 import test_tabs { BrowserTab, css, open_tab, wait }
+import ./paint/layout { Area }
 import ./playing { hold_space, ice_shown, open_game }
 import ./rules/flown
 
@@ -99,4 +100,54 @@ test "the airs are labeled in the margin, and not in the stone's path" {
   wait(200ms)
   expect [314.0, 404.0, 436.0].all(y => has_lettering(tab, 3.0, y))
   expect not [258.0, 382.0, 438.0].any(y => has_lettering(tab, 135.0, y))
+}
+
+// The airs down the middle of the storm, which are told by their colors.
+fn airs_shown(tab: BrowserTab, field: Area) -> List<Text> {
+  [0.2, 0.6, 0.95].map(down => {
+    spot = field.at(0.5, down)
+    match tab.color_at(css(".stage"), spot.x, spot.y) {
+      pixel if pixel.r > 90 and pixel.b > 140 => "cold"
+      pixel if pixel.r < 50 and pixel.g > 40 and pixel.b > 70 => "wet"
+      pixel if pixel.r > 110 and pixel.b < 100 => "warm"
+      else => "none"
+    }
+  })
+}
+
+// How far below `from` there's the white of a stone, in steps of 16 pixels to the window's foot.
+fn stones_below(tab: BrowserTab, x: F64, from: F64) -> List<Int> {
+  steps = ((640.0 - from) / 16.0).to_int_clamped(0, 40)
+  List.filled_by(steps, step => step * 16).filter(depth => {
+    pixel = tab.color_at(css(".stage"), x, from + F64(depth))
+    min(pixel.r, pixel.b) > 190
+  })
+}
+
+test "a lost stone falls once, out of a storm that stays in view until the ledger opens" {
+  set_time_limit(120s)
+  (width, is_still) = each((1000, false), (360, false), (360, true))
+  tab = open_game()
+  tab.resize(width, 640)
+  tab.set_reduced_motion(is_still)
+  playing.resume_after(tab, 77, [], 480)
+  hold_space(tab, 2s)
+
+  // The stone is at the top of the field, with 2.4 of its 12 mm. This keeps off the gauge's needle.
+  field = Layout { width: F64(width), height: 640.0 }.field()
+  x = field.at(0.2, 0.0).x + 3.0
+
+  // In half a second it falls a quarter of the window's height, and in a second it's gone.
+  for time in [500ms, 1s, 1s] {
+    wait(time)
+    stones: List<Int> = if time == 500ms and not is_still { [160] } else { [] }
+    expect airs_shown(tab, field) == ["cold", "wet", "warm"]
+    expect stones_below(tab, x, field.top) == stones
+    expect playing.advice(tab) == "The storm has died, and the stone is lost."
+  }
+
+  wait(400ms)
+  expect tab.count(css(".ledger")) == 0
+  wait(200ms)
+  expect tab.is_visible("The storm has died.")
 }
