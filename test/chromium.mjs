@@ -21,7 +21,7 @@ async function contents(path, script) {
 }
 
 // Runs `player(plan)` in the page, before the page's own code, and returns its result.
-export async function runInPage(player, plan) {
+export async function runInPage(player, plan, device = ["--window-size=320,300"]) {
   const script = `(${player})(${JSON.stringify(plan)}).then((result) => (document.title = JSON.stringify(result)))`;
   const server = createServer(({ url }, response) =>
     contents(url, script).then(
@@ -35,7 +35,7 @@ export async function runInPage(player, plan) {
     "--headless",
     "--no-sandbox",
     `--user-data-dir=${profile}`,
-    "--window-size=320,300",
+    ...device,
     "--virtual-time-budget=60000",
     "--dump-dom",
     `http://127.0.0.1:${server.address().port}/index.html`,

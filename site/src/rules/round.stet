@@ -48,6 +48,9 @@ pub type Round {
     @verdict.is_empty()
   }
 
+  // The fall to the bench is timed by this, so it never begins for a stone that hasn't dropped.
+  claim @is_over() or @seconds_since_drop == 0.0
+
   // The order never changes, the stone changes only in flight, and a verdict is final.
   claim every method { identical(@order, old @order) }
   claim every method { old @phase == :flying or identical(@flight, old @flight) }
