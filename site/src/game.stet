@@ -162,7 +162,7 @@ fn play_until(now: F64) {
   if was_flying { save_progress() }
 
   // The ledger waits, so that a player who's still tapping doesn't dismiss it.
-  if @round.phase == :lost and @round.seconds_since_drop >= seconds_to_verdict { leave_shift() }
+  if @round.phase == :lost and @round.seconds_since_loss >= seconds_to_verdict { leave_shift() }
 }
 
 // A stone is saved as soon as it drops, in case the player leaves before the verdict.

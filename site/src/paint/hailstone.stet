@@ -46,7 +46,7 @@ pub fn paint_in_flight(pen: Pen, scene: Scene) {
 
   // A lost stone falls out of the storm.
   if scene.is_still and scene.round.phase == :lost { return }
-  fall = point(0.0, scene.layout.height * scene.round.seconds_since_drop.powi(2))
+  fall = point(0.0, scene.layout.height * scene.round.seconds_since_loss.powi(2))
   paint_whole(pen, center + fall, radius, flight.stone.surface(), F64(flight.tick) / 90.0)
 
   // A ripple draws the eye to a stone that's waiting.

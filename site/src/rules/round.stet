@@ -30,6 +30,7 @@ pub type Round {
   // The trail leaves out this many points, for the ice that a repair arrived with.
   pub readonly trail_start: Int = 0,
   pub readonly seconds_since_drop: F64 = 0.0,
+  pub readonly seconds_since_loss: F64 = 0.0,
   // This is empty until the stone drops.
   pub readonly verdict: List<Line> = [],
   ticks_owed: F64 = 0.0,
@@ -115,7 +116,8 @@ pub fn Round.pass(
   claim if is_held { @flight.updraft >= old @flight.updraft or @phase == :melted }
   claim if not is_held { @flight.updraft <= old @flight.updraft }
 
-  if not @can_fly() { @seconds_since_drop += seconds }
+  if @phase == :lost { @seconds_since_loss += seconds }
+  if @is_over() { @seconds_since_drop += seconds }
   if @is_over() and @seconds_since_drop >= seconds_to_verdict { @phase = :judged }
   if @phase != :flying { return 0 }
 
