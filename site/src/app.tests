@@ -1,8 +1,8 @@
-import test_tabs { BoundingBox, BrowserTab, css, open_blank_tab, wait }
+import test_tabs { BoundingBox, BrowserTab, css, wait }
 import ./paint/gauge
 import ./paint/layout { Layout }
 import ./paint/scene { Scene }
-import ./playing { meters, open_game, play, resume_after }
+import ./playing { meters, open_game, open_touch_screen, play, resume_after }
 import ./rules/order_book { orders }
 import ./rules/pilot
 import ./rules/round { Round }
@@ -161,15 +161,6 @@ test "on an upright phone, the glow of the last ten seconds keeps off the storm'
       expect glows[0].width == layout.width and glows[0].height == layout.height
     }
   }
-}
-
-fn open_touch_screen(width: Int, height: Int) -> BrowserTab {
-  tab = open_blank_tab()
-  tab.add_touch_screen()
-  tab.resize(width, height)
-  tab.set_frame_rate(10)
-  tab.visit("/")
-  tab
 }
 
 test "a shift can be started, flown and ended by touch" {

@@ -109,6 +109,15 @@ pub fn open_on_phone() -> BrowserTab {
   tab
 }
 
+pub fn open_touch_screen(width: Int, height: Int) -> BrowserTab {
+  tab = open_blank_tab()
+  tab.add_touch_screen()
+  tab.resize(width, height)
+  tab.set_frame_rate(10)
+  tab.visit("/")
+  tab
+}
+
 pub fn on_first_job() -> BrowserTab {
   tab = open_on_phone()
   start_shift(tab, "{flown.shift_number}")
