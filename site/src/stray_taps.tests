@@ -1,4 +1,5 @@
 // Taps that weren't meant for the ledger.
+import random
 import test_tabs { BrowserTab, css, wait }
 import ./paint/brush { Point, point }
 import ./playing { meters, open_touch_screen, play, resume_after, taps, text_of }
@@ -14,11 +15,19 @@ fn middle_of(tab: BrowserTab, target: Str) -> Point {
 }
 
 // This taps whatever is there, as a player who isn't looking would.
-fn tap_at(tab: BrowserTab, spot: Point) {
+fn tap_at(tab: BrowserTab, spot: Point, lasting: Duration = 0ms, is_mouse: Bool = false) {
   surface = css(if tab.count(css(".ledger")) > 0 { ".ledger" } else { "main" })
   corner = tab.bounding_box(surface)
-  tab.finger_down(surface, spot.x - corner.x, spot.y - corner.y)
-  tab.finger_up()
+  (x, y) = (spot.x - corner.x, spot.y - corner.y)
+  if is_mouse {
+    tab.point_at(surface, x, y)
+    tab.pointer_down()
+  } else {
+    tab.finger_down(surface, x, y)
+  }
+
+  wait(lasting)
+  if is_mouse { tab.pointer_up() } else { tab.finger_up() }
 }
 
 fn tap_on(tab: BrowserTab, target: Str) { tap_at(tab, middle_of(tab, target)) }
@@ -72,4 +81,45 @@ test "the ledger that follows a verdict waits too, and once it's ready it stays 
   wait(300ms)
   tap_on(tab, "New shift")
   expect meters(tab) == "1 | 0 | 60.0 s"
+}
+
+fn ready_buttons(tab: BrowserTab) -> List<Text> {
+  guarded_buttons.filter(label => tab.is_enabled(label))
+}
+
+test "no taps without a second's break harm a ledger, and the first such break makes it ready" {
+  set_time_limit(240s)
+  (seed, width, height) = each((1, 320, 440), (2, 560, 320), (3, 390, 800), (4, 760, 520))
+  var draws = random.new(seed)
+  tab = open_touch_screen(width, height)
+  tab.set_frame_rate(1)
+  for round in 0..3 {
+    resume_after(tab, 77, List.filled(draws.below(10), 80), 10)
+    if round == 1 {
+      tab.press("space")
+      expect test_tabs.becomes_true(40s, () => tab.count(css(".ledger")) == 1)
+    } else {
+      playing.clock_off(tab)
+    }
+
+    // The taps go to any button but the way back, to the title, and to the page outside.
+    spots = tab.bounding_boxes(css(".ledger button:not(.back), .ledger h2"))
+        .map(box => point(box.x + box.width / 2.0, box.y + box.height / 2.0))
+      + [point(2.0, 2.0)]
+    as_it_opened = (text_of(tab, ".total, .foot button"), tab.stored(:local, "shift"))
+    for _ in 0..10 {
+      wait([50ms, 300ms, 600ms, 950ms][draws.below(4)])
+      expect ready_buttons(tab) == []
+      lasting = [0ms, 100ms, 400ms, 1500ms][draws.below(4)]
+      tap_at(tab, spots[draws.below(spots.size)], lasting: lasting, is_mouse: draws.below(2) == 0)
+      expect (text_of(tab, ".total, .foot button"), tab.stored(:local, "shift")) == as_it_opened
+    }
+
+    wait(990ms)
+    expect ready_buttons(tab) == []
+    wait(20ms)
+    expect ready_buttons(tab) == guarded_buttons
+    tap_on(tab, "Close")
+    expect tab.count(css("dialog")) == 0
+  }
 }
