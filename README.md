@@ -24,6 +24,7 @@ A shift is a run of jobs against a dying storm. Start one from the order book, w
 - **Pay.** A job is settled once, as its stone drops. With a star it pays its score times its ordered rings in crowns, doubled for a repair, and one, two or three stars add 8, 12 or 16 seconds.
 - **The end.** When the storm runs out the stone is lost, unless it drops on that very tick. You may also clock off, and must before you start another shift. A ledger follows. The order book keeps the five best totals above zero, and on a tie the earlier ranks higher.
 - **Going back.** After a clock-off, the ledger offers "Back to work", free and any number of times. The shift goes on as if it had been resumed, at its first unsettled job, and any stone in flight is given up. Closing the ledger, reloading or starting another shift from it makes the clock-off final.
+- **Stray taps.** A ledger's buttons that start a shift or close it are dimmed, and can't be pressed, until a whole second has passed with no tap or click, counting from its opening. After that they stay ready. Escape and "Back to work" never wait. The page can't know which taps are meant, so once there has been a second's break, a stray tap presses whatever it lands on.
 - **Leaving.** Reloading or choosing an ordinary order gives up the stone in flight, and the order book offers to resume. If a second tab takes up the shift, the first leaves it and says so. A damaged shift in the save is dropped, and costs no best stone or record.
 
 These must always hold.
@@ -32,6 +33,7 @@ These must always hold.
 - No job is settled twice, and no shift is recorded twice.
 - Going back to work neither gains nor loses a crown, a settled stone or a tick of storm.
 - A storm that has died stays dead.
+- Taps that go on from a ledger's opening, without a second's break, never start a shift or lose the way back to work.
 - A repair's ice, like any other, is added only outside and melts in reverse order.
 
 ## What the owner has settled
@@ -102,6 +104,8 @@ These are only tested.
 - A player who climbs when the advice says to, or up to a quarter of a second later, takes off a repair's crust and keeps its clear ring.
 - The page saves a shift as each stone drops and every half second of flight, and records it as it ends. That's tried with reloads, two tabs, a tab that missed the other's save, damaged saves, full storage, and a shift of 30 jobs (test/long_shift.mjs).
 - "Back to work" is offered just after a clock-off, until that ledger goes. That's tried by key, mouse and touch, with reloads, two tabs and full storage. In each window size that's tried, the buttons that start a shift are clear of where the verdict had "Clock off".
+- Stray taps leave a ledger as it is, and its buttons are ready just after the first second's break. That's tried with drawn runs of taps and clicks, long and short, in four window sizes.
+- Every frame covers the whole canvas, in each phase of a round, so nothing shows from an earlier one (test/whole_frames.mjs).
 - The same presses make the same stone at 10 to 144 frames a second (test/frame_rates.mjs). A press that the browser reports only after a later frame counts from that frame.
 - A stone of 313 rings, from hovering at the frost line, is saved whole and has every ring in its verdict (test/hovering.mjs). Judging and showing it take about a tenth of a second, though the test allows 3 for a slow machine.
 - A verdict's rows add up to the judge's total, with one for each joined ring and one for each flaw.
@@ -120,7 +124,8 @@ The order of the sound cues is tested, but not how they sound. Decoration isn't 
 - Until the verdict, Space always feeds the updraft, so press Enter for a toolbar button.
 - A repair's mark is inside its clear ring, by about as much as the climb through the wet air puts back. That's 1 mm in calm weather. The advice to climb comes before the stone is there, since it's slow to turn.
 - A blank shift number draws one at random. Clocking off, from the order book or a verdict, isn't confirmed, and any tab may do it.
-- A lost stone falls for three seconds before the ledger opens, so that a player who's still tapping doesn't dismiss it. Closing the ledger goes back to the ordinary orders.
+- A lost stone falls out of the storm, which stays in view, and the ledger opens after three seconds. With reduced motion the stone just vanishes. Closing the ledger goes back to the ordinary orders.
+- For the ledger's second of quiet, a tap or click counts wherever it lands, and lasts until it lifts, even if it began before the ledger opened. Pressing a button by key counts as a click, and other keys don't count.
 - A shift is recorded the moment that it ends, with the device's date. Its ledger isn't kept, so a reload after that shows only the record.
 - A shift that has gone back to work isn't among the five best, and a total that it pushed out is listed again. For that, the save keeps the sixth best too. When the shift ends again, its new total and date replace the old, and that ending is the one that counts in a tie.
 - Only the tab that clocked off can go back. While another tab has a shift open, it's refused, and the ledger says why and keeps its offer.

@@ -132,7 +132,7 @@ test "a long shift's job, verdict, ledger and record fit a small screen" {
 
   tab.resize(320, 440)
   expect not tab.overflows_horizontally(css(".data-table"))
-  tab.click("Close")
+  playing.leave_ledger(tab, "Close")
   tab.click("Order book")
   expect not tab.overflows_horizontally(css(".data-table"))
   expect not tab.overflows_horizontally(css("dialog"))
@@ -173,7 +173,9 @@ test "a shift can be started, flown and ended by touch" {
   expect meters(tab) == "1 | 0 | 59.0 s"
   for label in ["Order book", "Clock off", "Back to work"] { tab.tap(label) }
   expect meters(tab) == "1 | 0 | 59.0 s"
-  for label in ["Order book", "Clock off", "New shift"] { tab.tap(label) }
+  for label in ["Order book", "Clock off"] { tab.tap(label) }
+  wait(1s)
+  tab.tap("New shift")
   expect meters(tab) == "1 | 0 | 60.0 s"
 }
 
@@ -198,7 +200,7 @@ test "a second tap where the verdict's Clock off was starts no shift, however lo
 
   for jobs in 0..=10 {
     playing.clock_off(tab)
-    wait(300ms)
+    wait(1s)
     expect not could_start_a_shift(tab, spot)
     tab.tap("Close")
     resume_after(tab, 77, List.filled(jobs, 80), 100)

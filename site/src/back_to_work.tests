@@ -2,8 +2,8 @@
 import json
 import test_tabs { BrowserTab, css, wait }
 import ./playing {
-  advice, best_shifts_after_reload, clock_off, hold_space, meters, on_first_job, open_on_phone,
-  play, resume_after, size, taps, text_of,
+  advice, best_shifts_after_reload, clock_off, hold_space, leave_ledger, meters, on_first_job,
+  open_on_phone, play, resume_after, size, taps, text_of,
 }
 import ./rules/flown
 import ./rules/shift { Shift }
@@ -70,7 +70,9 @@ test "going back is free, any number of times" {
 
   play(tab, taps(flown.first_for_80))
   expect meters(tab) == "1 | 240 | 61.0 s"
-  for label in ["Clock off", "Close", "Order book"] { tab.click(label) }
+  tab.click("Clock off")
+  leave_ledger(tab, "Close")
+  tab.click("Order book")
   expect text_of(tab, ".best-shifts tbody tr") == "Shift 3029 Mar 1, 2027 240"
 }
 
@@ -98,7 +100,7 @@ test "closing the ledger or reloading makes the clock-off final" {
   resume_after(tab, 77, [80], 63 * 240)
   clock_off(tab)
   match each("Close", "escape", "reload") {
-    "Close" => tab.click("Close")
+    "Close" => leave_ledger(tab, "Close")
     "escape" => tab.press("escape")
     else => tab.reload()
   }
@@ -115,7 +117,7 @@ test "starting another shift makes the clock-off final" {
   tab = open_on_phone()
   resume_after(tab, 77, [80], 63 * 240)
   clock_off(tab)
-  tab.click(each("Same shift again", "New shift"))
+  leave_ledger(tab, each("Same shift again", "New shift"))
   clock_off(tab)
   go_back(tab)
   expect meters(tab) == "1 | 0 | 60.0 s"
@@ -154,13 +156,15 @@ test "going back lists the total that the clock-off had pushed out of the five b
   for i, score in [90, 80, 70, 60, 50, 100] {
     resume_after(tab, i + 1, [score], 100)
     clock_off(tab)
-    tab.click(if i < 5 { "Close" } else { "Back to work" })
+    if i < 5 { leave_ledger(tab, "Close") } else { tab.click("Back to work") }
   }
 
   tab.reload()
   tab.click("Order book")
   expect text_of(tab, ".best-shifts td:last-child") == "270 | 240 | 210 | 180 | 150"
-  for label in ["Clock off", "Close", "Order book"] { tab.click(label) }
+  tab.click("Clock off")
+  leave_ledger(tab, "Close")
+  tab.click("Order book")
   expect text_of(tab, ".best-shifts td:last-child") == "300 | 270 | 240 | 210 | 180"
 }
 

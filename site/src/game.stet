@@ -161,7 +161,7 @@ fn play_until(now: F64) {
   @work.pass(seconds, @is_held)
   if was_flying { save_progress() }
 
-  // The ledger waits, so that a player who's still tapping doesn't dismiss it.
+  // The ledger waits, so that the player can see what became of the stone.
   if @round.phase == :lost and @round.seconds_since_loss >= seconds_to_verdict { leave_shift() }
 }
 

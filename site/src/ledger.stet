@@ -11,6 +11,7 @@ import ./rules/marks
 import ./rules/shift { Entry, Shift }
 import ./slice { Slice }
 import ./stars { Stars }
+import ./tapping
 
 data Row { position: Int, stone: Text = "", job: Text, score: Text, pay: Text }
 Row is fields.Fields
@@ -21,8 +22,20 @@ fn row_for(entry: Entry) -> Row {
 }
 
 pub view Ledger(shift: Shift, on.browse) {
+  // Until the player has stopped tapping, a tap may be meant for what was here before.
+  var is_ready = false
+
+  task get_ready {
+    run while not @is_ready and not tapping.is_under_way
+    restart on tapping.event_count
+
+    await sleep(1s)
+    @is_ready = true
+  }
+
   // If another tab has begun a shift meanwhile, the order book says so.
   fn start(number: ShiftNumber) {
+    if not @is_ready { return }
     game.close_ledger()
     if not game.start_shift(number) { on.browse() }
   }
@@ -35,7 +48,12 @@ pub view Ledger(shift: Shift, on.browse) {
           if shift.is_spent() { "The storm has died." } else { "You clocked off." }
         </p>
       </div>
-      <button class="ghost icon" aria-label="Close" on.click={game.close_ledger()}>
+      <button
+        class="ghost icon"
+        aria-label="Close"
+        aria-disabled={not @is_ready}
+        on.click={if @is_ready { game.close_ledger() }}
+      >
         <Icon name={icons.x}/>
       </button>
     </div>
@@ -49,8 +67,16 @@ pub view Ledger(shift: Shift, on.browse) {
           "Another tab has begun a shift. You can go back to work once that has ended."
         </p>
       }
-      <button on.click={start(shift.number)}>"Same shift again"</button>
-      <button class="primary" on.click={start(game.draw_shift_number())}>"New shift"</button>
+      <button aria-disabled={not @is_ready} on.click={start(shift.number)}>
+        "Same shift again"
+      </button>
+      <button
+        class="primary"
+        aria-disabled={not @is_ready}
+        on.click={start(game.draw_shift_number())}
+      >
+        "New shift"
+      </button>
       // This comes last, since that's where a second tap on the verdict's "Clock off" would land.
       if not shift.is_spent() {
         <button class="back" on.click={game.go_back_to_work()}>"Back to work"</button>

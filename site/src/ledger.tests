@@ -58,7 +58,7 @@ test "the ledger offers the same shift again, or a new one" {
   tab = open_on_phone()
   resume_after(tab, 77, [80], 100)
   clock_off(tab)
-  tab.click(choice)
+  playing.leave_ledger(tab, choice)
   expect meters(tab) == "1 | 0 | 60.0 s" and tab.count(css("dialog")) == 0
   expect text_of(tab, ".eyebrow").starts_with("Shift 77 ") == is_same
   hold_space(tab, 1s)

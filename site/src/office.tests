@@ -31,7 +31,7 @@ test "a shift of three jobs earns 960 crowns, and lights no beacon" {
   expect text_of(tab, ".ledger tbody tr") == "1 80 240 | 2 49 0 | 3, repair 90 720"
   expect tab.count(css(".ledger .slice")) == 3
 
-  tab.click("Close")
+  playing.leave_ledger(tab, "Close")
   tab.click("Order book")
   expect text_of(tab, ".best-shifts tbody tr") == "Shift 3029 Mar 1, 2027 960"
   expect text_of(tab, ".tally") == "0 of 12 beacons lit · 0 of 36 stars"
@@ -126,7 +126,7 @@ test "clocking off in another tab ends a flight, and then only one tab can start
 
   first.press("escape")
   start_shift(first, "5")
-  second.click("Same shift again")
+  playing.leave_ledger(second, "Same shift again")
   expect text_of(second, ".standing").starts_with("Shift 5 has") and meters(second) == ""
   expect text_of(second, ".best-shifts tbody tr") == "Shift 77 Mar 1, 2027 240"
   expect meters(first) == "1 | 0 | 60.0 s"

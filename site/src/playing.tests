@@ -94,6 +94,12 @@ pub fn clock_off(tab: BrowserTab) {
   tab.click("Clock off")
 }
 
+// The buttons that leave a ledger are ready only after a second with no click.
+pub fn leave_ledger(tab: BrowserTab, button: Str) {
+  wait(1s)
+  tab.click(button)
+}
+
 // This also expects that no shift is left to resume.
 pub fn best_shifts_after_reload(tab: BrowserTab) -> List<Text> {
   tab.reload()

@@ -16,7 +16,7 @@ fn middle_of(tab: BrowserTab, target: Str) -> Point {
 
 // This taps whatever is there, as a player who isn't looking would.
 fn tap_at(tab: BrowserTab, spot: Point, lasting: Duration = 0ms, is_mouse: Bool = false) {
-  surface = css(if tab.count(css(".ledger")) > 0 { ".ledger" } else { "main" })
+  surface = css(if tab.count(css("dialog")) > 0 { "dialog" } else { "main" })
   corner = tab.bounding_box(surface)
   (x, y) = (spot.x - corner.x, spot.y - corner.y)
   if is_mouse {
@@ -122,4 +122,48 @@ test "no taps without a second's break harm a ledger, and the first such break m
     tap_on(tab, "Close")
     expect tab.count(css("dialog")) == 0
   }
+}
+
+test "the second half of a double tap counts as a tap, though Stet's pages drop it" {
+  tab = open_touch_screen(320, 480)
+  resume_after(tab, 77, [80], 50 * 240)
+  tab.tap("Order book")
+  spot = middle_of(tab, "Clock off")
+  is_mouse = each(false, true)
+  for gap in [600ms, 200ms, 900ms] {
+    wait(gap)
+    tap_at(tab, spot, is_mouse: is_mouse)
+  }
+
+  expect text_of(tab, ".total") == "Total 240 crowns" and ready_buttons(tab) == []
+}
+
+test "a finger that has been down since the flight is still tapping, until it lifts or is interrupted" {
+  set_time_limit(120s)
+  tab = open_touch_screen(320, 440)
+  resume_after(tab, 77, [80], 10)
+  tab.finger_down("Hold to lift", 20.0, 20.0)
+  wait(5s)
+  if each(true, false) { tab.finger_up() } else { tab.cancel_touch() }
+  wait(900ms)
+  expect ready_buttons(tab) == []
+  wait(200ms)
+  expect ready_buttons(tab) == guarded_buttons
+}
+
+test "a key can't press a button that's waiting either, but Escape closes the ledger at once" {
+  set_time_limit(120s)
+  tab = open_touch_screen(320, 440)
+  resume_after(tab, 77, [80], 50 * 240)
+  playing.clock_off(tab)
+  for label in guarded_buttons {
+    for key in ["enter", "space"] {
+      wait(600ms)
+      tab.press_in(label, key)
+      expect text_of(tab, ".total") == "Total 240 crowns"
+    }
+  }
+
+  tab.press("escape")
+  expect tab.count(css("dialog")) == 0
 }
