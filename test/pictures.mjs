@@ -1,6 +1,10 @@
 #!/usr/bin/env node
-// Plays through every phase of a round in the built page, and wipes the canvas before each frame.
-// If the frame then covers every pixel, it has no hole, and nothing can show from an earlier one.
+// Plays through every phase of a round in the built page, to see that its pictures depend on nothing
+// but the game as it is now.
+// - The stage is wiped before each frame. If the frame then covers every pixel, it has no hole, and
+//   nothing can show from an earlier one.
+// - On each screen, every canvas that the page has made is lost and restored, one at a time, since a
+//   browser may restore them in any order. The next frame has to look as it did before.
 import assert from "node:assert/strict";
 import { runInPage } from "./chromium.mjs";
 
@@ -11,7 +15,14 @@ async function player({ shift }) {
   const waiting = [];
   window.requestAnimationFrame = (callback) => waiting.push(callback);
   localStorage.setItem("shift", JSON.stringify({ shift }));
-  const holes = [];
+  const [holes, spoiled, pens] = [[], [], new Set()];
+  const { getContext } = HTMLCanvasElement.prototype;
+  HTMLCanvasElement.prototype.getContext = function (kind) {
+    const pen = getContext.call(this, kind, { willReadFrequently: true });
+    pens.add(pen);
+    return pen;
+  };
+
   let now = 0;
 
   async function click(label) {
@@ -28,23 +39,45 @@ async function player({ shift }) {
     await settle();
   }
 
+  async function paint() {
+    for (const callback of waiting.splice(0)) callback(now);
+    await settle();
+  }
+
   async function frame() {
     const canvas = document.querySelector(".stage");
-    const pen = canvas.getContext("2d", { willReadFrequently: true });
+    const pen = canvas.getContext("2d");
 
     // The verdict's picture stands still, and is painted only once.
     if (!text(".verdict")) pen.putImageData(new ImageData(canvas.width, canvas.height), 0, 0);
     now += 100;
-    for (const callback of waiting.splice(0)) callback(now);
-    await settle();
+    await paint();
     const pixels = new Uint32Array(pen.getImageData(0, 0, canvas.width, canvas.height).data.buffer);
     const count = pixels.reduce((sum, pixel) => sum + (pixel >>> 24 < 255), 0);
     if (count) holes.push(`${count} pixels at ${now} ms, under "${text(".advice, .too-heavy, .verdict h2")}"`);
   }
 
+  async function restoreEachCanvas(screen) {
+    const shown = () => [...document.querySelectorAll("canvas")];
+    const pixelsOf = (canvas) => canvas.getContext("2d").getImageData(0, 0, canvas.width, canvas.height).data;
+    await paint();
+    const before = shown().map(pixelsOf);
+    for (const pen of [...pens]) {
+      pen.reset();
+      pen.canvas.dispatchEvent(new Event("contextrestored"));
+      await paint();
+
+      // This compares two arrays of bytes, far faster than a loop would.
+      if (shown().some((canvas, i) => indexedDB.cmp(pixelsOf(canvas), before[i]))) {
+        spoiled.push(`${pen.canvas.className || "an unseen canvas"} under "${screen}"`);
+      }
+    }
+  }
+
   async function playUntil(words) {
     do await frame();
     while (!text("main").includes(words) && now < 40_000);
+    await restoreEachCanvas(words);
   }
 
   while (!text(".updraft")) await settle();
@@ -56,18 +89,22 @@ async function player({ shift }) {
   await send("keydown", "p");
   await playUntil("Paused");
   await send("keydown", " ");
+  await playUntil("Too heavy");
   await playUntil("Try again");
   await frame();
-  for (const label of ["Order book", "Resume at job 3"]) await click(label);
+  await click("Order book");
+  await playUntil("Not yet made");
+  await click("Resume at job 3");
   await playUntil("Spoiled");
   await send("keydown", " ");
+  await playUntil("the stone is lost");
   await playUntil("The ledger of shift");
   await frame();
-  return { holes, ending: text(".ending") };
+  return { holes, spoiled, ending: text(".ending") };
 }
 
 // The third job is a repair, and the storm dies under it after two seconds.
-const ledger = [1, 2].map((job) => ({ job, score: 0, rings: [] }));
+const ledger = [1, 2].map((job) => ({ job, score: 0, rings: [{ ice: "clear", thickness: 12_000 }] }));
 const shift = { id: "dying", number: 77, ledger, ticks_flown: 58 * 240 };
 const devices = [
   ["--window-size=1000,780"],
@@ -77,7 +114,8 @@ const devices = [
 ];
 
 for (const device of devices) {
-  const { holes, ending } = await runInPage(player, { shift }, device);
+  const { holes, spoiled, ending } = await runInPage(player, { shift }, device);
   assert.equal(ending, "The storm has died.");
+  assert.equal(spoiled.length, 0, `With ${device}, a picture stayed spoiled after restoring ${spoiled.slice(0, 5).join("; ")}`);
   assert.equal(holes.length, 0, `With ${device}, ${holes.length} frames have holes: ${holes.slice(0, 5).join("; ")}`);
 }
