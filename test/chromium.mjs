@@ -85,7 +85,7 @@ async function openTab(devTools, url) {
 
   async function run(code, argument) {
     const expression = `(${code})(${JSON.stringify(argument)})`;
-    const { result, exceptionDetails } = await send("Runtime.evaluate", { expression, returnByValue: true });
+    const { result, exceptionDetails } = await send("Runtime.evaluate", { expression, awaitPromise: true, returnByValue: true });
     assert.ifError(exceptionDetails?.exception.description);
     return result.value;
   }

@@ -9,6 +9,12 @@ fn paint(canvas: HTMLCanvasElement, rings: [Ring]) {
   section.paint(pen, point(96.0, 96.0), 90.0, rings)
 }
 
+// After its graphics restart, the browser gives the canvas back blank.
+fn keep_painted(canvas: HTMLCanvasElement, rings: List<Ring>) {
+  paint(canvas, rings)
+  canvas.on_contextrestored(_ => paint(canvas, rings))
+}
+
 // A small picture of a sliced stone. The key gives other rings a fresh canvas.
 pub view Slice(rings: List<Ring>) {
   live pattern = words.pattern(rings)
@@ -20,6 +26,6 @@ pub view Slice(rings: List<Ring>) {
     height="192"
     role="img"
     aria-label={@pattern}
-    on.mount={paint(element, rings)}
+    on.mount={keep_painted(element, rings)}
   ></canvas>
 }

@@ -8,6 +8,9 @@ import ./paint/scene { Scene }
 import ./rules/order_book { orders }
 import ./words
 
+// What the canvases are fitted and the scenery painted for. It's none while they're blank.
+var painted: Setting? = none
+
 fn window_layout() -> Layout {
   (width, height) = Window.size()
   Layout {
@@ -33,16 +36,20 @@ fn scene_at(milliseconds: F64, layout: Layout) -> Scene {
 fn animate(canvas: HTMLCanvasElement) {
   pen = canvas.get_context("2d") else return
   scenery = document.create_element("canvas").get_context("2d") else return
-  var painted: Setting? = none, shows_verdict = false
+
+  // After its graphics restart, the browser gives each canvas back blank, and with its pen reset.
+  for restored in [canvas, scenery.canvas] { restored.on_contextrestored(_ => @painted = none) }
+
+  var shows_verdict = false
   loop {
     now = await Window.next_frame()
     beacons = orders.map(order => game.kept.stars_for(order.id) > 0)
     setting = Setting { layout: window_layout(), weather: game.round.order.weather, beacons }
-    if painted != setting {
+    if @painted != setting {
       fit(pen, setting.layout)
       fit(scenery, setting.layout)
       picture.paint_scenery(scenery, setting)
-      painted = setting
+      @painted = setting
     } else if shows_verdict and game.round.phase == :judged {
       // Nothing moves once the verdict is up.
       continue
