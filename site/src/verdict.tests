@@ -179,3 +179,16 @@ test "a sign shows just while there are marks to scroll to" with test_tabs {
   wait(300ms)
   expect not tab.is_visible("Scroll for more")
 }
+
+test "the marks don't scroll sideways while all three columns are whole" with test_tabs {
+  set_time_limit(120s)
+  tab = playing.open_on_phone()
+  play(tab, playing.brushing_the_frost_line())
+  for (width, height) in [(800, 600), (768, 1024), (1280, 800), (1920, 1000)] {
+    tab.resize(width, height)
+    expect not tab.overflows_horizontally(css(".marks, .marks .data-table"))
+    (room, columns) = (tab.bounding_box(css(".marks")), tab.bounding_boxes(css(".marks th")))
+    expect columns.size == 3
+    expect columns.all(it => room.x <= it.x and it.x + it.width <= room.x + room.width)
+  }
+}
