@@ -99,7 +99,7 @@ async function openTab(devTools, url) {
   }
 
   function clickIfThere(label) {
-    const button = [...document.querySelectorAll("button")].find(({ textContent }) => textContent.includes(label));
+    const button = [...document.querySelectorAll("button")].find((it) => (it.ariaLabel ?? it.textContent).includes(label));
     button?.click();
     return !!button;
   }
