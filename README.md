@@ -107,6 +107,7 @@ These are only tested.
 - Stray taps leave a ledger as it is, and its buttons are ready just after the first second's break. That's tried with drawn runs of taps and clicks, long and short, in four window sizes.
 - Every frame covers the whole canvas, in each phase of a round, so nothing shows from an earlier one (test/pictures.mjs).
 - Every picture comes back by itself after the browser's graphics restart. That's tried on each screen by restoring each canvas in turn (test/pictures.mjs), and by crashing Chromium's GPU process (test/graphics_restart.mjs).
+- With a desktop's scroll bars, nothing on any screen scrolls sideways, in 35 window sizes (test/scroll_bars.mjs).
 - The same presses make the same stone at 10 to 144 frames a second (test/frame_rates.mjs). A press that the browser reports only after a later frame counts from that frame.
 - A stone of 313 rings, from hovering at the frost line, is saved whole and has every ring in its verdict (test/hovering.mjs). Judging and showing it take about a tenth of a second, though the test allows 3 for a slow machine.
 - A verdict's rows add up to the judge's total, with one for each joined ring and one for each flaw.

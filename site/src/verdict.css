@@ -31,6 +31,7 @@ h2 { font-size: 1.55rem; line-height: 1.15 }
 .goal, .gains { margin-top: 4px }
 .gains { color: var(--gold); font-size: max(0.7em, 0.8rem); font-weight: 600 }
 .marks { flex: auto; min-height: 0; overflow-y: auto }
+.marks :global(.data-table) { margin-inline: 0; padding-inline: 0 }
 .sum { margin-top: 8px; text-align: right }
 .foot { --surface: var(--card); position: relative; margin-top: calc(-1 * var(--space)); padding-top: var(--space) }
 .fault { color: #ff9378 }
