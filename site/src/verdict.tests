@@ -32,6 +32,14 @@ test "a joined ring has one row, and each of its flaws follows" {
   ]
 }
 
+test "an extra ring of 0.003 mm is fined, and isn't called nothing" {
+  expect glass_eye_rows([4000, 4997, 3])
+    == ["4.00 clear, 4.00 clear, 100", "5.00 cloudy, 5.00 cloudy, 100", "extra, 0.003 clear, -20"]
+  rings = alternating(:clear, [4000, 4997, 3])
+  expect marks.score(line_up(rings, orders[0].rings)) == 90
+  expect words.pattern(rings) == "4.0 mm clear, then 5.0 mm cloudy, then 0.003 mm clear"
+}
+
 test "the rows' marks add up to the judge's total" (sizes: List<u8>) {
   var thicknesses = List<Thickness>()
   for step in sizes { thicknesses.push(1 + Int(step) * 20) }
@@ -118,7 +126,8 @@ test "the lineup points out a hairline, and ties both pieces to their ring" with
     "5.00 cloudy 5.03 cloudy 100",
   ]
   expect tab.name_of(css(".stage"))
-    == "The sliced stone has 1.9 mm clear, then 0.0 mm cloudy, then 2.0 mm clear, then 5.0 mm cloudy."
+    == "The sliced stone has 1.9 mm clear, then 0.04 mm cloudy, then 2.0 mm clear, then 5.0 mm cloudy."
+  expect text_of(tab, ".score") == "80 of 100"
   expect tab.color_at(css(".stage"), 212.0, 666.0).r > 240
   expect [150.0, 212.0, 260.0].map(x => playing.ice_shown(tab, x, 680.0))
     == ["clear", "cloudy", "clear"]
