@@ -40,6 +40,52 @@ test "an extra ring of 0.003 mm is fined, and isn't called nothing" {
   expect words.pattern(rings) == "4.0 mm clear, then 5.0 mm cloudy, then 0.003 mm clear"
 }
 
+// `text` begins with the ring's thickness in millimeters. That has to be above zero and rightly
+// rounded, with more than the usual places only if it needs them.
+fn expect_figure(text: Str, ring: Ring, usual_places: Int) {
+  (figure, _) = text.cut(' ')
+  places = max(usual_places, match ring.thickness {
+    1..=4 => 3
+    5..=49 => 2
+    else => 1
+  })
+
+  expect figure.cut('.').1?.size == places
+  unit = 10.pow(3 - places)
+  shown = (figure.replace(".", "").to_int() else panic("a thickness isn't a number")) * unit
+  expect shown > 0 and 2 * (shown - ring.thickness).abs() <= unit
+}
+
+fn expect_figures(thicknesses: [Thickness]) {
+  rings = alternating(:clear, thicknesses)
+  described = words.pattern(rings).split_text(", then ").list()
+  for i, ring in rings { expect_figure(described[i], ring, 1) }
+
+  lines = line_up(rings, orders[0].rings)
+  var made = List<Ring>()
+  for line in lines {
+    if line is :matched(pair) { made.append([pair.made] + pair.flaws()) }
+    if line is :extra(ring) { made.push(ring) }
+  }
+
+  rows = rows_for(lines).filter(row => row.made != "missing")
+  for i, ring in made { expect_figure(rows[i].made, ring, 2) }
+}
+
+test "no ring reads as zero, whether it's matched, a flaw or an extra" {
+  for thin in 1..=120 {
+    expect_figures([thin, 5000])
+    expect_figures([2000, thin, 2000, 5000])
+    expect_figures([4000, 5000, thin])
+  }
+}
+
+test "every ring of any stone is given to the fewest places that show it" (sizes: List<u8>) {
+  var thicknesses = List<Thickness>()
+  for step in sizes { thicknesses.push(1 + Int(step).pow(2) / 8) }
+  expect_figures(thicknesses)
+}
+
 test "the rows' marks add up to the judge's total" (sizes: List<u8>) {
   var thicknesses = List<Thickness>()
   for step in sizes { thicknesses.push(1 + Int(step) * 20) }
