@@ -110,6 +110,7 @@ These are only tested.
 - With a desktop's scroll bars, nothing on any screen scrolls sideways, in 35 window sizes (test/scroll_bars.mjs).
 - The same presses make the same stone at 10 to 144 frames a second (test/frame_rates.mjs). A press that the browser reports only after a later frame counts from that frame.
 - A stone of 313 rings, from hovering at the frost line, is saved whole and has every ring in its verdict (test/hovering.mjs). Judging and showing it take about a tenth of a second, though the test allows 3 for a slow machine.
+- No ring reads as zero in a verdict's rows or to a screen reader. That's tried with every thickness up to 0.12 mm, and with drawn stones.
 - A verdict's rows add up to the judge's total, with one for each joined ring and one for each flaw.
 - The page: keys, mouse and touch, interrupted presses, pausing, windows down to 320 by 440 or 560 by 320, and the advice and figures that it shows. Tests read pixels back from the lanes, trail, gauge, beacons, air labels, melt mark, slices and lineup.
 
@@ -118,7 +119,7 @@ The order of the sound cues is tested, but not how they sound. Decoration isn't 
 ## Choices that the brief left open
 
 - Where lineups tie, rings and runs keep the places where they grew, from the rim inward. If two runs could keep one place, the longer does just if its first piece reaches that place. The rest are left unjoined if that scores as much, and are matched as near to the seed as they can be.
-- The verdict gives a flaw that's under 0.005 mm to three places, so that it doesn't read as 0.00.
+- A ring's thickness has two decimal places in the verdict's marks, and one elsewhere. If it would read as zero, it gets the fewest more that don't. The stone's size beside "Hold to lift" always has one.
 - A damaged stone in a save counts as not yet made.
 - A falling stone neither grows nor melts. One that melts away is replaced by a new seed, which costs nothing outside a shift.
 - No order is locked, and the order of the day follows the device's date.

@@ -12,9 +12,7 @@ import ./words
 data Row { position: Int = 0, ordered: Text, made: Text, mark: Text }
 Row is fields.Fields
 
-fn describe(ring: Ring, places: Int = 2) -> Text {
-  "{words.millimeters(ring.thickness, places)} {ring.ice.name}"
-}
+fn describe(ring: Ring) -> Text { "{words.thickness(ring, places: 2)} {ring.ice.name}" }
 
 fn rows_for(lines: [Line]) -> List<Row> {
   var rows = List<Row>()
@@ -38,9 +36,7 @@ fn rows_for_match(pair: Pair) -> List<Row> {
 }
 
 fn row_for_flaw(flaw: Ring) -> Row {
-  // Melting can leave a flaw so thin that it would read as 0.00.
-  places = if flaw.thickness < 5 { 3 } else { 2 }
-  Row { ordered: "flaw", made: describe(flaw, places), mark: "{-flaw_fine}" }
+  Row { ordered: "flaw", made: describe(flaw), mark: "{-flaw_fine}" }
 }
 
 pub view Verdict(lines: List<Line>, on.browse) {

@@ -10,12 +10,19 @@ import ./rules/shift { Entry }
 import ./rules/weather { Air, ticks_per_second }
 import ./rules/work { Work }
 
+// This is for a whole stone, which may have no ice. For a ring, use `thickness`.
 pub fn millimeters(microns: Int, places: Int = 1) -> Text {
   (F64(microns) / 1000.0).to_fixed(places)
 }
 
+// A ring that would read as zero gets more places. Three show a micron, which is the thinnest.
+pub fn thickness(ring: Ring, places: Int = 1) -> Text {
+  figure = millimeters(ring.thickness, places)
+  if figure == millimeters(0, places) { thickness(ring, places + 1) } else { figure }
+}
+
 pub fn pattern(rings: [Ring]) -> Text {
-  rings.map(ring => "{millimeters(ring.thickness)} mm {ring.ice.name}").join(", then ")
+  rings.map(ring => "{thickness(ring)} mm {ring.ice.name}").join(", then ")
 }
 
 // What the canvas shows, for a screen reader.

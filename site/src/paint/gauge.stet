@@ -31,7 +31,7 @@ pub fn paint_strip(pen: Pen, strip: Area, rings: [Ring], whole: Int) {
   for i, area in segments(strip, rings, whole) {
     fill_area(pen, area, ice_color(rings[i].ice).css())
     if area.width() > 26.0 {
-      write(pen, words.millimeters(rings[i].thickness), area.at(0.5, 0.55), 11, night.css())
+      write(pen, words.thickness(rings[i]), area.at(0.5, 0.55), 11, night.css())
     }
   }
 }
