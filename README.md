@@ -6,6 +6,11 @@ A one-button game on a canvas. An ice citadel orders hailstones with a pattern o
 
 There are twelve orders in eight kinds of weather, and one more each day. Each of the twelve that you fill lights a beacon on the citadel. Your best stones are kept in the browser. P pauses, R starts over, M mutes, O opens the order book, and H explains the scoring.
 
+Two rules about what's shown must always hold.
+
+- The picture shows the game as it is now, with nothing missing and nothing left over from an earlier moment.
+- No ring's thickness is ever given as zero.
+
 It's written in Stet, whose pages are experimental. It has been tried only in Chromium.
 
     stet run --watch     # serves it (needs Node 22.15 or later)
@@ -49,6 +54,9 @@ The owner also accepts these.
 - Each storm carries exactly as much ice as its order has. So the ice in an extra ring or a flaw is ice that some other ring goes without, unless you melt it off.
 - The order of the day comes only in the five weathers that have no gusts and no moving swell.
 - An order refuses a ring that's too thin.
+- A lost save can undo what was done since the last, and records that are cut short all go.
+- A player who starts a shift from the order book while a lost stone falls has chosen to skip its ledger.
+- There are three known limits. A light high-contrast theme hides the toolbar's icons and one order's title, a 24 px font crowds a phone, and a verdict that arrives behind the help needs Tab to reach its buttons.
 
 ## The rules that it keeps
 
@@ -63,7 +71,7 @@ For every stone:
 - **Ice is added only on the outside, and melts in reverse order.** Neither changes what's beneath, and neighboring rings always differ (stone.stet).
 - **Cold air adds cloudy ice, wet air adds clear ice, and warm air melts.** It's cold from the frost line up, and warm below the thaw line. Each tick adds the weather's measure of ice, or melts 0.009 mm (flight.stet). Higher air is never warmer, and every storm has room for all three (weather.stet).
 - **Holding feeds the updraft, and letting go starves it.** Unless its momentum is against it, or it's at the top or bottom of the cloud, the stone rises in a full updraft and sinks with none, in any gust (flight.stet).
-- **A stone drops just when it's the order's size,** and after that nothing changes it. Its storm has the order's weather throughout (flight.stet, round.stet).
+- **A stone drops just when it's the order's size,** and after that nothing changes it. Its storm has the order's weather throughout, and the clock for its fall to the bench stays at zero until it drops (flight.stet, round.stet).
 - **A stone stands still while it waits or is paused,** and time alone never sets it going (round.stet).
 - **Each tick of a round passes the button on to its stone,** and brings a new seed only if no ice is left (round.stet).
 - **The verdict is the judge's lineup of that stone against that order,** and never changes (round.stet).
@@ -139,6 +147,6 @@ The order of the sound cues is tested, but not how they sound. Decoration isn't 
 
 ## The code
 
-site/src/rules has the rules, with no vars or views. game.stet has the state, office.stet saves the shifts, paint/ draws the canvas, and the other files in site/src are the views and the sound.
+site/src/rules has the rules, with no vars or views. game.stet has the state, office.stet saves the shifts, tapping.stet hears every tap, paint/ draws the canvas, and the other files in site/src are the views and the sound.
 
 It uses Stet's look, icons, dialog, tooltips, shortcuts and data_table. It leaves out diff_view, which compares text and not rings, and toasts, since the advice line already says what has happened, and the news that another tab has the shift has to wait for a player who is away. The updraft's keys bypass shortcuts, which doesn't hear a key being let go.
