@@ -16,7 +16,7 @@ It's written in Stet, whose pages are experimental. It has been tried only in Ch
     stet run --watch     # serves it (needs Node 22.15 or later)
     stet test --scripts  # needs Chromium
     stet prove
-    stet build slow/every_job.stet && tmp/every_job   # takes five minutes
+    stet build slow/every_job.stet && tmp/every_job   # takes five to twelve minutes
     stet release         # writes the site to site/dist
 
 ## The night shift
@@ -114,7 +114,7 @@ These are only tested.
 - "Back to work" is offered just after a clock-off, until that ledger goes. That's tried by key, mouse and touch, with reloads, two tabs and full storage. In each window size that's tried, the buttons that start a shift are clear of where the verdict had "Clock off".
 - Stray taps leave a ledger as it is, and its buttons are ready just after the first second's break. That's tried with drawn runs of taps and clicks, long and short, in four window sizes.
 - Every frame covers the whole canvas, in each phase of a round, so nothing shows from an earlier one (test/pictures.mjs).
-- Every picture comes back by itself after the browser's graphics restart. That's tried on each screen by restoring each canvas in turn (test/pictures.mjs), and by crashing Chromium's GPU process (test/graphics_restart.mjs).
+- Every picture comes back by itself after the browser's graphics restart. That's tried under the storm, a verdict, the order book and a ledger, by restoring each canvas in turn (test/pictures.mjs), and by crashing Chromium's GPU process (test/graphics_restart.mjs).
 - With a desktop's scroll bars, nothing on any screen scrolls sideways, in 35 window sizes (test/scroll_bars.mjs).
 - The same presses make the same stone at 10 to 144 frames a second (test/frame_rates.mjs). A press that the browser reports only after a later frame counts from that frame.
 - A stone of 313 rings, from hovering at the frost line, is saved whole and has every ring in its verdict (test/hovering.mjs). Judging and showing it take about a tenth of a second, though the test allows 3 for a slow machine.
