@@ -2,7 +2,7 @@ import test_tabs { BoundingBox, BrowserTab, css, wait }
 import ./paint/gauge
 import ./paint/layout { Layout }
 import ./paint/scene { Scene }
-import ./playing { meters, open_game, open_touch_screen, play, resume_after }
+import ./playing { a_moment, meters, open_game, open_touch_screen, play, resume_after }
 import ./rules/order_book { orders }
 import ./rules/pilot
 import ./rules/round { Round }
@@ -100,7 +100,7 @@ fn could_start_a_shift(tab: BrowserTab, spot: BoundingBox) -> Bool {
 test "a long shift's job, verdict, ledger and record fit a small screen" {
   set_time_limit(300s)
   tab = open_game()
-  resume_after(tab, 9999, List.filled(17, 100), 130 * 240)
+  resume_after(tab, 9999, List.filled(17, 100), 130s)
   expect misfits_in_any_window(tab, [
     [".tools", ".docket", ".meters", ".advice", ".updraft", ".size"],
   ]) == []
@@ -141,7 +141,7 @@ test "a long shift's job, verdict, ledger and record fit a small screen" {
 test "on an upright phone, the glow of the last ten seconds keeps off the storm's labels" {
   set_time_limit(120s)
   tab = open_game()
-  resume_after(tab, 77, [], 2400)
+  resume_after(tab, 77, [], 10s)
   for (width, height) in windows + [(360, 640)] {
     tab.resize(width, height)
     (layout, glows) = (layout_of(width, height), tab.bounding_boxes(css(".glow")))
@@ -182,7 +182,7 @@ test "a shift can be started, flown and ended by touch" {
 test "a second tap where the verdict's Clock off was starts no shift, however long the ledger" {
   set_time_limit(300s)
   tab = open_touch_screen(360, 640)
-  resume_after(tab, 77, List.filled(8, 80), 63 * 240)
+  resume_after(tab, 77, List.filled(8, 80), 63s)
   tab.key_down("space")
   expect test_tabs.becomes_true(30s, () => tab.is_visible("Next job"))
   tab.key_up("space")
@@ -203,14 +203,14 @@ test "a second tap where the verdict's Clock off was starts no shift, however lo
     wait(1s)
     expect not could_start_a_shift(tab, spot)
     tab.tap("Close")
-    resume_after(tab, 77, List.filled(jobs, 80), 100)
+    resume_after(tab, 77, List.filled(jobs, 80), a_moment)
   }
 }
 
 test "the page survives random use" {
   set_time_limit(180s)
   tab = open_game()
-  if each(false, true) { resume_after(tab, 77, [80, 49], 100) }
+  if each(false, true) { resume_after(tab, 77, [80, 49], a_moment) }
   tab.set_frame_rate(1)
   tab.run_random_steps(30)
 }

@@ -1,12 +1,10 @@
 // Taking back a clock-off.
-import json
 import test_tabs { BrowserTab, css, wait }
 import ./playing {
-  advice, best_shifts_after_reload, clock_off, hold_space, leave_ledger, meters, on_first_job,
-  open_on_phone, play, resume_after, size, taps, text_of,
+  a_moment, advice, best_shifts_after_reload, clock_off, hold_space, leave_ledger, meters,
+  on_first_job, open_on_phone, play, presses, resume_after, save_shift, size, text_of,
 }
 import ./rules/flown
-import ./rules/shift { Shift }
 
 with test_tabs
 
@@ -17,7 +15,7 @@ fn go_back(tab: BrowserTab) {
 
 fn clocked_off_after_first_job() -> BrowserTab {
   tab = on_first_job()
-  play(tab, taps(flown.first_for_80))
+  play(tab, presses(flown.first_for_80))
   tab.click("Clock off")
   expect text_of(tab, ".total") == "Total 240 crowns"
   tab
@@ -44,7 +42,7 @@ test "a repair that was in flight waits with its whole crust, and no storm comes
   set_time_limit(240s)
   tab = on_first_job()
   for flight in [flown.first_for_80, flown.second_for_49] {
-    play(tab, taps(flight))
+    play(tab, presses(flight))
     tab.click("Next job")
   }
 
@@ -68,7 +66,7 @@ test "going back is free, any number of times" {
     expect meters(tab) == "1 | 0 | 58.0 s" and size(tab).starts_with("0.0 of")
   }
 
-  play(tab, taps(flown.first_for_80))
+  play(tab, presses(flown.first_for_80))
   expect meters(tab) == "1 | 240 | 61.0 s"
   tab.click("Clock off")
   leave_ledger(tab, "Close")
@@ -81,7 +79,7 @@ test "going back gives up an ordinary order's stone, and changes no best stone" 
   tab = open_on_phone()
   playing.save_stones(tab, [("doorknob", 10)])
   vault = tab.stored(:local, "vault")
-  resume_after(tab, 77, [80], 63 * 240)
+  resume_after(tab, 77, [80], 63s)
   tab.click("Order book")
   tab.click(css(".shelf", showing: "A Doorknob"))
   hold_space(tab, 1s)
@@ -97,7 +95,7 @@ test "going back gives up an ordinary order's stone, and changes no best stone" 
 test "closing the ledger or reloading makes the clock-off final" {
   set_time_limit(120s)
   tab = open_on_phone()
-  resume_after(tab, 77, [80], 63 * 240)
+  resume_after(tab, 77, [80], 63s)
   clock_off(tab)
   match each("Close", "escape", "reload") {
     "Close" => leave_ledger(tab, "Close")
@@ -115,7 +113,7 @@ test "closing the ledger or reloading makes the clock-off final" {
 test "starting another shift makes the clock-off final" {
   set_time_limit(120s)
   tab = open_on_phone()
-  resume_after(tab, 77, [80], 63 * 240)
+  resume_after(tab, 77, [80], 63s)
   clock_off(tab)
   leave_ledger(tab, each("Same shift again", "New shift"))
   clock_off(tab)
@@ -128,12 +126,12 @@ test "starting another shift makes the clock-off final" {
 test "a shift that went back to work is recorded once, with all that it earned" {
   set_time_limit(240s)
   tab = open_on_phone()
-  resume_after(tab, flown.shift_number, [80, 49], 53 * 240)
+  resume_after(tab, flown.shift_number, [80, 49], 53s)
   clock_off(tab)
   go_back(tab)
   tab.reload()
   playing.resume(tab)
-  play(tab, taps(flown.third_for_90))
+  play(tab, presses(flown.third_for_90))
   tab.click("Clock off")
   expect best_shifts_after_reload(tab) == ["Shift 3029 Mar 1, 2027 960"]
 }
@@ -141,7 +139,7 @@ test "a shift that went back to work is recorded once, with all that it earned" 
 test "the storm can die after going back, and then there's no way back" {
   set_time_limit(120s)
   tab = open_on_phone()
-  resume_after(tab, 77, [80], 100)
+  resume_after(tab, 77, [80], a_moment)
   clock_off(tab)
   go_back(tab)
   hold_space(tab, 4s)
@@ -154,7 +152,7 @@ test "going back lists the total that the clock-off had pushed out of the five b
   tab = open_on_phone()
   tab.set_frame_rate(1)
   for i, score in [90, 80, 70, 60, 50, 100] {
-    resume_after(tab, i + 1, [score], 100)
+    resume_after(tab, i + 1, [score], a_moment)
     clock_off(tab)
     if i < 5 { leave_ledger(tab, "Close") } else { tab.click("Back to work") }
   }
@@ -171,7 +169,7 @@ test "going back lists the total that the clock-off had pushed out of the five b
 test "a stray Space presses nothing, and the keys alone lead back to work" {
   set_time_limit(120s)
   tab = open_on_phone()
-  resume_after(tab, 77, [80], 63 * 240)
+  resume_after(tab, 77, [80], 63s)
   clock_off(tab)
   tab.press("space")
   expect text_of(tab, ".ledger .foot button") == "Same shift again | New shift | Back to work"
@@ -194,9 +192,9 @@ const refusal = "Another tab has begun a shift. You can go back to work once tha
 test "going back waits for another tab's shift to end, and costs it nothing" {
   set_time_limit(240s)
   (first, second) = (open_on_phone(), open_on_phone())
-  resume_after(first, 77, [80], 63 * 240)
+  resume_after(first, 77, [80], 63s)
   clock_off(first)
-  resume_after(second, 5, [90], 50 * 240)
+  resume_after(second, 5, [90], 50s)
   go_back(first)
   expect first.is_visible(refusal) and meters(first) == ""
   hold_space(second, 1s)
@@ -213,10 +211,9 @@ test "going back waits for another tab's shift to end, and costs it nothing" {
 
 test "a tab that didn't hear of another's shift doesn't write over it" {
   tab = open_on_phone()
-  resume_after(tab, 77, [80], 63 * 240)
+  resume_after(tab, 77, [80], 63s)
   clock_off(tab)
-  theirs = "\{\"shift\": {json.encode(Shift("theirs", 5))}}"
-  tab.store(:local, "shift", theirs, is_heard: false)
+  save_shift(tab, 5, [], 60s, is_heard: false)
   go_back(tab)
   expect tab.is_visible(refusal) and meters(tab) == ""
   tab.reload()
@@ -227,7 +224,7 @@ test "a tab that didn't hear of another's shift doesn't write over it" {
 test "the tab that clocked off another's shift is the one that goes back to work" {
   set_time_limit(120s)
   (first, second) = (open_on_phone(), open_on_phone())
-  resume_after(first, 77, [80], 63 * 240)
+  resume_after(first, 77, [80], 63s)
   hold_space(first, 1300ms)
   first.hide()
   clock_off(second)
@@ -238,9 +235,9 @@ test "the tab that clocked off another's shift is the one that goes back to work
 
 test "clocking off has its way back even as this tab's own storm dies" {
   tab = open_on_phone()
-  resume_after(tab, 77, [80], 100)
+  resume_after(tab, 77, [80], a_moment)
   hold_space(tab, 500ms)
-  tab.store(:local, "shift", "\{\"shift\": {json.encode(Shift("theirs", 5))}}")
+  save_shift(tab, 5, [], 60s)
   clock_off(tab)
   go_back(tab)
   expect meters(tab) == "1 | 0 | 60.0 s" and text_of(tab, ".eyebrow").starts_with("Shift 5 ")
@@ -249,7 +246,7 @@ test "clocking off has its way back even as this tab's own storm dies" {
 test "going back loses nothing when the browser can't save" {
   set_time_limit(120s)
   tab = open_on_phone()
-  resume_after(tab, 77, [80], 63 * 240)
+  resume_after(tab, 77, [80], 63s)
   tab.set_storage_full(true)
   hold_space(tab, 1200ms)
   clock_off(tab)
@@ -260,7 +257,7 @@ test "going back loses nothing when the browser can't save" {
 
 test "if going back can't be saved, a reload still has the clock-off's record" {
   tab = open_on_phone()
-  resume_after(tab, 77, [80], 63 * 240)
+  resume_after(tab, 77, [80], 63s)
   clock_off(tab)
   tab.set_storage_full(true)
   go_back(tab)

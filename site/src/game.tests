@@ -14,10 +14,10 @@ fn spoil_first_order(tab: BrowserTab) {
 }
 
 // What the order book says of the first three orders, on the next visit.
-fn records_after_reload(tab: BrowserTab) -> List<Text> {
+fn best_stones_after_reload(tab: BrowserTab) -> List<Text> {
   tab.reload()
   tab.click("Order book")
-  tab.texts(css(".record"))[..3]
+  tab.texts(css(".best-stone"))[..3]
 }
 
 test "one damaged stone in the save costs none of the others" {
@@ -26,7 +26,7 @@ test "one damaged stone in the save costs none of the others" {
   save_stones(tab, [("eye", 90), ("doorknob", 80), ("marble", 500)])
   tab.reload()
   spoil_first_order(tab)
-  expect records_after_reload(tab) == ["Best 90", "Best 80", "Not yet made"]
+  expect best_stones_after_reload(tab) == ["Best 90", "Best 80", "Not yet made"]
 }
 
 test "a save that isn't a vault at all is set aside, and new stones are kept" {
@@ -36,7 +36,7 @@ test "a save that isn't a vault at all is set aside, and new stones are kept" {
   tab.store(:local, "vault", torn)
   tab.reload()
   spoil_first_order(tab)
-  expect records_after_reload(tab) == ["Best 0", "Not yet made", "Not yet made"]
+  expect best_stones_after_reload(tab) == ["Best 0", "Not yet made", "Not yet made"]
   expect tab.stored(:local, "vault.unread") == torn
 }
 
@@ -48,7 +48,7 @@ test "the order book opens even if a saved stone is absurdly thick" {
     "vault",
     "\{\"best\": \{\"eye\": \{\"score\": 60, \"rings\": [{ring}, {ring}]}}}",
   )
-  expect records_after_reload(tab) == ["Best 60", "Not yet made", "Not yet made"]
+  expect best_stones_after_reload(tab) == ["Best 60", "Not yet made", "Not yet made"]
 }
 
 test "of two stones that are flown at once in two tabs, the better is kept" {
@@ -60,7 +60,7 @@ test "of two stones that are flown at once in two tabs, the better is kept" {
   tab.key_down("space")
   play(other, pilot.best_attempt(orders[0]).presses)
   expect text_of(tab, ".score") == "0 of 100"
-  expect records_after_reload(tab) == ["Best 100", "Not yet made", "Not yet made"]
+  expect best_stones_after_reload(tab) == ["Best 100", "Not yet made", "Not yet made"]
 }
 
 test "a tab that has missed another's saves doesn't write over them" {
@@ -68,7 +68,7 @@ test "a tab that has missed another's saves doesn't write over them" {
   tab = open_game()
   tab.store(:local, "vault", `{"best": {"doorknob": {"score": 80, "rings": []}}}`, is_heard: false)
   spoil_first_order(tab)
-  expect records_after_reload(tab) == ["Best 0", "Best 80", "Not yet made"]
+  expect best_stones_after_reload(tab) == ["Best 0", "Best 80", "Not yet made"]
 }
 
 test "a stone that was saved before pieces were joined keeps its score until it's beaten" {
@@ -80,13 +80,13 @@ test "a stone that was saved before pieces were joined keeps its score until it'
     """
   tab = open_game()
   tab.store(:local, "vault", old_save)
-  expect records_after_reload(tab)[0] == "Best 32"
+  expect best_stones_after_reload(tab)[0] == "Best 32"
   expect text_of(tab, ".tally") == "0 of 12 beacons lit · 0 of 36 stars"
 
   tab.click("Close")
   wait(200ms)
   play(tab, playing.brushing_the_frost_line())
-  expect records_after_reload(tab)[0] == "Best 80"
+  expect best_stones_after_reload(tab)[0] == "Best 80"
   expect text_of(tab, ".tally") == "1 of 12 beacons lit · 2 of 36 stars"
   expect read_vault(tab.stored(:local, "vault") else "")?.best_for("eye")
     == Keepsake { score: 80, rings: alternating(:clear, [1890, 40, 2040, 5030]) }

@@ -1,17 +1,17 @@
 import test_tabs { css, wait }
 import ./playing {
-  advice, best_shifts_after_reload, clock_off, fly, hold_space, meters, open_on_phone, play,
-  resume_after, taps, text_of,
+  a_moment, advice, best_shifts_after_reload, clock_off, fly, hold_space, meters, open_on_phone,
+  play, presses, resume_after, text_of,
 }
-import ./rules/flown
+import ./rules/flown { one_tick }
 
 with test_tabs
 
 test "a star on the storm's last tick saves the shift" {
   set_time_limit(120s)
   tab = open_on_phone()
-  resume_after(tab, flown.shift_number, [], 1800)
-  play(tab, taps(flown.first_for_50))
+  resume_after(tab, flown.shift_number, [], 7.5s)
+  play(tab, presses(flown.first_for_50))
   tab.click("Next job")
   expect meters(tab) == "2 | 150 | 8.0 s"
 }
@@ -19,8 +19,8 @@ test "a star on the storm's last tick saves the shift" {
 test "with no star on the last tick, the ledger follows the verdict" {
   set_time_limit(120s)
   tab = open_on_phone()
-  resume_after(tab, flown.shift_number, [], 1800)
-  play(tab, taps(flown.first_for_49))
+  resume_after(tab, flown.shift_number, [], 7.5s)
+  play(tab, presses(flown.first_for_49))
   expect meters(tab) == "1 | 0 | 0.0 s" and text_of(tab, ".choices button") == "See the ledger"
   sliced = tab.name_of(css(".stage"))
   tab.press("space")
@@ -33,20 +33,20 @@ test "with no star on the last tick, the ledger follows the verdict" {
 test "with one tick less, the stone is lost, and isn't in the ledger" {
   set_time_limit(120s)
   tab = open_on_phone()
-  resume_after(tab, flown.shift_number, [], 1799)
-  fly(tab, taps(flown.first_for_50))
+  resume_after(tab, flown.shift_number, [], 7.5s - one_tick)
+  fly(tab, presses(flown.first_for_50))
   tab.press("r")
   expect advice(tab) == "The storm has died, and the stone is lost."
 
   // The player goes on tapping.
-  fly(tab, taps("###...".repeat(6)))
+  fly(tab, presses("###...".repeat(6)))
   expect text_of(tab, ".ending") == "The storm has died." and tab.is_visible("No job was settled.")
   expect text_of(tab, ".ledger .foot button") == "Same shift again | New shift"
 }
 
 test "a player who chooses an order as the storm dies still gets the ledger" {
   tab = open_on_phone()
-  resume_after(tab, 77, [80], 100)
+  resume_after(tab, 77, [80], a_moment)
   hold_space(tab, 500ms)
   tab.press("o")
   tab.click(css(".shelf", showing: "A Doorknob"))
@@ -56,7 +56,7 @@ test "a player who chooses an order as the storm dies still gets the ledger" {
 test "the ledger offers the same shift again, or a new one" {
   (choice, is_same) = each(("Same shift again", true), ("New shift", false))
   tab = open_on_phone()
-  resume_after(tab, 77, [80], 100)
+  resume_after(tab, 77, [80], a_moment)
   clock_off(tab)
   playing.leave_ledger(tab, choice)
   expect meters(tab) == "1 | 0 | 60.0 s" and tab.count(css("dialog")) == 0
@@ -67,7 +67,7 @@ test "the ledger offers the same shift again, or a new one" {
 
 test "a shift is recorded as its storm dies, and only once" {
   tab = open_on_phone()
-  resume_after(tab, 77, [80], 100)
+  resume_after(tab, 77, [80], a_moment)
   hold_space(tab, 500ms)
   if each(true, false) {
     for key in ["r", "p", "o"] { tab.press(key) }
@@ -79,7 +79,7 @@ test "a shift is recorded as its storm dies, and only once" {
 test "a long ledger has every stone, and a sign that it scrolls" {
   set_time_limit(120s)
   tab = open_on_phone()
-  resume_after(tab, 77, List.filled(30, 100), 100)
+  resume_after(tab, 77, List.filled(30, 100), a_moment)
   clock_off(tab)
   wait(200ms)
   expect tab.count(css(".ledger .slice")) == 30 and tab.is_visible("Scroll for more")

@@ -1,6 +1,6 @@
 import test_tabs { css, open_blank_tab, open_tab, role, wait }
 import ./playing {
-  hold_space, meters, open_on_phone, resume, resume_after, size, start_shift, text_of,
+  a_moment, hold_space, meters, open_on_phone, resume, resume_after, size, start_shift, text_of,
 }
 import ./rules/flown
 
@@ -26,14 +26,14 @@ test "shift 77 has the same jobs in any browser, however the earlier ones went" 
   expect tab.name_of(css(".slice")) == "3.5 mm clear, then 4.5 mm cloudy, then 4.0 mm clear"
 
   other = open_tab("/", browser: "another")
-  resume_after(other, 77, [each(0, 100)], 2400)
+  resume_after(other, 77, [each(0, 100)], 10s)
   expect other.name_of(css(".slice")) == "4.0 mm clear, then 4.5 mm cloudy, then 4.0 mm clear"
 }
 
 test "the storm runs only in flight, and starting over brings back a repair's crust" {
   set_time_limit(120s)
   tab = open_on_phone()
-  resume_after(tab, flown.repair_shift_number, [0, 0], 40 * 240)
+  resume_after(tab, flown.repair_shift_number, [0, 0], 40s)
   expect size(tab) == "5.2 of 14.5 mm" and text_of(tab, ".eyebrow") == "Shift 1397 · repair · calm"
   hold_space(tab, 3s)
   tab.hide()
@@ -52,7 +52,7 @@ test "the storm runs only in flight, and starting over brings back a repair's cr
 
 test "the last ten seconds look urgent" {
   tab = open_on_phone()
-  resume_after(tab, 77, [], 2424)
+  resume_after(tab, 77, [], 10.1s)
   expect tab.count(css(".urgent, .alarm")) == 0
   hold_space(tab, 100ms)
   expect text_of(tab, ".urgent dd") == "10.0 s" and tab.count(css(".alarm")) == 1
@@ -70,7 +70,7 @@ test "a tap of Space in the order book goes back to the job's stone" {
 
 test "choosing an ordinary order gives up the stone, and leaves the storm as it was" {
   tab = open_on_phone()
-  resume_after(tab, 77, [80], 63 * 240)
+  resume_after(tab, 77, [80], 63s)
   hold_space(tab, 1300ms)
   tab.press("o")
   expect text_of(tab, ".standing").starts_with("Shift 77 has earned 240 crowns, and has 61.7 s")
@@ -90,7 +90,7 @@ test "the order book keeps the five best shifts, with the player's own date" {
   tab.set_time_zone("Pacific/Honolulu")
   tab.visit("/")
   for i, score in [90, 80, 78, 60, 50, 78, 60] {
-    resume_after(tab, i + 1, [score], 100)
+    resume_after(tab, i + 1, [score], a_moment)
     playing.clock_off(tab)
     tab.press("escape")
   }

@@ -2,7 +2,7 @@ import json
 import test_tabs { css, wait }
 import ./playing {
   best_shifts_after_reload, clock_off, fly, hold_space, meters, on_first_job, open_on_phone, play,
-  resume, resume_after, size, start_shift, taps, text_of,
+  presses, resume, resume_after, size, start_shift, text_of,
 }
 import ./rules/flown
 
@@ -11,18 +11,18 @@ with test_tabs
 test "a shift of three jobs earns 960 crowns, and lights no beacon" {
   set_time_limit(240s)
   tab = on_first_job()
-  play(tab, taps(flown.first_for_80))
+  play(tab, presses(flown.first_for_80))
   expect text_of(tab, ".score, .gains") == "80 of 100 | +240 crowns, +12 s of storm"
   expect meters(tab) == "1 | 240 | 63.0 s"
 
   tab.press("space")
-  play(tab, taps(flown.second_for_49))
+  play(tab, presses(flown.second_for_49))
   tab.press("r")
   expect text_of(tab, ".score, .gains") == "49 of 100 | No star, so no crowns or storm."
   expect meters(tab) == "2 | 240 | 53.0 s" and not tab.is_visible("Try again")
 
   tab.click("Next job")
-  play(tab, taps(flown.third_for_90))
+  play(tab, presses(flown.third_for_90))
   expect text_of(tab, ".score, .gains") == "90 of 100 | +720 crowns, +16 s of storm"
   expect meters(tab) == "3 | 960 | 58.0 s"
 
@@ -41,7 +41,7 @@ test "a shift of three jobs earns 960 crowns, and lights no beacon" {
 test "a reload keeps a falling stone's pay, and gives no storm back" {
   set_time_limit(120s)
   tab = on_first_job()
-  fly(tab, taps(flown.first_for_80))
+  fly(tab, presses(flown.first_for_80))
   expect tab.is_visible("Too heavy to lift. Down it goes!")
   tab.reload()
   resume(tab)
@@ -67,33 +67,34 @@ test "a damaged shift is dropped, and costs no best stone or record" {
   set_time_limit(120s)
   tab = open_on_phone()
   playing.save_stones(tab, [("eye", 90)])
-  resume_after(tab, 77, [80], 240)
+  resume_after(tab, 77, [80], 1s)
   sound = tab.stored(:local, "shift") else panic("the shift wasn't saved")
   clock_off(tab)
-  for damaged in [
-    sound.first_bytes(40), sound.replace(":80", ":800"), sound.replace("17040", "17280"), "7",
-  ] {
+
+  // Of its 72 seconds, this shift has flown 71. No shift is saved with its storm spent.
+  spent = sound.replace("{flown.ticks_in(71s)}", "{flown.ticks_in(72s)}")
+  for damaged in [sound.first_bytes(40), sound.replace(":80", ":800"), spent, "7"] {
     tab.store(:local, "shift", damaged)
     tab.reload()
     start_shift(tab, "5")
     expect meters(tab) == "1 | 0 | 60.0 s"
     clock_off(tab)
     expect best_shifts_after_reload(tab) == ["Shift 77 Mar 1, 2027 240"]
-    expect tab.texts(css(".record"))[0] == "Best 90"
+    expect tab.texts(css(".best-stone"))[0] == "Best 90"
   }
 }
 
 test "a second tab takes up a paused shift, which ends with one line for that job and one record" {
   set_time_limit(240s)
   (first, second) = (open_on_phone(), open_on_phone())
-  resume_after(first, flown.shift_number, [80], 63 * 240)
+  resume_after(first, flown.shift_number, [80], 63s)
   hold_space(first, 1300ms)
   first.hide()
   resume(second)
   expect meters(second) == "2 | 240 | 61.7 s" and meters(first) == ""
   expect text_of(first, ".notice p").starts_with("Another tab has taken it up.")
 
-  play(second, taps(flown.second_for_49))
+  play(second, presses(flown.second_for_49))
   second.click("Clock off")
   expect text_of(second, ".ledger tbody tr") == "1 80 240 | 2 49 0"
   first.show()
@@ -119,7 +120,7 @@ test "a tab that didn't hear that its shift was taken up can't settle the job" {
 test "clocking off in another tab ends a flight, and then only one tab can start a shift" {
   set_time_limit(120s)
   (first, second) = (open_on_phone(), open_on_phone())
-  resume_after(first, 77, [80], 63 * 240)
+  resume_after(first, 77, [80], 63s)
   hold_space(first, 300ms)
   clock_off(second)
   expect text_of(first, ".notice p") == "It has ended in another tab."
@@ -134,7 +135,7 @@ test "clocking off in another tab ends a flight, and then only one tab can start
 
 test "a shift can be worked to its end when the browser can't save it" {
   tab = open_on_phone()
-  resume_after(tab, 77, [80], 63 * 240)
+  resume_after(tab, 77, [80], 63s)
   tab.set_storage_full(true)
   hold_space(tab, 1200ms)
   expect meters(tab) == "2 | 240 | 61.8 s"

@@ -32,15 +32,15 @@ pub fn ice_shown(tab: BrowserTab, x: F64, y: F64) -> Text {
 }
 
 // Holds or releases Space for a tenth of a second at a time, and then waits for the verdict.
-pub fn play(tab: BrowserTab, presses: [Bool]) {
-  fly(tab, presses)
+pub fn play(tab: BrowserTab, holds: [Bool]) {
+  fly(tab, holds)
   wait(3100ms)
 }
 
-pub fn fly(tab: BrowserTab, presses: [Bool]) {
+pub fn fly(tab: BrowserTab, holds: [Bool]) {
   tab.press("space")
   var was_held = false
-  for is_held in presses + [false] {
+  for is_held in holds + [false] {
     if is_held and not was_held { tab.key_down("space") }
     if was_held and not is_held { tab.key_up("space") }
     was_held = is_held
@@ -49,11 +49,11 @@ pub fn fly(tab: BrowserTab, presses: [Bool]) {
 }
 
 // In `pattern`, each # is a tenth of a second with Space held.
-pub fn taps(pattern: Str) -> List<Bool> { pattern.bytes.map(tenth => tenth == '#') }
+pub fn presses(pattern: Str) -> List<Bool> { pattern.bytes.map(tenth => tenth == '#') }
 
 // These make a Glass Eye of 1.89 mm clear, 0.04 cloudy, 2.04 clear and 5.03 cloudy.
 pub fn brushing_the_frost_line() -> List<Bool> {
-  taps(".##.#.#..####.....#.##.#...#.####.." + "#".repeat(40))
+  presses(".##.#.#..####.....#.##.#...#.####.." + "#".repeat(40))
 }
 
 // Saves a plain clear stone with this score for each order, as another tab might.
@@ -74,12 +74,25 @@ pub fn start_shift(tab: BrowserTab, typed: Str) {
   wait(200ms)
 }
 
-// Saves a shift whose first jobs got these scores, and resumes it.
-pub fn resume_after(tab: BrowserTab, number: ShiftNumber, scores: [Score], ticks_left: Int) {
+// A storm that's about to die, partway through a frame.
+pub const a_moment = 420ms
+
+// Saves a shift whose first jobs got these scores, as another tab might.
+pub fn save_shift(
+  tab: BrowserTab,
+  number: ShiftNumber,
+  scores: [Score],
+  storm_left: Duration,
+  is_heard: Bool = true,
+) {
   var shift = Shift("saved-{number}", number)
   for i, score in scores { shift.settle(score, jobs.order_for(number, i + 1).rings) }
-  shift.spend(shift.ticks_left() - ticks_left)
-  tab.store(:local, "shift", "\{\"shift\": {json.encode(shift)}}")
+  shift.spend(shift.ticks_left() - flown.ticks_in(storm_left))
+  tab.store(:local, "shift", "\{\"shift\": {json.encode(shift)}}", is_heard: is_heard)
+}
+
+pub fn resume_after(tab: BrowserTab, number: ShiftNumber, scores: [Score], storm_left: Duration) {
+  save_shift(tab, number, scores, storm_left)
   resume(tab)
 }
 

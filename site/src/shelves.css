@@ -30,4 +30,4 @@
 .untried :global(.slice) { opacity: 0.4 }
 .about { display: grid; gap: 2px }
 .about strong { font: 700 1.1rem / 1.2 var(--font-heading) }
-.record { display: flex; align-items: center; gap: 8px; color: var(--mist) }
+.best-stone { display: flex; align-items: center; gap: 8px; color: var(--mist) }

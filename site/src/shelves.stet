@@ -39,7 +39,7 @@ view Shelf(order: Order, on.choose) {
       <span class="about">
         <small>{words.docket(order)}</small>
         <strong>{order.title}</strong>
-        <span class="record">
+        <span class="best-stone">
           <Stars count={game.kept.stars_for(order.id)}/>
           if @best is some(best) { "Best {best.score}" } else { "Not yet made" }
         </span>

@@ -71,7 +71,7 @@ test "the stone and its trail are drawn where it has flown" {
 test "a repair shows its crust, and a mark to melt back to until that's gone" {
   set_time_limit(120s)
   tab = open_game()
-  playing.resume_after(tab, flown.repair_shift_number, [0, 0], 9600)
+  playing.resume_after(tab, flown.repair_shift_number, [0, 0], 40s)
 
   // A millimeter is 73 pixels. The crust runs from x = 402 to 490, and the mark is at 3 mm.
   expect [390.0, 405.0, 412.0, 479.0, 485.0, 500.0].map(x => ice_shown(tab, x, 701.0)).join(" ")
@@ -79,7 +79,7 @@ test "a repair shows its crust, and a mark to melt back to until that's gone" {
   expect [324.0, 328.5, 333.0].map(x => tab.color_at(css(".stage"), x, 660.0).r > 200)
     == [false, true, false]
 
-  playing.fly(tab, playing.taps(flown.repair_for_100)[..35])
+  playing.fly(tab, playing.presses(flown.repair_for_100)[..35])
   expect tab.color_at(css(".stage"), 328.5, 660.0).r < 100
 }
 
@@ -130,7 +130,7 @@ test "a lost stone falls once, out of a storm that stays in view until the ledge
   tab = open_game()
   tab.resize(width, 640)
   tab.set_reduced_motion(is_still)
-  playing.resume_after(tab, 77, [], 480)
+  playing.resume_after(tab, 77, [], 2s)
   hold_space(tab, 2s)
 
   // The stone is at the top of the field, with 2.4 of its 12 mm. This keeps off the gauge's needle.

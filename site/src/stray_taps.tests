@@ -2,7 +2,7 @@
 import random
 import test_tabs { BrowserTab, css, wait }
 import ./paint/brush { Point, point }
-import ./playing { meters, open_touch_screen, play, resume_after, taps, text_of }
+import ./playing { a_moment, meters, open_touch_screen, play, presses, resume_after, text_of }
 import ./rules/flown
 
 with test_tabs
@@ -36,7 +36,7 @@ test "a second tap after the order book's Clock off keeps the ledger and the way
   set_time_limit(120s)
   (width, height) = each((320, 480), (560, 320))
   tab = open_touch_screen(width, height)
-  resume_after(tab, 77, [80], 50 * 240)
+  resume_after(tab, 77, [80], 50s)
   for label in guarded_buttons {
     for step in ["Order book", "Clock off"] { tab.tap(step) }
     wait(700ms)
@@ -52,7 +52,7 @@ test "a player who's still tapping Hold to lift keeps a dead storm's ledger" {
   set_time_limit(120s)
   (width, height) = each((360, 640), (390, 800))
   tab = open_touch_screen(width, height)
-  resume_after(tab, 77, List.filled(8, 80), 100)
+  resume_after(tab, 77, List.filled(8, 80), a_moment)
   spot = middle_of(tab, "Hold to lift")
 
   // The ledger opens after three and a half seconds.
@@ -70,8 +70,8 @@ test "a player who's still tapping Hold to lift keeps a dead storm's ledger" {
 test "the ledger that follows a verdict waits too, and once it's ready it stays so" {
   set_time_limit(120s)
   tab = open_touch_screen(360, 640)
-  resume_after(tab, flown.shift_number, [], 1800)
-  play(tab, taps(flown.first_for_49))
+  resume_after(tab, flown.shift_number, [], 7.5s)
+  play(tab, presses(flown.first_for_49))
   tab.tap("See the ledger")
   wait(700ms)
   tap_on(tab, "New shift")
@@ -94,7 +94,7 @@ test "no taps without a second's break harm a ledger, and the first such break m
   tab = open_touch_screen(width, height)
   tab.set_frame_rate(1)
   for round in 0..3 {
-    resume_after(tab, 77, List.filled(draws.below(10), 80), 10)
+    resume_after(tab, 77, List.filled(draws.below(10), 80), 42ms)
     if round == 1 {
       tab.press("space")
       expect test_tabs.becomes_true(40s, () => tab.count(css(".ledger")) == 1)
@@ -126,7 +126,7 @@ test "no taps without a second's break harm a ledger, and the first such break m
 
 test "the second half of a double tap counts as a tap, though Stet's pages drop it" {
   tab = open_touch_screen(320, 480)
-  resume_after(tab, 77, [80], 50 * 240)
+  resume_after(tab, 77, [80], 50s)
   tab.tap("Order book")
   spot = middle_of(tab, "Clock off")
   is_mouse = each(false, true)
@@ -141,7 +141,7 @@ test "the second half of a double tap counts as a tap, though Stet's pages drop 
 test "a finger that has been down since the flight is still tapping, until it lifts or is interrupted" {
   set_time_limit(120s)
   tab = open_touch_screen(320, 440)
-  resume_after(tab, 77, [80], 10)
+  resume_after(tab, 77, [80], 42ms)
   tab.finger_down("Hold to lift", 20.0, 20.0)
   wait(5s)
   if each(true, false) { tab.finger_up() } else { tab.cancel_touch() }
@@ -154,7 +154,7 @@ test "a finger that has been down since the flight is still tapping, until it li
 test "a key can't press a button that's waiting either, but Escape closes the ledger at once" {
   set_time_limit(120s)
   tab = open_touch_screen(320, 440)
-  resume_after(tab, 77, [80], 50 * 240)
+  resume_after(tab, 77, [80], 50s)
   playing.clock_off(tab)
   for label in guarded_buttons {
     for key in ["enter", "space"] {

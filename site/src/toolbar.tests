@@ -90,9 +90,9 @@ test "the order book shows each best stone, and any order can be taken up" {
   save_stones(tab, [("eye", 91), ("doorknob", 49), ("marble", 75), ("daily-2027-03-01", 60)])
   tab.click("Order book")
   expect text_of(tab, ".tally") == "2 of 12 beacons lit · 5 of 36 stars"
-  records = tab.texts(css(".record"))
-  expect records[..4] == ["Best 91", "Best 49", "Best 75", "Not yet made"]
-    and records[12] == "Best 60"
+  stones = tab.texts(css(".best-stone"))
+  expect stones[..4] == ["Best 91", "Best 49", "Best 75", "Not yet made"]
+    and stones[12] == "Best 60"
   expect tab.name_of(css("li:nth-child(3) .slice")) == "9.0 mm clear"
   expect tab.name_of(css("li:nth-child(3) .stars")) == "2 of 3 stars"
 
@@ -121,7 +121,7 @@ test "the order of the day goes by the player's own date" {
   tab.visit("/")
   save_stones(tab, [("daily-2027-02-28", 60)])
   tab.click("Order book")
-  expect text_of(tab, "li:last-child .record") == "Best 60"
+  expect text_of(tab, "li:last-child .best-stone") == "Best 60"
 }
 
 test "a damaged save leaves a game that can be played" {

@@ -1,5 +1,5 @@
 import test_tabs { css, wait }
-import ./playing { hold_space, open_game, play, size, taps, text_of }
+import ./playing { hold_space, open_game, play, presses, size, text_of }
 import ./rules/judge { line_up }
 import ./rules/order { Order }
 import ./rules/order_book { orders }
@@ -186,7 +186,7 @@ test "the lineup points out a hairline, and ties both pieces to their ring" with
 test "rings that aren't worth joining are fined as extras, and pointed out" with test_tabs {
   set_time_limit(120s)
   tab = open_game()
-  play(tab, taps(".....#.#...#..#.#######.##..##.#..#....#..##....#####.#..#.########.#####.."))
+  play(tab, presses(".....#.#...#..#.#######.##..##.#..#....#..##....#####.#..#.########.#####.."))
   expect tab.texts(css("tbody td:first-child")) == ["4.00 clear", "extra", "extra", "5.00 cloudy"]
   expect tab.texts(css("tbody td:last-child")) == ["100", "-20", "-20", "0"]
   expect text_of(tab, ".sum") == "60 in marks, over 2 ordered rings"
@@ -211,7 +211,7 @@ test "a right last ring is shown in its place after skipped ones, and that stone
 
   tab.reload()
   tab.click("Order book")
-  expect text_of(tab, "li:nth-child(7) .record") == "Best 16"
+  expect text_of(tab, "li:nth-child(7) .best-stone") == "Best 16"
   expect tab.name_of(css("li:nth-child(7) .slice")) == "19.6 mm cloudy, then 4.4 mm clear"
 }
 

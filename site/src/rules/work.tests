@@ -1,40 +1,40 @@
-import ./flown
+import ./flown { ticks_in }
 import ./order_book { orders }
 
 fn Work.books(self) -> Shift { @shift else panic("this isn't a job") }
 fn Work.ticks_left(self) -> Int { @books().ticks_left() }
 
-fn Work.fly(edit self, taps: Str) {
+fn Work.fly(edit self, presses: Str) {
   @press()
-  for tenth in taps.bytes { @pass(0.1, tenth == '#') }
+  for tenth in presses.bytes { @pass(0.1, tenth == '#') }
 }
 
 fn first_job_with(ticks_left: Int) -> Work {
   var shift = Shift("a", flown.shift_number)
-  shift.spend(60 * 240 - ticks_left)
+  shift.spend(ticks_in(60s) - ticks_left)
   Work.next_job_of(shift)
 }
 
 fn repair_with_40_seconds() -> Work {
   var shift = Shift("a", flown.repair_shift_number)
-  shift.spend(20 * 240)
+  shift.spend(ticks_in(20s))
   for _ in 0..2 { shift.settle(0, []) }
   Work.next_job_of(shift)
 }
 
 test "three jobs are charged and paid, and starting over after a drop changes nothing" {
-  var work = first_job_with(60 * 240), after_each = List<(Int, Int)>()
-  for taps in [flown.first_for_80, flown.second_for_49, flown.third_for_90] {
+  var work = first_job_with(ticks_in(60s)), after_each = List<(Int, Int)>()
+  for presses in [flown.first_for_80, flown.second_for_49, flown.third_for_90] {
     work = Work.next_job_of(work.books())
-    work.fly(taps)
+    work.fly(presses)
     work.start_over()
-    work.fly(taps)
+    work.fly(presses)
     work.start_over()
     expect work.round.phase == :judged and work.job() == after_each.size + 1
     after_each.push((work.books().crowns(), work.ticks_left()))
   }
 
-  expect after_each == [(240, 63 * 240), (240, 53 * 240), (960, 58 * 240)]
+  expect after_each == [(240, ticks_in(63s)), (240, ticks_in(53s)), (960, ticks_in(58s))]
   expect work.books().ledger.map(entry => entry.score) == [80, 49, 90]
 }
 
@@ -51,26 +51,29 @@ test "starting over brings back the crust, melting away a plain seed, and neithe
   work.pause()
   work.pass(60.0, false)
   work.start_over()
-  expect work.round == arrived and work.ticks_left() == 37 * 240
+  expect work.round == arrived and work.ticks_left() == ticks_in(37s)
 
   work.fly(".".repeat(100))
   left = work.ticks_left()
   expect work.round.phase == :melted and work.round.flight.stone.rings.is_empty()
   work.pass(60.0, true)
   work.start_over()
-  expect work.round == arrived and work.ticks_left() == left and 32 * 240 < left < 33 * 240
+  expect work.round == arrived
+    and work.ticks_left() == left
+    and ticks_in(32s) < left < ticks_in(33s)
 }
 
 test "a stone that drops on the last tick is settled, and a star saves the shift" {
-  (taps, crowns, ticks_left) = each((flown.first_for_50, 150, 8 * 240), (flown.first_for_49, 0, 0))
-  var work = first_job_with(1800)
-  work.fly(taps)
+  (presses, crowns, ticks_left) =
+    each((flown.first_for_50, 150, ticks_in(8s)), (flown.first_for_49, 0, 0))
+  var work = first_job_with(ticks_in(7.5s))
+  work.fly(presses)
   expect work.round.phase == :dropped and work.books().ledger.size == 1
   expect work.books().crowns() == crowns and work.ticks_left() == ticks_left
 }
 
 test "with one tick less, the stone is lost for good" {
-  var work = first_job_with(1799)
+  var work = first_job_with(ticks_in(7.5s) - 1)
   work.fly(flown.first_for_50)
   work.start_over()
   work.fly(flown.first_for_50)
