@@ -1,8 +1,9 @@
 // Taking back a clock-off.
 import test_tabs { BrowserTab, css, wait }
 import ./playing {
-  a_moment, advice, best_shifts_after_reload, clock_off, hold_space, leave_ledger, meters,
-  on_first_job, open_on_phone, play, presses, resume_after, save_shift, size, text_of,
+  a_moment, advice, best_shifts_after_reload, choose_order, clock_off, hold_space, leave_ledger,
+  meters, on_first_job, open_on_phone, play, presses, resume, resume_after, save_shift, save_stones,
+  size, text_of,
 }
 import ./rules/flown
 
@@ -77,18 +78,16 @@ test "going back is free, any number of times" {
 test "going back gives up an ordinary order's stone, and changes no best stone" {
   set_time_limit(120s)
   tab = open_on_phone()
-  playing.save_stones(tab, [("doorknob", 10)])
+  save_stones(tab, [("doorknob", 10)])
   vault = tab.stored(:local, "vault")
   resume_after(tab, 77, [80], 63s)
-  tab.click("Order book")
-  tab.click(css(".shelf", showing: "A Doorknob"))
+  choose_order(tab, "A Doorknob")
   hold_space(tab, 1s)
   clock_off(tab)
   go_back(tab)
   expect meters(tab) == "2 | 240 | 63.0 s" and size(tab) == "0.0 of 12.5 mm"
 
-  tab.click("Order book")
-  tab.click(css(".shelf", showing: "A Doorknob"))
+  choose_order(tab, "A Doorknob")
   expect size(tab) == "0.0 of 11.5 mm" and tab.stored(:local, "vault") == vault
 }
 
@@ -130,7 +129,7 @@ test "a shift that went back to work is recorded once, with all that it earned" 
   clock_off(tab)
   go_back(tab)
   tab.reload()
-  playing.resume(tab)
+  resume(tab)
   play(tab, presses(flown.third_for_90))
   tab.click("Clock off")
   expect best_shifts_after_reload(tab) == ["Shift 3029 Mar 1, 2027 960"]
@@ -217,7 +216,7 @@ test "a tab that didn't hear of another's shift doesn't write over it" {
   go_back(tab)
   expect tab.is_visible(refusal) and meters(tab) == ""
   tab.reload()
-  playing.resume(tab)
+  resume(tab)
   expect text_of(tab, ".eyebrow").starts_with("Shift 5 ")
 }
 

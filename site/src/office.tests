@@ -1,42 +1,12 @@
 import json
 import test_tabs { css, wait }
 import ./playing {
-  best_shifts_after_reload, clock_off, fly, hold_space, meters, on_first_job, open_on_phone, play,
-  presses, resume, resume_after, size, start_shift, text_of,
+  best_shifts_after_reload, clock_off, fly, hold_space, leave_ledger, meters, on_first_job,
+  open_on_phone, play, presses, resume, resume_after, save_stones, size, start_shift, text_of,
 }
 import ./rules/flown
 
 with test_tabs
-
-test "a shift of three jobs earns 960 crowns, and lights no beacon" {
-  set_time_limit(240s)
-  tab = on_first_job()
-  play(tab, presses(flown.first_for_80))
-  expect text_of(tab, ".score, .gains") == "80 of 100 | +240 crowns, +12 s of storm"
-  expect meters(tab) == "1 | 240 | 63.0 s"
-
-  tab.press("space")
-  play(tab, presses(flown.second_for_49))
-  tab.press("r")
-  expect text_of(tab, ".score, .gains") == "49 of 100 | No star, so no crowns or storm."
-  expect meters(tab) == "2 | 240 | 53.0 s" and not tab.is_visible("Try again")
-
-  tab.click("Next job")
-  play(tab, presses(flown.third_for_90))
-  expect text_of(tab, ".score, .gains") == "90 of 100 | +720 crowns, +16 s of storm"
-  expect meters(tab) == "3 | 960 | 58.0 s"
-
-  tab.click("Clock off")
-  expect text_of(tab, ".ledger h2, .total") == "The ledger of shift 3029 | Total 960 crowns"
-  expect text_of(tab, ".ledger tbody tr") == "1 80 240 | 2 49 0 | 3, repair 90 720"
-  expect tab.count(css(".ledger .slice")) == 3
-
-  playing.leave_ledger(tab, "Close")
-  tab.click("Order book")
-  expect text_of(tab, ".best-shifts tbody tr") == "Shift 3029 Mar 1, 2027 960"
-  expect text_of(tab, ".tally") == "0 of 12 beacons lit · 0 of 36 stars"
-  expect tab.stored(:local, "vault") is none
-}
 
 test "a reload keeps a falling stone's pay, and gives no storm back" {
   set_time_limit(120s)
@@ -66,7 +36,7 @@ test "a page that goes with no warning has saved all but the last half second" {
 test "a damaged shift is dropped, and costs no best stone or record" {
   set_time_limit(120s)
   tab = open_on_phone()
-  playing.save_stones(tab, [("eye", 90)])
+  save_stones(tab, [("eye", 90)])
   resume_after(tab, 77, [80], 1s)
   sound = tab.stored(:local, "shift") else panic("the shift wasn't saved")
   clock_off(tab)
@@ -127,7 +97,7 @@ test "clocking off in another tab ends a flight, and then only one tab can start
 
   first.press("escape")
   start_shift(first, "5")
-  playing.leave_ledger(second, "Same shift again")
+  leave_ledger(second, "Same shift again")
   expect text_of(second, ".standing").starts_with("Shift 5 has") and meters(second) == ""
   expect text_of(second, ".best-shifts tbody tr") == "Shift 77 Mar 1, 2027 240"
   expect meters(first) == "1 | 0 | 60.0 s"

@@ -1,6 +1,6 @@
 // Steps that the page tests share.
 import json
-import test_tabs { BrowserTab, css, open_blank_tab, wait }
+import test_tabs { BoundingBox, BrowserTab, css, open_blank_tab, wait }
 import ./rules/flown
 import ./rules/jobs { ShiftNumber }
 import ./rules/marks { Score }
@@ -19,6 +19,11 @@ pub fn hold_space(tab: BrowserTab, time: Duration) {
   tab.key_down("space")
   wait(time)
   tab.key_up("space")
+}
+
+pub fn choose_order(tab: BrowserTab, title: Str) {
+  tab.click("Order book")
+  tab.click(css(".shelf", showing: title))
 }
 
 pub fn text_of(tab: BrowserTab, selector: Str) -> Text { tab.texts(css(selector)).join(" | ") }
@@ -141,4 +146,9 @@ pub fn on_first_job() -> BrowserTab {
   tab = open_on_phone()
   start_shift(tab, "{flown.shift_number}")
   tab
+}
+
+// Whether a tap there could press one of the ledger's buttons that start a shift.
+pub fn could_start_a_shift(tab: BrowserTab, spot: BoundingBox) -> Bool {
+  ["Same shift again", "New shift"].any(label => tab.bounding_box(label).overlaps(spot))
 }

@@ -1,6 +1,8 @@
 import test_tabs { BrowserTab, css, open_tab, wait }
 import ./paint/layout { Area }
-import ./playing { hold_space, ice_shown, open_game }
+import ./playing {
+  advice, fly, hold_space, ice_shown, open_game, presses, resume_after, save_stones,
+}
 import ./rules/flown
 
 with test_tabs
@@ -53,7 +55,7 @@ test "the fallen stone lands whole, and is then sliced open beside the order" {
 test "a tower's beacon is lit only once its order is filled" {
   tab = open_game()
   expect tab.color_at(css(".stage"), 465.0, 139.0).g < 150
-  playing.save_stones(tab, [("eye", 50), ("doorknob", 49)])
+  save_stones(tab, [("eye", 50), ("doorknob", 49)])
   expect tab.color_at(css(".stage"), 465.0, 139.0).g > 220
   expect tab.color_at(css(".stage"), 819.0, 143.0).g < 150
 }
@@ -71,7 +73,7 @@ test "the stone and its trail are drawn where it has flown" {
 test "a repair shows its crust, and a mark to melt back to until that's gone" {
   set_time_limit(120s)
   tab = open_game()
-  playing.resume_after(tab, flown.repair_shift_number, [0, 0], 40s)
+  resume_after(tab, flown.repair_shift_number, [0, 0], 40s)
 
   // A millimeter is 73 pixels. The crust runs from x = 402 to 490, and the mark is at 3 mm.
   expect [390.0, 405.0, 412.0, 479.0, 485.0, 500.0].map(x => ice_shown(tab, x, 701.0)).join(" ")
@@ -79,7 +81,7 @@ test "a repair shows its crust, and a mark to melt back to until that's gone" {
   expect [324.0, 328.5, 333.0].map(x => tab.color_at(css(".stage"), x, 660.0).r > 200)
     == [false, true, false]
 
-  playing.fly(tab, playing.presses(flown.repair_for_100)[..35])
+  fly(tab, presses(flown.repair_for_100)[..35])
   expect tab.color_at(css(".stage"), 328.5, 660.0).r < 100
 }
 
@@ -130,7 +132,7 @@ test "a lost stone falls once, out of a storm that stays in view until the ledge
   tab = open_game()
   tab.resize(width, 640)
   tab.set_reduced_motion(is_still)
-  playing.resume_after(tab, 77, [], 2s)
+  resume_after(tab, 77, [], 2s)
   hold_space(tab, 2s)
 
   // The stone is at the top of the field, with 2.4 of its 12 mm. This keeps off the gauge's needle.
@@ -143,7 +145,7 @@ test "a lost stone falls once, out of a storm that stays in view until the ledge
     stones: List<Int> = if time == 500ms and not is_still { [160] } else { [] }
     expect airs_shown(tab, field) == ["cold", "wet", "warm"]
     expect stones_below(tab, x, field.top) == stones
-    expect playing.advice(tab) == "The storm has died, and the stone is lost."
+    expect advice(tab) == "The storm has died, and the stone is lost."
   }
 
   wait(400ms)

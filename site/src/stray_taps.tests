@@ -1,18 +1,18 @@
 // Taps that weren't meant for the ledger.
 import random
-import test_tabs { BrowserTab, css, wait }
+import test_tabs { BoundingBox, BrowserTab, css, wait }
 import ./paint/brush { Point, point }
-import ./playing { a_moment, meters, open_touch_screen, play, presses, resume_after, text_of }
+import ./playing {
+  a_moment, clock_off, could_start_a_shift, meters, open_touch_screen, play, presses, resume_after,
+  text_of,
+}
 import ./rules/flown
 
 with test_tabs
 
 const guarded_buttons: List<Text> = ["Same shift again", "New shift", "Close"]
 
-fn middle_of(tab: BrowserTab, target: Str) -> Point {
-  box = tab.bounding_box(target)
-  point(box.x + box.width / 2.0, box.y + box.height / 2.0)
-}
+fn middle_of(box: BoundingBox) -> Point { point(box.x + box.width / 2.0, box.y + box.height / 2.0) }
 
 // This taps whatever is there, as a player who isn't looking would.
 fn tap_at(tab: BrowserTab, spot: Point, lasting: Duration = 0ms, is_mouse: Bool = false) {
@@ -30,7 +30,7 @@ fn tap_at(tab: BrowserTab, spot: Point, lasting: Duration = 0ms, is_mouse: Bool 
   if is_mouse { tab.pointer_up() } else { tab.finger_up() }
 }
 
-fn tap_on(tab: BrowserTab, target: Str) { tap_at(tab, middle_of(tab, target)) }
+fn tap_on(tab: BrowserTab, target: Str) { tap_at(tab, middle_of(tab.bounding_box(target))) }
 
 test "a second tap after the order book's Clock off keeps the ledger and the way back" {
   set_time_limit(120s)
@@ -48,12 +48,37 @@ test "a second tap after the order book's Clock off keeps the ledger and the way
   }
 }
 
+test "a second tap where the verdict's Clock off was starts no shift, however long the ledger" {
+  set_time_limit(300s)
+  tab = open_touch_screen(360, 640)
+  resume_after(tab, 77, List.filled(8, 80), 63s)
+  tab.key_down("space")
+  expect test_tabs.becomes_true(30s, () => tab.is_visible("Next job"))
+  tab.key_up("space")
+  (spot, books) = (tab.bounding_box("Clock off"), tab.texts(css(".meters dd"))[1..].join(" | "))
+  tab.tap("Clock off")
+
+  // Stet's pages drop a second tap by themselves, if it comes within half a second.
+  wait(1s)
+  tap_at(tab, middle_of(spot))
+  wait(500ms)
+  expect meters(tab) == "10 | {books}"
+
+  for jobs in 0..=10 {
+    clock_off(tab)
+    wait(1s)
+    expect not could_start_a_shift(tab, spot)
+    tab.tap("Close")
+    resume_after(tab, 77, List.filled(jobs, 80), a_moment)
+  }
+}
+
 test "a player who's still tapping Hold to lift keeps a dead storm's ledger" {
   set_time_limit(120s)
   (width, height) = each((360, 640), (390, 800))
   tab = open_touch_screen(width, height)
   resume_after(tab, 77, List.filled(8, 80), a_moment)
-  spot = middle_of(tab, "Hold to lift")
+  spot = middle_of(tab.bounding_box("Hold to lift"))
 
   // The ledger opens after three and a half seconds.
   for _ in 0..26 {
@@ -99,12 +124,11 @@ test "no taps without a second's break harm a ledger, and the first such break m
       tab.press("space")
       expect test_tabs.becomes_true(40s, () => tab.count(css(".ledger")) == 1)
     } else {
-      playing.clock_off(tab)
+      clock_off(tab)
     }
 
     // The taps go to any button but the way back, to the title, and to the page outside.
-    spots = tab.bounding_boxes(css(".ledger button:not(.back), .ledger h2"))
-        .map(box => point(box.x + box.width / 2.0, box.y + box.height / 2.0))
+    spots = tab.bounding_boxes(css(".ledger button:not(.back), .ledger h2")).map(middle_of)
       + [point(2.0, 2.0)]
     as_it_opened = (text_of(tab, ".total, .foot button"), tab.stored(:local, "shift"))
     for _ in 0..10 {
@@ -128,7 +152,7 @@ test "the second half of a double tap counts as a tap, though Stet's pages drop 
   tab = open_touch_screen(320, 480)
   resume_after(tab, 77, [80], 50s)
   tab.tap("Order book")
-  spot = middle_of(tab, "Clock off")
+  spot = middle_of(tab.bounding_box("Clock off"))
   is_mouse = each(false, true)
   for gap in [600ms, 200ms, 900ms] {
     wait(gap)
@@ -155,7 +179,7 @@ test "a key can't press a button that's waiting either, but Escape closes the le
   set_time_limit(120s)
   tab = open_touch_screen(320, 440)
   resume_after(tab, 77, [80], 50s)
-  playing.clock_off(tab)
+  clock_off(tab)
   for label in guarded_buttons {
     for key in ["enter", "space"] {
       wait(600ms)

@@ -1,5 +1,8 @@
 import test_tabs { css, wait }
-import ./playing { hold_space, open_game, play, presses, size, text_of }
+import ./playing {
+  brushing_the_frost_line, choose_order, ice_shown, open_game, open_on_phone, play, presses, size,
+  text_of,
+}
 import ./rules/judge { line_up }
 import ./rules/order { Order }
 import ./rules/order_book { orders }
@@ -123,7 +126,7 @@ test "a key that's still held from the flight doesn't dismiss the verdict" with 
 
   // The canvas is back to the storm and its gauge.
   wait(200ms)
-  expect playing.ice_shown(tab, 1160.0, 673.0) == "cloudy"
+  expect ice_shown(tab, 1160.0, 673.0) == "cloudy"
 }
 
 test "the table gives each ring's mark, and the score is their average" with test_tabs {
@@ -139,7 +142,7 @@ test "the table gives each ring's mark, and the score is their average" with tes
   expect tab.name_of(css(".stage")) == "The sliced stone has 2.1 mm clear, then 6.9 mm cloudy."
 
   // At 3 mm, the lineup's ordered strip is still clear, and its made strip is already cloudy.
-  expect [558.0, 680.0].map(y => playing.ice_shown(tab, 300.0, y)) == ["clear", "cloudy"]
+  expect [558.0, 680.0].map(y => ice_shown(tab, 300.0, y)) == ["clear", "cloudy"]
 }
 
 test "an early slip is fined, and the last ring still gets its full mark" with test_tabs {
@@ -165,7 +168,7 @@ test "an early slip is fined, and the last ring still gets its full mark" with t
 test "the lineup points out a hairline, and ties both pieces to their ring" with test_tabs {
   set_time_limit(120s)
   tab = open_game()
-  play(tab, playing.brushing_the_frost_line())
+  play(tab, brushing_the_frost_line())
   expect tab.texts(css("tbody tr")) == [
     "4.00 clear 3.93 clear in 2 pieces 100",
     "flaw 0.04 cloudy -40",
@@ -175,8 +178,7 @@ test "the lineup points out a hairline, and ties both pieces to their ring" with
     == "The sliced stone has 1.9 mm clear, then 0.04 mm cloudy, then 2.0 mm clear, then 5.0 mm cloudy."
   expect text_of(tab, ".score") == "80 of 100"
   expect tab.color_at(css(".stage"), 212.0, 666.0).r > 240
-  expect [150.0, 212.0, 260.0].map(x => playing.ice_shown(tab, x, 680.0))
-    == ["clear", "cloudy", "clear"]
+  expect [150.0, 212.0, 260.0].map(x => ice_shown(tab, x, 680.0)) == ["clear", "cloudy", "clear"]
 
   // There's a ribbon over each piece, and only the dark hall to their left.
   expect [30.0, 150.0, 260.0].map(x => tab.color_at(css(".stage"), x, 666.0).b > 100)
@@ -201,8 +203,7 @@ test "a right last ring is shown in its place after skipped ones, and that stone
     with test_tabs {
   set_time_limit(120s)
   tab = open_game()
-  tab.click("Order book")
-  tab.click(css(".shelf", showing: "Ice for the Punch"))
+  choose_order(tab, "Ice for the Punch")
   play(tab, pilot.best_attempt(Order { ..orders[6], rings: [cloudy(19_500), clear(4500)] }).presses)
 
   // The second ring and the sixth are both ordered as 4.5 mm of clear ice.
@@ -217,8 +218,8 @@ test "a right last ring is shown in its place after skipped ones, and that stone
 
 test "a sign shows just while there are marks to scroll to" with test_tabs {
   set_time_limit(120s)
-  tab = playing.open_on_phone()
-  play(tab, playing.brushing_the_frost_line())
+  tab = open_on_phone()
+  play(tab, brushing_the_frost_line())
   expect tab.is_visible("Scroll for more")
   tab.scroll_by(css(".marks"), 0.0, 500.0)
   wait(300ms)
@@ -237,8 +238,8 @@ test "a sign shows just while there are marks to scroll to" with test_tabs {
 
 test "the marks don't scroll sideways while all three columns are whole" with test_tabs {
   set_time_limit(120s)
-  tab = playing.open_on_phone()
-  play(tab, playing.brushing_the_frost_line())
+  tab = open_on_phone()
+  play(tab, brushing_the_frost_line())
   for (width, height) in [(800, 600), (768, 1024), (1280, 800), (1920, 1000)] {
     tab.resize(width, height)
     expect not tab.overflows_horizontally(css(".marks, .marks .data-table"))

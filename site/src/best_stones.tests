@@ -1,15 +1,18 @@
+// The best stones, as the browser keeps them.
 import test_tabs { BrowserTab, css, wait }
-import ./playing { hold_space, open_game, play, save_stones, text_of }
+import ./playing {
+  brushing_the_frost_line, choose_order, hold_space, open_game, play, save_stones, text_of,
+}
 import ./rules/order_book { orders }
 import ./rules/pilot
 import ./rules/rings { alternating }
+import ./rules/vault { Keepsake, read_vault }
 
 with test_tabs
 
 // Holding throughout earns 0 for the first order, whose stone drops after 7.5 seconds.
 fn spoil_first_order(tab: BrowserTab) {
-  tab.click("Order book")
-  tab.click(css(".shelf", showing: "A Glass Eye"))
+  choose_order(tab, "A Glass Eye")
   hold_space(tab, 7700ms)
 }
 
@@ -18,6 +21,13 @@ fn best_stones_after_reload(tab: BrowserTab) -> List<Text> {
   tab.reload()
   tab.click("Order book")
   tab.texts(css(".best-stone"))[..3]
+}
+
+test "a damaged save leaves a game that can be played" {
+  tab = open_game()
+  tab.store(:local, "vault", `{"best": {"eye": {"score": 900, "rings": []}}}`)
+  tab.reload()
+  expect text_of(tab, ".docket h2") == "A Glass Eye"
 }
 
 test "one damaged stone in the save costs none of the others" {
@@ -85,7 +95,7 @@ test "a stone that was saved before pieces were joined keeps its score until it'
 
   tab.click("Close")
   wait(200ms)
-  play(tab, playing.brushing_the_frost_line())
+  play(tab, brushing_the_frost_line())
   expect best_stones_after_reload(tab)[0] == "Best 80"
   expect text_of(tab, ".tally") == "1 of 12 beacons lit · 2 of 36 stars"
   expect read_vault(tab.stored(:local, "vault") else "")?.best_for("eye")
