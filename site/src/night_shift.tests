@@ -1,8 +1,9 @@
 // A shift, from its first job to its end.
-import test_tabs { css, open_tab, wait }
+import test_tabs { BrowserTab, css, open_tab, wait }
 import ./playing {
-  a_moment, advice, best_shifts_after_reload, fly, hold_space, leave_ledger, meters, on_first_job,
-  open_on_phone, open_touch_screen, play, presses, resume, resume_after, size, start_shift, text_of,
+  a_moment, advice, best_shifts_after_reload, choose_order, clock_off, fly, hold_space,
+  leave_ledger, meters, on_first_job, open_on_phone, open_touch_screen, play, presses, resume,
+  resume_after, save_shift, size, start_shift, text_of,
 }
 import ./rules/flown { one_tick }
 
@@ -106,6 +107,29 @@ test "choosing an ordinary order gives up the stone, and leaves the storm as it 
   expect meters(tab) == "2 | 240 | 61.7 s" and size(tab) == "0.0 of 12.5 mm"
 }
 
+test "clocking off from the order book leaves an ordinary order's stone paused" {
+  tab = open_on_phone()
+  resume_after(tab, 77, [80], 50s)
+  choose_order(tab, "A Doorknob")
+  hold_space(tab, 1s)
+  clock_off(tab)
+  expect text_of(tab, ".total") == "Total 240 crowns"
+  leave_ledger(tab, "Close")
+  expect text_of(tab, ".docket h2") == "A Doorknob" and size(tab) == "1.2 of 11.5 mm"
+  expect advice(tab) == "Paused. Hold to carry on."
+}
+
+test "a settled job can't be started over, and resuming from its verdict gives the next" {
+  set_time_limit(120s)
+  tab = on_first_job()
+  play(tab, presses(flown.first_for_80))
+  expect text_of(tab, ".score") == "80 of 100" and tab.is_disabled("Start over")
+  tab.click("Order book")
+  tab.click("Resume at job 2")
+  expect meters(tab) == "2 | 240 | 63.0 s" and size(tab) == "0.0 of 19.2 mm"
+  expect tab.is_enabled("Start over")
+}
+
 test "a star on the storm's last tick saves the shift" {
   set_time_limit(120s)
   tab = open_on_phone()
@@ -150,6 +174,48 @@ test "a player who chooses an order as the storm dies still gets the ledger" {
   tab.press("o")
   tab.click(css(".shelf", showing: "A Doorknob"))
   expect text_of(tab, ".total") == "Total 240 crowns"
+}
+
+fn losing_a_stone() -> BrowserTab {
+  tab = open_on_phone()
+  resume_after(tab, 77, [80], 500ms)
+  hold_space(tab, 1s)
+  expect advice(tab) == "The storm has died, and the stone is lost."
+  tab
+}
+
+test "a player who starts a shift as a lost stone falls skips the ledger, but not the record" {
+  set_time_limit(120s)
+  tab = losing_a_stone()
+  start_shift(tab, "5")
+  wait(5s)
+  expect tab.count(css("dialog")) == 0 and meters(tab) == "1 | 0 | 60.0 s"
+  expect size(tab).starts_with("0.0 of")
+  tab.click("Order book")
+  expect text_of(tab, ".best-shifts tbody tr") == "Shift 77 Mar 1, 2027 240"
+}
+
+test "a player who resumes another tab's shift as a lost stone falls still gets the ledger" {
+  tab = losing_a_stone()
+  save_shift(tab, 5, [], 60s)
+  resume(tab)
+  expect text_of(tab, ".ending, .total") == "The storm has died. | Total 240 crowns"
+  tab.press("escape")
+  expect meters(tab) == "1 | 0 | 60.0 s"
+}
+
+test "a dead storm's ledger waits for the help to close, and then for its second of quiet" {
+  set_time_limit(120s)
+  tab = losing_a_stone()
+  tab.press("h")
+  always(() => tab.count(css(".ledger")) == 0, () => wait(10s))
+  tab.press("escape")
+  expect text_of(tab, ".ending, .total") == "The storm has died. | Total 240 crowns"
+  wait(700ms)
+  expect tab.is_disabled("New shift")
+  wait(500ms)
+  tab.click("New shift")
+  expect meters(tab) == "1 | 0 | 60.0 s"
 }
 
 test "a shift is recorded as its storm dies, and only once" {

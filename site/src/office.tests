@@ -1,8 +1,9 @@
 import json
 import test_tabs { css, wait }
 import ./playing {
-  best_shifts_after_reload, clock_off, fly, hold_space, leave_ledger, meters, on_first_job,
-  open_on_phone, play, presses, resume, resume_after, save_stones, size, start_shift, text_of,
+  a_moment, best_shifts_after_reload, clock_off, fly, hold_space, leave_ledger, meters,
+  on_first_job, open_on_phone, play, presses, resume, resume_after, save_shift, save_stones, size,
+  start_shift, text_of,
 }
 import ./rules/flown
 
@@ -85,6 +86,15 @@ test "a tab that didn't hear that its shift was taken up can't settle the job" {
   wait(300ms)
   expect text_of(tab, ".notice p").starts_with("Another tab has taken it up.")
   expect tab.stored(:local, "shift") == json.encode(theirs)
+}
+
+test "a storm that runs out in a tab that no longer has the shift opens no ledger" {
+  tab = open_on_phone()
+  resume_after(tab, 77, [80], a_moment)
+  save_shift(tab, 77, [80], a_moment, is_heard: false)
+  hold_space(tab, 4s)
+  expect text_of(tab, ".notice p").starts_with("Another tab has taken it up.")
+  expect tab.count(css(".ledger")) == 0
 }
 
 test "clocking off in another tab ends a flight, and then only one tab can start a shift" {

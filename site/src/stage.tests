@@ -1,7 +1,8 @@
 import test_tabs { BrowserTab, css, open_tab, wait }
 import ./paint/layout { Area }
 import ./playing {
-  advice, fly, hold_space, ice_shown, open_game, presses, resume_after, save_stones,
+  advice, choose_order, fly, hold_space, ice_shown, open_game, presses, resume_after, save_stones,
+  size, text_of,
 }
 import ./rules/flown
 
@@ -58,6 +59,49 @@ test "a tower's beacon is lit only once its order is filled" {
   save_stones(tab, [("eye", 50), ("doorknob", 49)])
   expect tab.color_at(css(".stage"), 465.0, 139.0).g > 220
   expect tab.color_at(css(".stage"), 819.0, 143.0).g < 150
+}
+
+// Whether the sky is green at the aurora's hem, between the citadel and the moon.
+fn has_aurora(tab: BrowserTab) -> Bool {
+  pixel = tab.color_at(css(".stage"), 1000.0, 120.0)
+  pixel.g > pixel.r + 30
+}
+
+test "with every order filled there's an aurora, and the first order waits again" {
+  tab = open_game()
+  expect not has_aurora(tab)
+  save_stones(tab, orders.map(order => (order.id, 50)))
+  tab.reload()
+  wait(200ms)
+  expect has_aurora(tab)
+  expect text_of(tab, ".docket h2") == "A Glass Eye" and size(tab) == "0.0 of 9.0 mm"
+  tab.click("Order book")
+  expect text_of(tab, ".tally") == "12 of 12 beacons lit · 12 of 36 stars"
+}
+
+fn has_moon(tab: BrowserTab) -> Bool { tab.color_at(css(".stage"), 1088.0, 134.0).r > 100 }
+
+// A lane is far bluer than the air around it. This looks in the cold air and in the wet.
+fn lanes_lit_at(tab: BrowserTab, x: F64) -> (Bool, Bool) {
+  (tab.color_at(css(".stage"), x, 380.0).b > 165, tab.color_at(css(".stage"), x, 450.0).b > 130)
+}
+
+test "moonless weather has no moon and no lit lane, but the gauge still shows the order" {
+  set_time_limit(120s)
+  tab = open_game()
+  expect has_moon(tab)
+  expect [300.0, 850.0].map(x => lanes_lit_at(tab, x)) == [(false, true), (true, false)]
+
+  choose_order(tab, "A Spare Moon")
+  wait(200ms)
+  expect text_of(tab, ".eyebrow") == "Order 8 of 12 · moonless" and not has_moon(tab)
+  expect [250.0, 490.0, 670.0, 850.0, 1050.0].all(x => lanes_lit_at(tab, x) == (false, false))
+
+  // A millimeter is 59 pixels, and this looks just inside both ends of each ring.
+  edges = [0.0, 5.0, 8.0, 11.0, 14.0, 18.0].map(millimeters => 109.0 + 59.0 * millimeters)
+  for i, ice in ["cloudy", "clear", "cloudy", "clear", "cloudy"] {
+    expect [edges[i] + 4.0, edges[i + 1] - 4.0].all(x => ice_shown(tab, x, 679.0) == ice)
+  }
 }
 
 test "the stone and its trail are drawn where it has flown" {

@@ -112,6 +112,21 @@ fn ready_buttons(tab: BrowserTab) -> List<Text> {
   guarded_buttons.filter(label => tab.is_enabled(label))
 }
 
+test "after going back to work, the next ledger waits afresh" {
+  tab = open_touch_screen(360, 640)
+  resume_after(tab, 77, [80], 50s)
+  clock_off(tab)
+  wait(1200ms)
+  expect ready_buttons(tab) == guarded_buttons
+  tab.click("Back to work")
+  clock_off(tab)
+  wait(700ms)
+  expect ready_buttons(tab) == []
+  wait(500ms)
+  tab.click("New shift")
+  expect meters(tab) == "1 | 0 | 60.0 s"
+}
+
 test "no taps without a second's break harm a ledger, and the first such break makes it ready" {
   set_time_limit(240s)
   (seed, width, height) = each((1, 320, 440), (2, 560, 320), (3, 390, 800), (4, 760, 520))

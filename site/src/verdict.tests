@@ -248,3 +248,16 @@ test "the marks don't scroll sideways while all three columns are whole" with te
     expect columns.all(it => room.x <= it.x and it.x + it.width <= room.x + room.width)
   }
 }
+
+test "the last order and the day's have no next order, and lead to the order book" with test_tabs {
+  set_time_limit(240s)
+  tab = open_game()
+  tab.resize(320, 440)
+  choose_order(tab, each("The Coronation Orb", "Order of the day"))
+  tab.key_down("space")
+  expect test_tabs.becomes_true(40s, () => tab.is_visible("Try again"))
+  tab.key_up("space")
+  expect text_of(tab, ".choices button") == "Try again | See all orders"
+  tab.click("See all orders")
+  expect text_of(tab, "dialog h2") == "The order book"
+}
