@@ -34,7 +34,7 @@ view Page() {
     <h1 class.sr-only={game.work.shift is not none}>"The Hailstone Foundry"</h1>
     <HoldArea>
       <Stage/>
-      if not game.round.is_over() {
+      if not game.round.has_dropped() {
         <Docket order={game.round.order} heading={words.heading(game.work)}/>
         <Bellows/>
       }

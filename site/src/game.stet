@@ -6,7 +6,6 @@ import ./rules/jobs { ShiftNumber, last_shift_number }
 import ./rules/marks
 import ./rules/order { Order }
 import ./rules/order_book { order_after, orders }
-import ./rules/round { seconds_to_verdict }
 import ./rules/shift { Shift }
 import ./rules/vault { Keepsake, Vault, read_vault }
 import ./rules/weather { ticks_per_second }
@@ -91,7 +90,7 @@ fn begin(take next: Work) {
 
 // Choosing the order in hand goes back to its stone, unless that's finished.
 pub fn choose(order: Order) {
-  if order.id != @round.order.id or @round.is_over() { begin(Work(order)) }
+  if order.id != @round.order.id or not @round.can_fly() { begin(Work(order)) }
 }
 
 pub fn start_over() {
@@ -160,9 +159,7 @@ fn play_until(now: F64) {
   was_flying = @round.phase == :flying
   @work.pass(seconds, @is_held)
   if was_flying { save_progress() }
-
-  // The ledger waits, so that the player can see what became of the stone.
-  if @round.phase == :lost and @round.seconds_since_loss >= seconds_to_verdict { leave_shift() }
+  if @round.has_fallen_away() { leave_shift() }
 }
 
 // A stone is saved as soon as it drops, in case the player leaves before the verdict.
@@ -170,7 +167,7 @@ fn save_progress() {
   if @work.shift is some(shift) {
     unsaved = shift.ticks_flown - (office.open_shift?.ticks_flown else 0)
     if @round.phase != :flying or unsaved >= ticks_between_saves { save_shift() }
-  } else if @round.is_over() {
+  } else if @round.has_dropped() {
     keep_stone()
   }
 }

@@ -45,7 +45,7 @@ pub fn paint_in_flight(pen: Pen, scene: Scene) {
   (center, radius, flight) = (scene.stone_center(), scene.stone_radius(), scene.round.flight)
 
   // A lost stone falls out of the storm.
-  if scene.is_still and scene.round.phase == :lost { return }
+  if scene.is_still and scene.round.is_lost() { return }
   fall = point(0.0, scene.layout.height * scene.round.seconds_since_loss.powi(2))
   paint_whole(pen, center + fall, radius, flight.stone.surface(), F64(flight.tick) / 90.0)
 

@@ -35,7 +35,7 @@ pub fn paint(pen: Pen, scene: Scene, scenery: HTMLCanvasElement) {
   pen.save()
   pen.translate(0, -descent)
   if descent < scene.layout.height { paint_storm(pen, scene, scenery) }
-  if scene.round.is_over() {
+  if scene.round.has_dropped() {
     pen.translate(0, scene.layout.height)
     bench.paint_room(pen, scene)
     bench.paint_stone(pen, scene)
@@ -59,6 +59,6 @@ fn paint_storm(pen: Pen, scene: Scene, scenery: HTMLCanvasElement) {
   gauge.paint(pen, scene)
   melt_mark.paint(pen, scene)
   hailstone.paint_trail(pen, scene)
-  if not scene.round.is_over() { hailstone.paint_in_flight(pen, scene) }
+  if not scene.round.has_dropped() { hailstone.paint_in_flight(pen, scene) }
   particles.paint_spray(pen, scene)
 }

@@ -1,4 +1,4 @@
-// One try at an order, from the waiting seed to the verdict. This turns real time into ticks.
+// One try at an order, from the waiting seed to its ending. This turns real time into ticks.
 import ./flight { Flight }
 import ./judge { line_up }
 import ./marks { Line }
@@ -7,14 +7,19 @@ import ./repair { sound_thickness, spoiled_rings }
 import ./rings { ice_in }
 import ./weather { ticks_per_second }
 
-// `melted` is like `waiting`, but follows a stone that was lost. `dropped` covers both the fall and
-// the slicing. A stone is `lost` if a shift's storm dies under it.
+// A round can fly in the first four phases. `melted` is like `waiting`, but with a new seed in
+// place of a stone that melted away. It ends in one of two ways, and both are final.
+// - The stone grows too heavy. It's `dropped` while it falls and is sliced, and is then `judged`.
+// - A shift's storm dies under the stone. It's `lost`, and gets no verdict.
 pub type Phase = waiting | flying | paused | melted | dropped | judged | lost
 
 // These count from the moment that the stone is too heavy.
 pub const seconds_to_landing = 1.4
 pub const seconds_to_slice = 2.0
 pub const seconds_to_verdict = 3.0
+
+// A lost stone is given this long, so that the player can see what became of it.
+const seconds_to_fall_away = 3.0
 
 // The trail has the stone's height above the frost line, once in this many microns of growth. So it
 // can ride on a moving swell, and still show which air made each ring.
@@ -50,14 +55,14 @@ pub type Round {
   }
 
   // The fall to the bench is timed by this, so it never begins for a stone that hasn't dropped.
-  claim @is_over() or @seconds_since_drop == 0.0
+  claim @has_dropped() or @seconds_since_drop == 0.0
 
   // The order never changes, the stone changes only in flight, and a verdict is final.
   claim every method { identical(@order, old @order) }
   claim every method { old @phase == :flying or identical(@flight, old @flight) }
   claim every method { old @phase != :lost or @phase == :lost }
   claim every method {
-    if old @is_over() {
+    if old @has_dropped() {
       @verdict == old @verdict and (@phase == old @phase or @phase == :judged)
     }
   }
@@ -76,9 +81,15 @@ pub fn Round.spoiled(order: Order) -> Round {
   Round { order, flight, is_spoiled: true, trail_start }
 }
 
-pub fn Round.is_over(self) -> Bool { @phase is :dropped | :judged }
+// Just one of these three is true at any time.
+pub fn Round.can_fly(self) -> Bool { @phase is :waiting | :flying | :paused | :melted }
+pub fn Round.has_dropped(self) -> Bool { @phase is :dropped | :judged }
+pub fn Round.is_lost(self) -> Bool { @phase == :lost }
 
-pub fn Round.can_fly(self) -> Bool { @phase is not :dropped | :judged | :lost }
+// This is to a lost stone what being judged is to one that has dropped: there's no more to watch.
+pub fn Round.has_fallen_away(self) -> Bool {
+  @is_lost() and @seconds_since_loss >= seconds_to_fall_away
+}
 
 pub fn Round.press(edit self) {
   claim if old @phase is not :dropped | :judged | :lost { @phase == :flying }
@@ -116,9 +127,9 @@ pub fn Round.pass(
   claim if is_held { @flight.updraft >= old @flight.updraft or @phase == :melted }
   claim if not is_held { @flight.updraft <= old @flight.updraft }
 
-  if @phase == :lost { @seconds_since_loss += seconds }
-  if @is_over() { @seconds_since_drop += seconds }
-  if @is_over() and @seconds_since_drop >= seconds_to_verdict { @phase = :judged }
+  if @is_lost() { @seconds_since_loss += seconds }
+  if @has_dropped() { @seconds_since_drop += seconds }
+  if @has_dropped() and @seconds_since_drop >= seconds_to_verdict { @phase = :judged }
   if @phase != :flying { return 0 }
 
   @ticks_owed += seconds * F64(ticks_per_second)

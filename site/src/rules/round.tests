@@ -41,6 +41,17 @@ test "a heavy stone drops and is judged, whatever is pressed meanwhile" {
   expect round.phase == :judged and round.flight.stone.thickness() == 11_500
 }
 
+test "a lost stone falls away for three seconds, and never drops or flies again" {
+  var round = started()
+  round.pass(1.0, true)
+  round.lose()
+  round.press()
+  round.pass(2.9, true)
+  expect round.is_lost() and not round.has_fallen_away()
+  round.pass(0.2, true)
+  expect round.has_fallen_away() and not round.has_dropped() and not round.can_fly()
+}
+
 test "the trail crosses a moving frost line just where the ice changes" {
   var round = Round(orders[9])
   round.press()

@@ -7,12 +7,12 @@ import ./shift { Entry, Shift }
 
 pub type Work { pub readonly round: Round, pub readonly shift: Shift? = none }
   // No stone flies without a storm, and none is lost while there is one.
-  claim if @shift is some(shift) and not @round.is_over() {
+  claim if @shift is some(shift) and not @round.has_dropped() {
     (@round.phase == :lost) == shift.is_spent()
   }
 
   // A job's stone that has dropped is the last in the ledger, with the judge's score.
-  claim if @shift is some(shift) and @round.is_over() {
+  claim if @shift is some(shift) and @round.has_dropped() {
     shift.ledger.last() is some(entry)
       and entry.score == marks.score(@round.verdict)
       and entry.rings == @round.flight.stone.rings
@@ -34,7 +34,7 @@ pub type Work { pub readonly round: Round, pub readonly shift: Shift? = none }
   }
 
 fn settled_in(round: Round) -> Int {
-  if round.is_over() { 1 } else { 0 }
+  if round.has_dropped() { 1 } else { 0 }
 }
 
 pub fn Work.new(order: Order) -> Work { Work { round: Round(order) } }
@@ -61,7 +61,7 @@ pub fn Work.next_job_of(shift: Shift) -> Work {
 pub fn Work.job(self) -> JobNumber? { (try @shift).first_unsettled() - settled_in(@round) }
 
 pub fn Work.settlement(self) -> Entry? {
-  if @round.is_over() { (try @shift).ledger.last() } else { none }
+  if @round.has_dropped() { (try @shift).ledger.last() } else { none }
 }
 
 pub fn Work.press(edit self) { @round.press() }
@@ -92,9 +92,9 @@ pub fn Work.pass(edit self, seconds: F64, is_held: Bool) {
   claim if old @round.phase != :flying { @shift == old @shift }
 
   if edit @shift is some(shift) {
-    was_over = @round.is_over()
+    had_dropped = @round.has_dropped()
     shift.spend(@round.pass(seconds, is_held, most_ticks: shift.ticks_left()))
-    if @round.is_over() and not was_over {
+    if @round.has_dropped() and not had_dropped {
       shift.settle(marks.score(@round.verdict), @round.flight.stone.rings)
     }
 
