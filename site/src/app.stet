@@ -1,18 +1,19 @@
 import widgets/tooltips { Tooltips }
+import ./best_stones
 import ./controls { Bellows, HoldArea }
 import ./docket { Docket }
 import ./game
 import ./meters { Meters }
+import ./office
 import ./sound
 import ./stage { Stage }
 import ./toolbar { Toolbar }
 import ./verdict { Verdict }
 import ./words
-import ./office
 
 // Only these may save anything, so no other handler or task can write over the saved stones.
 claim never uses Storage.set except [
-  game.keep_stone,
+  best_stones.keep,
   sound.toggle,
   office.open,
   office.take_up,

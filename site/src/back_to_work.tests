@@ -1,6 +1,10 @@
 // Taking back a clock-off.
 import test_tabs { BrowserTab, css, wait }
-import ./playing { a_moment, advice, best_shifts_after_reload, choose_order, clock_off, hold_space, leave_ledger, meters, on_first_job, open_on_phone, play, presses, resume, resume_after, save_shift, save_stones, size, text_of }
+import ./playing {
+  a_moment, advice, best_shifts_after_reload, choose_order, clock_off, hold_space, leave_ledger,
+  meters, on_first_job, open_on_phone, play, presses, resume, resume_after, save_shift, save_stones,
+  size, text_of,
+}
 import ./rules/flown
 
 with test_tabs

@@ -1,10 +1,10 @@
-// The best stones, as the browser keeps them.
 import test_tabs { BrowserTab, css, wait }
-import ./playing { brushing_the_frost_line, choose_order, hold_space, open_game, play, save_stones, text_of }
+import ./playing {
+  brushing_the_frost_line, choose_order, hold_space, open_game, play, save_stones, text_of,
+}
 import ./rules/order_book { orders }
 import ./rules/pilot
 import ./rules/rings { alternating }
-import ./rules/vault { Keepsake, read_vault }
 
 with test_tabs
 

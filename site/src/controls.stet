@@ -1,6 +1,8 @@
 // The game has one button, which can be held with a key, or with a pointer anywhere on the storm.
 import icons { Icon }
+import ./clock
 import ./game
+import ./grips { Grip }
 import ./words
 
 // Returns whether the key has been dealt with.
@@ -19,13 +21,31 @@ pub fn press_key(event: KeyEvent) -> Bool {
 
   if event.key is not " " | "ArrowUp" or game.round.phase == :judged { return false }
   keep_from_browser(event)
-  game.hold_key(event)
+  hold_key(event)
   true
 }
 
 pub fn release_key(event: KeyEvent) {
   // Some browsers would click the focused button as Space comes up.
-  if game.release(:key(event.key), event.time_stamp) { keep_from_browser(event) }
+  if release(:key(event.key), event.time_stamp) { keep_from_browser(event) }
+}
+
+fn hold_key(event: KeyEvent) {
+  // A key that's still down mustn't end a pause, or launch the next seed.
+  proved require not event.repeat
+
+  hold(:key(event.key), event.time_stamp)
+}
+
+fn hold(grip: Grip, at: F64) {
+  clock.play_until(at)
+  game.press(grip)
+}
+
+// Returns whether that grip was holding the button.
+fn release(grip: Grip, at: F64) -> Bool {
+  clock.play_until(at)
+  grips.release(grip)
 }
 
 // A claim can name this function, but not the method that it calls.
@@ -35,10 +55,10 @@ fn keep_from_browser(event: KeyEvent) { event.prevent_default() }
 pub view HoldArea(children: view()) {
   <div
     class="hold-area"
-    on.pointerdown={if event.button == 0 { game.hold_pointer(event) }}
+    on.pointerdown={if event.button == 0 { hold(:pointer(event.id), event.time_stamp) }}
     on.pointermove={}
-    on.pointerup={_ = game.release(:pointer(event.id), event.time_stamp)}
-    on.pointercancel={_ = game.release(:pointer(event.id), event.time_stamp)}
+    on.pointerup={_ = release(:pointer(event.id), event.time_stamp)}
+    on.pointercancel={_ = release(:pointer(event.id), event.time_stamp)}
     on.contextmenu.prevent={}
   >
     children()
@@ -52,8 +72,8 @@ pub view Bellows() {
     <p class="advice" role="status">{words.advice(game.round)}</p>
     <button
       class="plain updraft"
-      aria-pressed={game.is_held}
-      on.keydown.enter={if not event.repeat { game.hold_key(event) }}
+      aria-pressed={grips.is_held}
+      on.keydown.enter={if not event.repeat { hold_key(event) }}
     >
       <Icon name={icons.wind}/>
       "Hold to lift"

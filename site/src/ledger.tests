@@ -1,5 +1,7 @@
 import test_tabs { css, wait }
-import ./playing { a_moment, clock_off, hold_space, leave_ledger, meters, open_on_phone, resume_after, text_of }
+import ./playing {
+  a_moment, clock_off, hold_space, leave_ledger, meters, open_on_phone, resume_after, text_of,
+}
 
 with test_tabs
 

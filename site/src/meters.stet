@@ -11,7 +11,11 @@ pub view Meters(job: Int, crowns: Int, ticks_left: Int) {
   if @is_urgent and game.round.can_fly() {
     <div class="alarm"><div class="glow"></div><div class="glow lower"></div></div>
   }
-  <dl class="meters number" class.under-docket={not game.round.has_dropped()} aria-label="The shift">
+  <dl
+    class="meters number"
+    class.under-docket={not game.round.has_dropped()}
+    aria-label="The shift"
+  >
     <div><dt>"Job"</dt><dd>"{job}"</dd></div>
     <div><dt>"Crowns"</dt><dd>{crowns.with_commas()}</dd></div>
     <div class="storm" class.urgent={@is_urgent}>

@@ -1,5 +1,8 @@
 import test_tabs { css, open_blank_tab, role, wait }
-import ./playing { a_moment, best_shifts_after_reload, clock_off, hold_space, meters, open_on_phone, resume_after, size, start_shift, text_of }
+import ./playing {
+  a_moment, best_shifts_after_reload, clock_off, hold_space, meters, open_on_phone, resume_after,
+  size, start_shift, text_of,
+}
 
 with test_tabs
 

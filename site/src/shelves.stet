@@ -1,4 +1,5 @@
 // The order book, which shows the best stone made for each order.
+import ./best_stones
 import ./game
 import ./office
 import ./rules/daily
@@ -10,8 +11,8 @@ import ./words
 
 pub view Shelves(on.choose: Order) {
   var today = office.today()
-  live filled = orders.count(order => game.kept.stars_for(order.id) > 0)
-  live star_count = orders.sum(order => game.kept.stars_for(order.id))
+  live filled = orders.count(order => best_stones.kept.stars_for(order.id) > 0)
+  live star_count = orders.sum(order => best_stones.kept.stars_for(order.id))
 
   <p class="tally">
     "{@filled} of {orders.size} beacons lit · {@star_count} of {orders.size * 3} stars"
@@ -24,7 +25,7 @@ pub view Shelves(on.choose: Order) {
 }
 
 view Shelf(order: Order, on.choose) {
-  live best = game.kept.best_for(order.id)
+  live best = best_stones.kept.best_for(order.id)
   live is_current = order.id == game.round.order.id
 
   <li>
@@ -40,7 +41,7 @@ view Shelf(order: Order, on.choose) {
         <small>{words.docket(order)}</small>
         <strong>{order.title}</strong>
         <span class="best-stone">
-          <Stars count={game.kept.stars_for(order.id)}/>
+          <Stars count={best_stones.kept.stars_for(order.id)}/>
           if @best is some(best) { "Best {best.score}" } else { "Not yet made" }
         </span>
       </span>

@@ -3,7 +3,10 @@ import test_tabs { BoundingBox, BrowserTab, css }
 import ./paint/gauge
 import ./paint/layout { Layout }
 import ./paint/scene { Scene }
-import ./playing { brushing_the_frost_line, choose_order, could_start_a_shift, leave_ledger, open_game, play, resume_after }
+import ./playing {
+  brushing_the_frost_line, choose_order, could_start_a_shift, leave_ledger, open_game, play,
+  resume_after,
+}
 import ./rules/order_book { orders }
 import ./rules/pilot
 import ./rules/round { Round }

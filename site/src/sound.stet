@@ -2,6 +2,7 @@
 import browser
 import storage
 import ./game
+import ./grips
 import ./rules/marks
 import ./rules/round { Round, seconds_to_landing, seconds_to_slice }
 import ./rules/weather { Air }
@@ -39,11 +40,11 @@ fn cue_for(round: Round) -> Cue {
 }
 
 task blow_wind {
-  restart on @cue, game.is_held, @is_muted
+  restart on @cue, grips.is_held, @is_muted
 
   player = @instrument else return
   match @cue {
-    :in_air(_) if not @is_muted and game.is_held => player.blow(760.0, 0.5)
+    :in_air(_) if not @is_muted and grips.is_held => player.blow(760.0, 0.5)
     :in_air(_) if not @is_muted => player.blow(300.0, 0.2)
     else => player.blow(200.0, 0.0)
   }

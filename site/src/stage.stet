@@ -1,5 +1,6 @@
 // The canvas, and the loop that paints it.
 import browser
+import ./best_stones
 import ./game
 import ./paint/brush { Pen }
 import ./paint/layout { Layout }
@@ -43,7 +44,7 @@ fn animate(canvas: HTMLCanvasElement) {
   var shows_verdict = false
   loop {
     now = await Window.next_frame()
-    beacons = orders.map(order => game.kept.stars_for(order.id) > 0)
+    beacons = orders.map(order => best_stones.kept.stars_for(order.id) > 0)
     setting = Setting { layout: window_layout(), weather: game.round.order.weather, beacons }
     if @painted != setting {
       fit(pen, setting.layout)

@@ -1,6 +1,7 @@
 // The judge's report, beside the sliced stone.
 import fields
 import extra/data_table
+import ./best_stones
 import ./game
 import ./more_below { MoreBelow }
 import ./rules/marks { Line, Pair, flaw_fine }
@@ -45,7 +46,7 @@ pub view Verdict(lines: List<Line>, on.browse) {
   <section class="verdict" aria-label="The verdict">
     <p class="subject">
       <span>{game.round.order.title}</span>
-      if game.kept.best_for(game.round.order.id) is some(best) {
+      if best_stones.kept.best_for(game.round.order.id) is some(best) {
         <span>"Your best: {best.score}"</span>
       }
     </p>
