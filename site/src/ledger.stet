@@ -3,8 +3,8 @@ import fields
 import icons { Icon }
 import extra/data_table
 import widgets/dialog
-import ./game
 import ./more_below { MoreBelow }
+import ./night_shift
 import ./office
 import ./rules/jobs { ShiftNumber, is_repair }
 import ./rules/marks
@@ -36,11 +36,11 @@ pub view Ledger(shift: Shift, on.browse) {
   // If another tab has begun a shift meanwhile, the order book says so.
   fn start(number: ShiftNumber) {
     if not @is_ready { return }
-    game.close_ledger()
-    if not game.start_shift(number) { on.browse() }
+    night_shift.close_ledger()
+    if not night_shift.start(number) { on.browse() }
   }
 
-  <dialog.AlertDialog class="ledger" aria-label="The ledger" on.close={game.close_ledger()}>
+  <dialog.AlertDialog class="ledger" aria-label="The ledger" on.close={night_shift.close_ledger()}>
     <div class="dialog-title">
       <div>
         <h2>"The ledger of shift {shift.number}"</h2>
@@ -52,7 +52,7 @@ pub view Ledger(shift: Shift, on.browse) {
         class="ghost icon"
         aria-label="Close"
         aria-disabled={not @is_ready}
-        on.click={if @is_ready { game.close_ledger() }}
+        on.click={if @is_ready { night_shift.close_ledger() }}
       >
         <Icon name={icons.x}/>
       </button>
@@ -73,13 +73,13 @@ pub view Ledger(shift: Shift, on.browse) {
       <button
         class="primary"
         aria-disabled={not @is_ready}
-        on.click={start(game.draw_shift_number())}
+        on.click={start(night_shift.draw_number())}
       >
         "New shift"
       </button>
       // This comes last, since that's where a second tap on the verdict's "Clock off" would land.
       if not shift.is_spent() {
-        <button class="back" on.click={game.go_back_to_work()}>"Back to work"</button>
+        <button class="back" on.click={night_shift.go_back_to_work()}>"Back to work"</button>
       }
     </div>
   </dialog.AlertDialog>

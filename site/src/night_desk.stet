@@ -2,7 +2,7 @@
 import fields
 import locale
 import extra/data_table
-import ./game
+import ./night_shift
 import ./office
 import ./rules/jobs { last_shift_number, read_shift_number }
 import ./rules/shift { Shift, opening_seconds }
@@ -30,9 +30,9 @@ view Start(on.done) {
   var is_refused = false
 
   fn start() {
-    chosen = if @typed.is_blank() { game.draw_shift_number() } else { read_shift_number(@typed) }
+    chosen = if @typed.is_blank() { night_shift.draw_number() } else { read_shift_number(@typed) }
     @is_refused = chosen is none
-    if chosen is some(number) and game.start_shift(number) { on.done() }
+    if chosen is some(number) and night_shift.start(number) { on.done() }
   }
 
   <p>
@@ -68,9 +68,9 @@ view Resume(shift: Shift, on.done) {
   <div class="actions">
     <button
       class="primary"
-      autofocus={game.is_shift_next}
+      autofocus={night_shift.is_next}
       on.click={
-        game.resume_shift()
+        night_shift.resume()
         on.done()
       }
     >
@@ -78,7 +78,7 @@ view Resume(shift: Shift, on.done) {
     </button>
     <button
       on.click={
-        game.clock_off(shift.id)
+        night_shift.clock_off(shift.id)
         on.done()
       }
     >

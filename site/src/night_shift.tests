@@ -1,9 +1,8 @@
-// A shift, from its first job to its end.
 import test_tabs { BrowserTab, css, open_tab, wait }
 import ./playing {
-  a_moment, advice, best_shifts_after_reload, choose_order, clock_off, fly, hold_space,
-  leave_ledger, meters, on_first_job, open_on_phone, open_touch_screen, play, presses, resume,
-  resume_after, save_shift, size, start_shift, text_of,
+  a_moment, advice, best_shifts_after_reload, choose_order, fly, hold_space, leave_ledger, meters,
+  on_first_job, open_on_phone, open_touch_screen, play, presses, resume_after, save_shift, size,
+  start_shift, text_of,
 }
 import ./rules/flown { one_tick }
 
@@ -103,7 +102,7 @@ test "choosing an ordinary order gives up the stone, and leaves the storm as it 
   tab.click(css(".shelf", showing: "A Glass Eye"))
   hold_space(tab, 1s)
   expect meters(tab) == ""
-  resume(tab)
+  playing.resume(tab)
   expect meters(tab) == "2 | 240 | 61.7 s" and size(tab) == "0.0 of 12.5 mm"
 }
 
@@ -112,7 +111,7 @@ test "clocking off from the order book leaves an ordinary order's stone paused" 
   resume_after(tab, 77, [80], 50s)
   choose_order(tab, "A Doorknob")
   hold_space(tab, 1s)
-  clock_off(tab)
+  playing.clock_off(tab)
   expect text_of(tab, ".total") == "Total 240 crowns"
   leave_ledger(tab, "Close")
   expect text_of(tab, ".docket h2") == "A Doorknob" and size(tab) == "1.2 of 11.5 mm"
@@ -198,7 +197,7 @@ test "a player who starts a shift as a lost stone falls skips the ledger, but no
 test "a player who resumes another tab's shift as a lost stone falls still gets the ledger" {
   tab = losing_a_stone()
   save_shift(tab, 5, [], 60s)
-  resume(tab)
+  playing.resume(tab)
   expect text_of(tab, ".ending, .total") == "The storm has died. | Total 240 crowns"
   tab.press("escape")
   expect meters(tab) == "1 | 0 | 60.0 s"

@@ -1,6 +1,7 @@
 // The order book, which shows the best stone made for each order.
 import ./best_stones
 import ./game
+import ./night_shift
 import ./office
 import ./rules/daily
 import ./rules/order { Order }
@@ -33,7 +34,7 @@ view Shelf(order: Order, on.choose) {
       class="plain shelf"
       class.untried={@best is none}
       aria-current={@is_current}
-      autofocus={@is_current and not game.is_shift_next}
+      autofocus={@is_current and not night_shift.is_next}
       on.click={on.choose()}
     >
       <Slice rings={@best?.rings else order.rings}/>

@@ -6,6 +6,7 @@ import ./game
 import ./help { Help }
 import ./ledger { Ledger }
 import ./night_desk { NightDesk }
+import ./night_shift
 import ./shelves { Shelves }
 import ./sound
 
@@ -94,17 +95,17 @@ pub view Toolbar() {
   if @open_panel == :help {
     <Titled title="How to play"><Help><shortcuts.Sheet commands={commands}/></Help></Titled>
   }
-  if @open_panel is none and game.ended_shift is some(shift) {
+  if @open_panel is none and night_shift.ended_shift is some(shift) {
     <Ledger shift={shift} on.browse={browse()}/>
   }
-  if game.interruption is some(cause) { <Interrupted cause={cause}/> }
+  if night_shift.interruption is some(cause) { <Interrupted cause={cause}/> }
 }
 
-view Interrupted(cause: game.Interruption) {
+view Interrupted(cause: night_shift.Interruption) {
   <dialog.AlertDialog
     class="notice"
     aria-label="This tab has left the shift"
-    on.close={game.dismiss_interruption()}
+    on.close={night_shift.dismiss_interruption()}
   >
     <h2>"This tab has left the shift"</h2>
     <p tabindex="-1" autofocus>
@@ -113,7 +114,7 @@ view Interrupted(cause: game.Interruption) {
         :ended => "It has ended in another tab."
       }
     </p>
-    <button class="primary" on.click={game.dismiss_interruption()}>"OK"</button>
+    <button class="primary" on.click={night_shift.dismiss_interruption()}>"OK"</button>
   </dialog.AlertDialog>
 }
 

@@ -4,6 +4,7 @@ import extra/data_table
 import ./best_stones
 import ./game
 import ./more_below { MoreBelow }
+import ./night_shift
 import ./rules/marks { Line, Pair, flaw_fine }
 import ./rules/rings { Ring }
 import ./rules/shift { Shift }
@@ -120,10 +121,12 @@ view Choices(is_filled: Bool, on.browse) {
 view JobChoices(shift: Shift) {
   <div class="choices">
     if shift.is_spent() {
-      <button class="primary" autofocus on.click={game.leave_shift()}>"See the ledger"</button>
+      <button class="primary" autofocus on.click={night_shift.see_ledger()}>
+        "See the ledger"
+      </button>
     } else {
-      <button on.click={game.clock_off(shift.id)}>"Clock off"</button>
-      <button class="primary" autofocus on.click={game.next_job()}>"Next job"</button>
+      <button on.click={night_shift.clock_off(shift.id)}>"Clock off"</button>
+      <button class="primary" autofocus on.click={night_shift.next_job()}>"Next job"</button>
     }
   </div>
 }
