@@ -3,7 +3,10 @@ import ./best_stones
 import ./controls { Bellows, HoldArea }
 import ./docket { Docket }
 import ./game
+import ./interrupted { Interrupted }
+import ./ledger { Ledger }
 import ./meters { Meters }
+import ./night_shift
 import ./office
 import ./sound
 import ./stage { Stage }
@@ -50,6 +53,11 @@ view Page() {
       <Verdict lines={game.round.verdict} on.browse={toolbar.browse()}/>
     }
     <Toolbar/>
+    // A ledger waits its turn behind the order book or the help.
+    if not toolbar.is_panel_open and night_shift.ended_shift is some(shift) {
+      <Ledger shift={shift} on.browse={toolbar.browse()}/>
+    }
+    if night_shift.interruption is some(cause) { <Interrupted cause={cause}/> }
     <Tooltips/>
   </main>
 }

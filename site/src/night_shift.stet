@@ -18,7 +18,7 @@ pub type Interruption = taken_up | ended
 // A reload forgets what has been flown since a shift was last saved.
 const ticks_between_saves = ticks_per_second / 2
 
-// The shift whose ledger is open.
+// The shift whose ledger is open. app.stet shows it, unless the order book or the help is in front.
 pub var ended_shift: Shift? = none
 pub var interruption: Interruption? = none
 

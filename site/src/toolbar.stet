@@ -4,9 +4,7 @@ import widgets/dialog
 import widgets/shortcuts { Command }
 import ./game
 import ./help { Help }
-import ./ledger { Ledger }
 import ./night_desk { NightDesk }
-import ./night_shift
 import ./shelves { Shelves }
 import ./sound
 
@@ -23,6 +21,8 @@ const commands: List<Command<Errand>> = [
 
 var open_panel: Panel? = none
 var listener = shortcuts.Listener()
+
+pub live is_panel_open = @open_panel is not none
 
 pub fn browse() { open(:order_book) }
 
@@ -95,27 +95,6 @@ pub view Toolbar() {
   if @open_panel == :help {
     <Titled title="How to play"><Help><shortcuts.Sheet commands={commands}/></Help></Titled>
   }
-  if @open_panel is none and night_shift.ended_shift is some(shift) {
-    <Ledger shift={shift} on.browse={browse()}/>
-  }
-  if night_shift.interruption is some(cause) { <Interrupted cause={cause}/> }
-}
-
-view Interrupted(cause: night_shift.Interruption) {
-  <dialog.AlertDialog
-    class="notice"
-    aria-label="This tab has left the shift"
-    on.close={night_shift.dismiss_interruption()}
-  >
-    <h2>"This tab has left the shift"</h2>
-    <p tabindex="-1" autofocus>
-      match cause {
-        :taken_up => "Another tab has taken it up. You can take it back from the order book."
-        :ended => "It has ended in another tab."
-      }
-    </p>
-    <button class="primary" on.click={night_shift.dismiss_interruption()}>"OK"</button>
-  </dialog.AlertDialog>
 }
 
 view Titled(title: Str, children: view()) {
