@@ -8,6 +8,7 @@ import { tmpdir } from "node:os";
 import { extname, join } from "node:path";
 import { setTimeout as sleep } from "node:timers/promises";
 import { promisify } from "node:util";
+import { pageTools } from "./page_tools.mjs";
 
 const types = { ".html": "text/html", ".js": "text/javascript", ".css": "text/css" };
 const chromium = process.env.CHROME_PATH ?? "chromium";
@@ -16,16 +17,15 @@ const chromium = process.env.CHROME_PATH ?? "chromium";
 const patience = 120_000;
 
 async function contents(path, script) {
-  if (path === "/player.js") return script;
-
-  // The page's own clock is a virtual one.
+  if (path === "/player.js") return `window.tools = (${pageTools})();\n${script}`;
   if (path === "/now") return `${performance.now()}`;
   const file = await readFile(join(process.env.SITE, path));
   if (path !== "/index.html") return file;
   return `${file}`.replace("<head>", '<head><script src="/player.js"></script>');
 }
 
-// Serves the page with `script` before its own code, and gives `visit` its address and Chromium's flags.
+// Serves the page with its tools and `script` before its own code, and gives `visit` its address and
+// Chromium's flags.
 async function withSite(script, visit) {
   const server = createServer(({ url }, response) =>
     contents(url, script).then(
@@ -44,15 +44,24 @@ async function withSite(script, visit) {
   }
 }
 
-// Runs `player(plan)` in the page, before the page's own code, and returns its result.
-export async function runInPage(player, plan, device = ["--window-size=320,300"]) {
-  const script = `(${player})(${JSON.stringify(plan)}).then((result) => (document.title = JSON.stringify(result)))`;
+// This runs in the page.
+function storeShift(shift) {
+  if (shift) localStorage.setItem("shift", shift);
+}
+
+// Runs `player(tools, plan)` in the page, before the page's own code, and returns its result. The
+// player supplies every frame. `shift` is from `savedShift`, and `device` is more flags for Chromium.
+export async function runInPage(player, { plan = {}, shift, device = ["--window-size=320,300"] }) {
+  const script = `
+    (${storeShift})(${JSON.stringify(shift)});
+    tools.takeOverFrames();
+    (${player})(tools, ${JSON.stringify(plan)}).then((result) => (document.title = JSON.stringify(result)));`;
   const { stdout } = await withSite(script, (address, usualFlags) => {
     const flags = [...usualFlags, ...device, "--virtual-time-budget=60000", "--dump-dom", address];
     return promisify(execFile)(chromium, flags, { timeout: patience });
   });
   const result = stdout.match(/<title>(\{.*?)<\/title>/);
-  assert.ok(result, `The player didn't finish ${JSON.stringify(plan)}`);
+  assert.ok(result, `The player didn't finish ${JSON.stringify(plan)} with ${device}`);
   return JSON.parse(result[1]);
 }
 
@@ -98,20 +107,19 @@ async function openTab(devTools, url) {
     }
   }
 
-  function clickIfThere(label) {
-    const button = [...document.querySelectorAll("button")].find((it) => (it.ariaLabel ?? it.textContent).includes(label));
-    button?.click();
-    return !!button;
+  async function click(...labels) {
+    for (const label of labels) await until(() => run((it) => tools.clickIfThere(it), label), `There's no "${label}"`);
   }
 
   await send("Page.enable");
   await load();
   return {
     send,
-    load,
+    loadWithShift: (shift) => run(storeShift, shift).then(load),
     run,
     until,
-    click: (label) => until(() => run(clickIfThere, label), `There's no "${label}"`),
+    click,
+    holdSpace: () => send("Input.dispatchKeyEvent", { type: "keyDown", key: " " }),
     waitFor: (selector) => until(() => run((it) => !!document.querySelector(it), selector), `There's no ${selector}`),
     resize: (width, height, deviceScaleFactor = 1) =>
       send("Emulation.setDeviceMetricsOverride", { width, height, deviceScaleFactor, mobile: false }),

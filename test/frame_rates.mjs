@@ -6,42 +6,26 @@ import { runInPage } from "./chromium.mjs";
 
 const rates = [10, 30, 60, 144];
 
-// This runs in the page, and supplies its frames. The `control` goes down and up by turns, at these
-// `times` in milliseconds. It returns the stone that was saved.
-async function player({ rate, control, times }) {
-  const settle = () => new Promise((resolve) => setTimeout(resolve));
-  const vault = () => Object.values(localStorage).find((text) => text.includes("rings"));
-  const waiting = [];
-  window.requestAnimationFrame = (callback) => waiting.push(callback);
+// This runs in the page. The `control` goes down and up by turns, at these `times` in milliseconds.
+// It returns the stone that was saved.
+async function player({ waitFor, framesWithPresses, saved }, { rate, control, times }) {
+  const frame = framesWithPresses(control, times);
+  await waitFor(".updraft");
 
-  function send(isDown, time) {
-    const event =
-      control === "pointer"
-        ? new PointerEvent(isDown ? "pointerdown" : "pointerup", { pointerId: 1, bubbles: true })
-        : new KeyboardEvent(isDown ? "keydown" : "keyup", { key: control, bubbles: true });
-    Object.defineProperty(event, "timeStamp", { value: time });
-    document.querySelector(".updraft").dispatchEvent(event);
-  }
-
-  while (!document.querySelector(".updraft")) await settle();
-  for (let now = 0, sent = 0; now < 20_000 && !vault(); now += sent < times.length ? 1000 / rate : 100) {
-    for (; times[sent] < now; sent++) send(sent % 2 === 0, times[sent]);
-    for (const callback of waiting.splice(0)) callback(now);
-    await settle();
-  }
-
-  return JSON.parse(vault()).best.eye;
+  // After the last press, ten frames a second are quicker.
+  for (let now = 0; now < 20_000 && !saved("vault"); now += now > times.at(-1) ? 100 : 1000 / rate) await frame(now);
+  return saved("vault").best.eye;
 }
 
 async function expectOneStone(plan) {
-  const stones = await Promise.all(rates.map((rate) => runInPage(player, { ...plan, rate })));
+  const stones = await Promise.all(rates.map((rate) => runInPage(player, { plan: { ...plan, rate } })));
   console.log(`At ${rates} frames a second, ${JSON.stringify(plan)} scores ${stones.map((stone) => stone.score)}`);
   for (const stone of stones) assert.deepEqual(stone, stones[0]);
 }
 
-// Twelve taps hover in the wet air, and then a hold finishes the stone.
-const taps = Array.from({ length: 12 }, (_, tap) => [210 + tap * 200, 295 + tap * 200]);
-await expectOneStone({ control: " ", times: [...taps.flat(), 2610] });
+// Twelve short presses hover in the wet air, and then a hold finishes the stone.
+const hovering = Array.from({ length: 12 }, (_, i) => [210 + i * 200, 295 + i * 200]);
+await expectOneStone({ control: " ", times: [...hovering.flat(), 2610] });
 
 // Each control gets its own drawn presses, some of them shorter than any frame.
 let seed = 1;

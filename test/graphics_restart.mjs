@@ -2,6 +2,7 @@
 // Restarts Chromium's graphics under each screen of the built page, and expects the window to come
 // back as it was, with no press. Motion is reduced, so that the picture stands still.
 import { drivePage } from "./chromium.mjs";
+import { savedShift } from "./saves.mjs";
 
 const flags = [
   "--enable-gpu",
@@ -18,7 +19,7 @@ const flags = [
 const leeway = 16;
 
 const rings = [{ ice: "clear", thickness: 3500 }, { ice: "cloudy", thickness: 8500 }];
-const shift = { id: "waiting", number: 77, ledger: [{ job: 1, score: 80, rings }], ticks_flown: 22 * 240 };
+const shift = savedShift({ scores: [80], rings, secondsFlown: 22 });
 
 // This runs in the page. It gives the most that any color differs between two screenshots, of 255.
 async function difference(screenshots) {
@@ -52,18 +53,17 @@ await drivePage(flags, async (tab) => {
 
   // A small window is quicker to paint.
   await tab.resize(200, 200);
-  await tab.send("Input.dispatchKeyEvent", { type: "keyDown", key: " " });
+  await tab.holdSpace();
   await tab.waitFor(".verdict");
   await tab.resize(360, 640, 2);
   await expectToComeBack("The verdict");
 
-  await tab.run((shift) => localStorage.setItem("shift", JSON.stringify({ shift })), shift);
-  await tab.load();
+  await tab.loadWithShift(shift);
   await tab.click("Order book");
   await expectToComeBack("The order book");
   await tab.click("Resume at job 2");
   await expectToComeBack("The waiting job, with its crowns and storm,");
-  for (const label of ["Order book", "Clock off"]) await tab.click(label);
+  await tab.click("Order book", "Clock off");
   await tab.waitFor('.ledger .primary:not([aria-disabled="true"])');
   await expectToComeBack("The ledger");
 });

@@ -18,47 +18,24 @@ const ticks = [
   28, 14, 24, 10, 12, 14, 20, 20, 34, 24, 26, 28, 22, 34, 18, 40, 12, 20, 10, 32, 2, 2, 4, 6, 4,
 ];
 
-// This runs in the page, and supplies ten frames a second.
-async function player({ times }) {
-  const settle = () => new Promise((resolve) => setTimeout(resolve));
-  const realTime = async () => Number(await (await fetch("/now")).text());
-  const all = (selector) => [...document.querySelectorAll(selector)];
-  const waiting = [];
-  window.requestAnimationFrame = (callback) => waiting.push(callback);
-
-  async function click(text) {
-    const button = () => all("button").find(({ textContent }) => textContent.includes(text));
-    while (!button()) await settle();
-    button().click();
-    await settle();
-  }
-
-  await click("Order book");
-  await click("The Coronation Orb");
+// This runs in the page, at ten frames a second.
+async function player({ all, text, saved, click, framesWithPresses, timed }, { times }) {
+  const frame = framesWithPresses(" ", times);
+  await click("Order book", "The Coronation Orb");
   let judging, showing;
-  for (let now = 0, sent = 0; now < 30_000 && !showing; now += 100) {
-    const start = await realTime();
-    for (; times[sent] < now; sent++) {
-      const event = new KeyboardEvent(sent % 2 ? "keyup" : "keydown", { key: " ", bubbles: true });
-      Object.defineProperty(event, "timeStamp", { value: times[sent] });
-      document.querySelector("main").dispatchEvent(event);
-    }
-
-    for (const callback of waiting.splice(0)) callback(now);
-    await settle();
-    const took = (await realTime()) - start;
-    if (document.querySelector(".too-heavy")) judging ??= took;
-    if (document.querySelector(".verdict")) showing = took;
+  for (let now = 0; now < 30_000 && !showing; now += 100) {
+    const took = await timed(() => frame(now));
+    if (text(".too-heavy")) judging ??= took;
+    if (text(".verdict")) showing = took;
   }
 
-  const vault = JSON.parse(Object.values(localStorage).find((text) => text.includes("rings")));
   const made = all("tbody td:nth-child(2)").map((cell) => cell.textContent);
-  return { judging, showing, made, saved: vault.best.orb.rings.length };
+  return { judging, showing, made, saved: saved("vault").best.orb.rings.length };
 }
 
 let time = 200;
 const times = [time, ...ticks.map((count) => (time += (count * 1000) / 240))];
-const { judging, showing, made, saved } = await runInPage(player, { times });
+const { judging, showing, made, saved } = await runInPage(player, { plan: { times } });
 console.log(`${saved} rings were judged in ${Math.round(judging)} ms, and shown in ${Math.round(showing)} ms`);
 
 const ringsIn = (cell) => (cell === "missing" ? 0 : Number(cell.match(/in (\d+) pieces/)?.[1] ?? 1));

@@ -7,14 +7,10 @@
 //   browser may restore them in any order. The next frame has to look as it did before.
 import assert from "node:assert/strict";
 import { runInPage } from "./chromium.mjs";
+import { savedShift } from "./saves.mjs";
 
-// This runs in the page, and supplies ten frames a second.
-async function player({ shift }) {
-  const settle = () => new Promise((resolve) => setTimeout(resolve));
-  const text = (selector) => document.querySelector(selector)?.textContent ?? "";
-  const waiting = [];
-  window.requestAnimationFrame = (callback) => waiting.push(callback);
-  localStorage.setItem("shift", JSON.stringify({ shift }));
+// This runs in the page, at ten frames a second.
+async function player({ all, text, waitFor, click, frame, press, release }) {
   const [holes, spoiled, pens] = [[], [], new Set()];
   const { getContext } = HTMLCanvasElement.prototype;
   HTMLCanvasElement.prototype.getContext = function (kind) {
@@ -25,47 +21,28 @@ async function player({ shift }) {
 
   let now = 0;
 
-  async function click(label) {
-    const button = () => [...document.querySelectorAll("button")].find(({ textContent }) => textContent.includes(label));
-    while (!button()) await settle();
-    button().click();
-    await settle();
-  }
-
-  async function send(kind, key) {
-    const event = new KeyboardEvent(kind, { key, bubbles: true });
-    Object.defineProperty(event, "timeStamp", { value: now });
-    document.querySelector("main").dispatchEvent(event);
-    await settle();
-  }
-
-  async function paint() {
-    for (const callback of waiting.splice(0)) callback(now);
-    await settle();
-  }
-
-  async function frame() {
+  async function checkNextFrame() {
     const canvas = document.querySelector(".stage");
     const pen = canvas.getContext("2d");
 
     // The verdict's picture stands still, and is painted only once.
     if (!text(".verdict")) pen.putImageData(new ImageData(canvas.width, canvas.height), 0, 0);
     now += 100;
-    await paint();
+    await frame(now);
     const pixels = new Uint32Array(pen.getImageData(0, 0, canvas.width, canvas.height).data.buffer);
     const count = pixels.reduce((sum, pixel) => sum + (pixel >>> 24 < 255), 0);
     if (count) holes.push(`${count} pixels at ${now} ms, under "${text(".advice, .too-heavy, .verdict h2")}"`);
   }
 
   async function restoreEachCanvas(screen) {
-    const shown = () => [...document.querySelectorAll("canvas")];
+    const shown = () => all("canvas");
     const pixelsOf = (canvas) => canvas.getContext("2d").getImageData(0, 0, canvas.width, canvas.height).data;
-    await paint();
+    await frame(now);
     const before = shown().map(pixelsOf);
     for (const pen of [...pens]) {
       pen.reset();
       pen.canvas.dispatchEvent(new Event("contextrestored"));
-      await paint();
+      await frame(now);
 
       // This compares two arrays of bytes, far faster than a loop would.
       if (shown().some((canvas, i) => indexedDB.cmp(pixelsOf(canvas), before[i]))) {
@@ -75,37 +52,37 @@ async function player({ shift }) {
   }
 
   async function playUntil(words) {
-    do await frame();
+    do await checkNextFrame();
     while (!text("main").includes(words) && now < 40_000);
     await restoreEachCanvas(words);
   }
 
-  while (!text(".updraft")) await settle();
+  await waitFor(".updraft");
   await playUntil("Hold to rise");
-  for (const kind of ["keydown", "keyup"]) await send(kind, " ");
+  await press(" ", now);
+  await release(" ", now);
   await playUntil("It melted");
-  await send("keydown", " ");
+  await press(" ", now);
   await playUntil("Too high");
-  await send("keydown", "p");
+  await press("p", now);
   await playUntil("Paused");
-  await send("keydown", " ");
+  await press(" ", now);
   await playUntil("Too heavy");
   await playUntil("Try again");
-  await frame();
+  await checkNextFrame();
   await click("Order book");
   await playUntil("Not yet made");
   await click("Resume at job 3");
   await playUntil("Spoiled");
-  await send("keydown", " ");
+  await press(" ", now);
   await playUntil("the stone is lost");
   await playUntil("The ledger of shift");
-  await frame();
+  await checkNextFrame();
   return { holes, spoiled, ending: text(".ending") };
 }
 
 // The third job is a repair, and the storm dies under it after two seconds.
-const ledger = [1, 2].map((job) => ({ job, score: 0, rings: [{ ice: "clear", thickness: 12_000 }] }));
-const shift = { id: "dying", number: 77, ledger, ticks_flown: 58 * 240 };
+const shift = savedShift({ scores: [0, 0], secondsFlown: 58 });
 const devices = [
   ["--window-size=1000,780"],
   ["--window-size=500,780", "--force-device-scale-factor=1.25"],
@@ -114,7 +91,7 @@ const devices = [
 ];
 
 for (const device of devices) {
-  const { holes, spoiled, ending } = await runInPage(player, { shift }, device);
+  const { holes, spoiled, ending } = await runInPage(player, { shift, device });
   assert.equal(ending, "The storm has died.");
   assert.equal(spoiled.length, 0, `With ${device}, a picture stayed spoiled after restoring ${spoiled.slice(0, 5).join("; ")}`);
   assert.equal(holes.length, 0, `With ${device}, ${holes.length} frames have holes: ${holes.slice(0, 5).join("; ")}`);

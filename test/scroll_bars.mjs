@@ -3,14 +3,13 @@
 // column fits in these windows, so no part of the page may scroll sideways.
 import assert from "node:assert/strict";
 import { drivePage } from "./chromium.mjs";
+import { savedShift } from "./saves.mjs";
 
 // Some usual windows, and then a spread from the smallest upward.
 const windows = [[800, 600], [768, 1024], [1280, 800], [1920, 1000], [360, 640], [560, 320], [760, 320]];
 for (const width of [320, 440, 559, 560, 759, 760, 1000]) windows.push(...[440, 519, 520, 700].map((height) => [width, height]));
 
-const rings = [{ ice: "clear", thickness: 12_000 }];
-const ledger = Array.from({ length: 12 }, (_, i) => ({ job: i + 1, score: 100, rings }));
-const shift = { id: "long", number: 9999, ledger, ticks_flown: 0 };
+const shift = savedShift({ number: 9999, scores: Array(12).fill(100) });
 
 // This runs in the page. `bar` is how wide a part's up-and-down scroll bar is.
 function partsThatScroll() {
@@ -41,18 +40,17 @@ await drivePage([], async (tab) => {
     return scrolling;
   }
 
-  await tab.run((shift) => localStorage.setItem("shift", JSON.stringify({ shift })), shift);
-  await tab.load();
+  await tab.loadWithShift(shift);
   await look("the storm", ".updraft");
   await tab.resize(320, 440);
-  await tab.send("Input.dispatchKeyEvent", { type: "keyDown", key: " " });
+  await tab.holdSpace();
   assert.ok((await look("the verdict", ".verdict")).has("marks"));
-  for (const label of ["Order book", "Clock off"]) await tab.click(label);
+  await tab.click("Order book", "Clock off");
   assert.ok((await look("the ledger", ".ledger")).has("entries"));
   await tab.waitFor('.ledger .primary:not([aria-disabled="true"])');
-  for (const label of ["Same shift again", "Order book"]) await tab.click(label);
+  await tab.click("Same shift again", "Order book");
   await look("the order book", ".best-shifts table");
-  for (const label of ["Resume at job 1", "How to play"]) await tab.click(label);
+  await tab.click("Resume at job 1", "How to play");
   await look("the help", ".help");
   assert.equal(spills.length, 0, `${spills.length} parts scroll sideways: ${spills.slice(0, 5).join("; ")}`);
 });
