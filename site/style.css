@@ -8,6 +8,7 @@
   --night: #0d1029;
   --gold: #ffd27d;
   --mist: #c3cdf2;
+  --ember: #ff9378;
 }
 
 body { background: var(--night) }

@@ -1,4 +1,6 @@
 :global(dialog.ledger) {
+  --surface: var(--popover);
+
   display: flex;
   flex-direction: column;
   width: min(520px, 100% - 20px);
@@ -10,13 +12,11 @@ p { margin: 0 }
 .ending { color: var(--mist) }
 .entries { min-height: 0; margin: 0; overflow-y: auto }
 .entries :global(.data-table) { margin-inline: 0 }
-.entries :global(:is(td, th)) { height: auto; padding: 4px; background: var(--popover); white-space: normal }
+.entries :global(:is(td, th)) { white-space: normal }
 .entries :global(.slice) { display: block; width: 56px }
 .scored { display: flex; align-items: center; gap: 6px }
 
 .foot {
-  --surface: var(--popover);
-
   position: relative;
   display: flex;
   flex-wrap: wrap;
@@ -26,7 +26,7 @@ p { margin: 0 }
 }
 
 .foot button { flex: auto; min-height: 44px }
-.refusal { flex: 100%; color: #ff9378; font-size: 0.8rem; line-height: 1.2 }
+.refusal { flex: 100%; color: var(--ember); font-size: 0.8rem; line-height: 1.2 }
 .total { display: flex; flex: 100%; justify-content: space-between; align-items: baseline }
 .total strong { font: 700 1.5rem / 1.1 var(--font-heading); color: var(--gold) }
 

@@ -1,25 +1,16 @@
 // What a shift came to, once it has ended.
-import fields
 import icons { Icon }
-import extra/data_table
 import widgets/dialog
 import ./more_below { MoreBelow }
 import ./night_shift
 import ./office
+import ./plain_table { PlainTable }
 import ./rules/jobs { ShiftNumber, is_repair }
 import ./rules/marks
 import ./rules/shift { Entry, Shift }
 import ./slice { Slice }
 import ./stars { Stars }
 import ./tapping
-
-data Row { position: Int, stone: Text = "", job: Text, score: Text, pay: Text }
-Row is fields.Fields
-
-fn row_for(entry: Entry) -> Row {
-  job = if is_repair(entry.job) { "{entry.job}, repair" } else { "{entry.job}" }
-  Row { position: entry.job - 1, job, score: "{entry.score}", pay: entry.crowns().with_commas() }
-}
 
 pub view Ledger(shift: Shift, on.browse) {
   // Until the player has stopped tapping, a tap may be meant for what was here before.
@@ -86,25 +77,21 @@ pub view Ledger(shift: Shift, on.browse) {
 }
 
 view Entries(entries: List<Entry>) {
-  live rows = entries.map(row_for)
-  live columns = [
-    data_table.column("stone", "Stone", sortable: false),
-    data_table.column("job", "Job", sortable: false),
-    data_table.column("score", "Score", sortable: false),
-    data_table.column("pay", "Pay", sortable: false, numeric: true),
-  ]
-  live table = data_table.table(@rows, row => row.job, @columns, query: data_table.Query {
-    page_size: max(@rows.size, 1),
-  })
-
-  <data_table.Table table={@table} label="Settled jobs" empty="No job was settled." cards={false}>
-    view cell(row, field) {
-      entry = entries.get(row.position) else return
-      match field {
-        "stone" => <Slice rings={entry.rings}/>
-        "score" => <span class="scored"><Stars count={marks.stars(entry.score)}/>{row.score}</span>
-        else => "{@table.cell_text(row, field)}"
+  <PlainTable
+    label="Settled jobs"
+    headings={["Stone", "Job", "Score", "Pay"]}
+    rows={entries}
+    empty="No job was settled."
+  >
+    view cell(entry, heading) {
+      match heading {
+        "Stone" => <Slice rings={entry.rings}/>
+        "Job" => if is_repair(entry.job) { "{entry.job}, repair" } else { "{entry.job}" }
+        "Score" => <span class="scored">
+          <Stars count={marks.stars(entry.score)}/>"{entry.score}"
+        </span>
+        else => "{entry.crowns().with_commas()}"
       }
     }
-  </data_table.Table>
+  </PlainTable>
 }

@@ -1,15 +1,11 @@
 // The order book's page for night shifts.
-import fields
 import locale
-import extra/data_table
 import ./night_shift
 import ./office
+import ./plain_table { PlainTable }
 import ./rules/jobs { last_shift_number, read_shift_number }
 import ./rules/shift { Shift, opening_seconds }
 import ./words
-
-data Row { id: Text, crowns: Text, number: Text, date: Text }
-Row is fields.Fields
 
 pub view NightDesk(on.done) {
   <section class="night-desk" aria-label="The night shift">
@@ -88,25 +84,23 @@ view Resume(shift: Shift, on.done) {
 }
 
 view BestShifts() {
-  live rows = office.best_shifts.map(record => Row {
-    id: record.id,
-    crowns: record.crowns.with_commas(),
-    number: "Shift {record.number}",
-    date: locale.date(record.date),
-  })
-
-  live columns = [
-    data_table.column("number", "Best shifts", sortable: false),
-    data_table.column("date", "Date", sortable: false),
-    data_table.column("crowns", "Crowns", sortable: false, numeric: true),
-  ]
-  live table = data_table.table(@rows, row => row.id, @columns)
-
   <div class="best-shifts">
-    if @rows.is_empty() {
+    if office.best_shifts.is_empty() {
       <p>"Your five best shifts will be kept here."</p>
     } else {
-      <data_table.Table table={@table} label="Best shifts" cards={false}/>
+      <PlainTable
+        label="Best shifts"
+        headings={["Best shifts", "Date", "Crowns"]}
+        rows={office.best_shifts}
+      >
+        view cell(record, heading) {
+          match heading {
+            "Best shifts" => "Shift {record.number}"
+            "Date" => "{locale.date(record.date)}"
+            else => "{record.crowns.with_commas()}"
+          }
+        }
+      </PlainTable>
     }
   </div>
 }

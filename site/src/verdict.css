@@ -1,6 +1,7 @@
 /* Layout.bench leaves this much of the canvas free. */
 .verdict {
   --space: 16px;
+  --surface: var(--card);
 
   position: absolute;
   top: 50%;
@@ -26,15 +27,14 @@ h2 { font-size: 1.55rem; line-height: 1.15 }
 .score strong { font: 700 4rem / 1 var(--font-heading); color: var(--gold) }
 .score small, .goal, .sum { color: var(--mist); font-size: 0.8rem }
 .subject { display: flex; justify-content: space-between; color: var(--mist) }
-.marks :global(:is(td, th)) { height: auto; padding-block: 6px; background: var(--card) }
 .marks :global(td:nth-child(2)) { white-space: normal }
 .goal, .gains { margin-top: 4px }
 .gains { color: var(--gold); font-size: max(0.7em, 0.8rem); font-weight: 600 }
 .marks { flex: auto; min-height: 0; overflow-y: auto }
 .marks :global(.data-table) { margin-inline: 0; padding-inline: 0 }
 .sum { margin-top: 8px; text-align: right }
-.foot { --surface: var(--card); position: relative; margin-top: calc(-1 * var(--space)); padding-top: var(--space) }
-.fault { color: #ff9378 }
+.foot { position: relative; margin-top: calc(-1 * var(--space)); padding-top: var(--space) }
+.fault { color: var(--ember) }
 .choices { display: flex; gap: 10px }
 .choices button { flex: 1; min-height: 44px }
 

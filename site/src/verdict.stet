@@ -1,18 +1,16 @@
 // The judge's report, beside the sliced stone.
-import fields
-import extra/data_table
 import ./best_stones
 import ./game
 import ./more_below { MoreBelow }
 import ./night_shift
+import ./plain_table { PlainTable }
 import ./rules/marks { Line, Pair, flaw_fine }
 import ./rules/rings { Ring }
 import ./rules/shift { Shift }
 import ./stars { Stars }
 import ./words
 
-data Row { position: Int = 0, ordered: Text, made: Text, mark: Text }
-Row is fields.Fields
+data Row { ordered: Text, made: Text, mark: Text }
 
 fn describe(ring: Ring) -> Text { "{words.thickness(ring, places: 2)} {ring.ice.name}" }
 
@@ -27,7 +25,7 @@ fn rows_for(lines: [Line]) -> List<Row> {
     }
   }
 
-  List.filled_by(rows.size, position => Row { ..rows[position], position })
+  rows
 }
 
 fn rows_for_match(pair: Pair) -> List<Row> {
@@ -79,24 +77,26 @@ view Marks(lines: List<Line>) {
   live total = lines.sum(line => line.points())
   live ordered_count = lines.count(line => line is not :extra(_))
   live rows = rows_for(lines)
-  live columns = [
-    data_table.column("ordered", "Ordered, mm", sortable: false),
-    data_table.column("made", "Made, mm", sortable: false),
-    data_table.column("mark", "Mark", sortable: false, numeric: true),
-  ]
-  live table = data_table.table(@rows, row => "{row.position}", @columns, query: data_table.Query {
-    page_size: max(@rows.size, 1),
-  })
 
   <div class="marks">
-    <data_table.Table table={@table} label="Rings, from the seed outward" cards={false}>
-      view cell(row, field) {
-        text = @table.cell_text(row, field)
+    <PlainTable
+      label="Rings, from the seed outward"
+      headings={["Ordered, mm", "Made, mm", "Mark"]}
+      rows={@rows}
+      is_roomy
+    >
+      view cell(row, heading) {
+        text = match heading {
+          "Ordered, mm" => row.ordered
+          "Made, mm" => row.made
+          else => row.mark
+        }
+
         <span class.fault={text is "extra" | "flaw" | "missing" or text.starts_with("-")}>
           {text}
         </span>
       }
-    </data_table.Table>
+    </PlainTable>
     <p class="sum">"{@total} in marks, over {@ordered_count} ordered rings"</p>
   </div>
 }
