@@ -1,4 +1,5 @@
 @import "stet/look";
+@import "./small_windows.css";
 
 @palette { color: #5a6fe0 }
 
@@ -71,15 +72,3 @@ dialog.notice { width: min(420px, 100% - 20px) }
 
 @keyframes appear { from { opacity: 0 } }
 @keyframes vanish { to { opacity: 0 } }
-
-@media (width < 760px) {
-  h1 { top: 14px; left: 14px; font-size: min(3.8vw, 0.95rem); letter-spacing: 0; text-transform: none }
-  .tools { top: 4px; right: 4px }
-  .tools button { width: 10.5vw; min-width: 0; max-width: 44px; padding-inline: 0 }
-  .tools span { display: none }
-}
-
-@media (height < 520px) {
-  h1 { clip-path: inset(50%) }
-  .tools { top: 0 }
-}

@@ -39,18 +39,3 @@
 }
 
 .updraft[aria-pressed="true"] { translate: 0 3px; box-shadow: 0 1px 0 #a8702a, 0 0 36px #ffd27d99 }
-
-@media (width < 760px) and (height >= 520px), (width < 560px) and (height >= 440px) {
-  .bellows { inset: auto 20px 14px; grid-template-columns: 1fr 8.5rem; gap: 6px }
-
-  /* A second line would run into the gauge, so this has nearly the whole window's width. */
-  .bellows .advice { grid-column: 1 / -1; margin-inline: -16px; font-size: 0.72rem; text-align: center }
-  .updraft { height: 46px; padding: 0 }
-  .size { font-size: 0.8rem }
-  .size strong { font-size: 1.2rem }
-}
-
-@media (height < 520px) {
-  .bellows { inset: auto 20px 10px; font-size: 0.75rem }
-  .updraft { height: 34px; padding: 0 12px; font-size: 0.9rem }
-}

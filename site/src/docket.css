@@ -22,22 +22,3 @@ h2 { font-size: 1.75rem }
   letter-spacing: 0.1em;
   text-transform: uppercase;
 }
-
-@media (width < 760px) {
-  .docket { top: 48px; left: 14px; grid-template-columns: 58px 1fr; gap: 6px 10px }
-  h2 { font-size: 1.35rem }
-  .note { margin-right: 110px; font-size: 0.9rem }
-}
-
-@media (height < 520px) {
-  .docket { top: 3px; width: 320px; grid-template-columns: 32px 1fr; gap: 8px }
-  h2 { font-size: 1rem }
-  .patron, .note { display: none }
-}
-
-/* Only the title fits beside the toolbar. */
-@media (height < 520px) and (width < 560px) {
-  .docket { width: calc(47.5% - 22px) }
-  h2 { font-size: 0.8rem }
-  .eyebrow { display: none }
-}

@@ -1,4 +1,4 @@
-.help { display: grid; gap: 16px 32px }
+.help { display: grid; grid-template-columns: 3fr 3fr 2fr; gap: 16px 32px }
 h3 { margin: 0 0 8px; color: var(--gold) }
 p { margin: 0 0 12px }
 
@@ -8,9 +8,6 @@ p { margin: 0 0 12px }
 .wet { background: #14567e }
 .warm { background: #863a49 }
 
-@media (width >= 760px) {
-  .help { grid-template-columns: 3fr 3fr 2fr }
-  .shifts { grid-column: 1 / -1; columns: 2; column-gap: 32px }
-  .shifts h3 { column-span: all }
-  .shifts p { break-inside: avoid }
-}
+.shifts { grid-column: 1 / -1; columns: 2; column-gap: 32px }
+.shifts h3 { column-span: all }
+.shifts p { break-inside: avoid }

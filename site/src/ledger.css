@@ -30,15 +30,5 @@ p { margin: 0 }
 .total { display: flex; flex: 100%; justify-content: space-between; align-items: baseline }
 .total strong { font: 700 1.5rem / 1.1 var(--font-heading); color: var(--gold) }
 
-/* This takes the side of the foot where the verdict had "Clock off": the right, or else the bottom. */
+/* This takes the side of the foot where the verdict had "Clock off": the right, or a phone's bottom. */
 .foot .back { flex-basis: 44% }
-
-@media (width < 760px) and (height >= 520px), (width < 560px) {
-  .foot .back { flex-basis: 100% }
-}
-
-@media (width < 760px) or (height < 520px) {
-  :global(dialog.ledger) { padding: 12px }
-  .dialog-title h2 { font-size: 1.2rem }
-  .entries :global(.slice) { width: 44px }
-}

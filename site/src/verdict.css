@@ -37,29 +37,3 @@ h2 { font-size: 1.55rem; line-height: 1.15 }
 .fault { color: var(--ember) }
 .choices { display: flex; gap: 10px }
 .choices button { flex: 1; min-height: 44px }
-
-@media (width < 760px) and (height >= 520px), (width < 560px) and (height >= 440px) {
-  .verdict { inset: max(53%, 275px) 10px 10px; translate: none; width: auto }
-}
-
-@media (width < 760px) or (height < 520px) {
-  .verdict { --space: 8px; padding: 12px }
-  .summary { font-size: 1rem }
-  .score strong { font-size: 2.6rem }
-  h2 { font-size: 1.2rem }
-}
-
-/* There's too little room for the marks to scroll by themselves. */
-@media (height < 520px) {
-  .verdict { overflow-y: auto; padding-block: 8px 0 }
-  .subject { font-size: 0.75rem }
-  .marks { flex: none }
-  .marks :global(:is(td, th)) { padding-inline: 2px; font-size: 0.75rem }
-  .foot { position: sticky; bottom: 0; z-index: 3; margin-top: auto; padding-block: 4px 8px; background: var(--card) }
-}
-
-/* Here the sign's words would hide the summary, so there's only its arrow. */
-@media (width < 560px) and (440px <= height < 480px) {
-  .foot :global(.more-below) { right: -10px; justify-content: end; background: none }
-  .foot :global(.more-below span) { gap: 0; font-size: 0 }
-}

@@ -1,4 +1,5 @@
-// Where things go on a canvas that fills the window. The breakpoints match those in style.css.
+// Where things go on a canvas that fills the window. `is_short` and `is_narrow` are its only
+// breakpoints, and site/small_windows.css has the same two for everything outside the canvas.
 import ./brush { Point, point }
 
 pub data Area { left: F64, top: F64, right: F64, bottom: F64 }
@@ -36,7 +37,7 @@ pub fn Layout.citadel(self) -> (F64, F64) {
   (max(@width / 2.0, 430.0 + 185.0 * scale), max(scale, 0.2))
 }
 
-// The inside of the storm, where the stone flies.
+// The inside of the storm, where the stone flies. small_windows.css keeps the glow outside it.
 pub fn Layout.field(self) -> Area {
   margin = if @is_narrow() { 26.0 } else { @width * 0.085 }
   top = @cloud_top() + if @is_short() { 24.0 } else { 52.0 }
