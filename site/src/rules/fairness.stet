@@ -5,11 +5,14 @@ import ./lineups {
   joined_mark, keeps_outer_rings, made_in, no_plain_line_beats_the_best, no_run_beats_the_best,
   ordered_in, some_last_line_is_best, starts_best_run, total,
 }
-import ./marks { Line, extra_ring_fine, full_mark, mark, score }
+import ./marks { Line, mark, score }
 import ./order { Order }
 import ./rings { Ring, ice_in }
 import ./runs { is_run }
 
+// The rule in SPEC.md
+
+// "The judge lines up made rings with ordered rings by best match…"
 pub proof fn no_lineup_beats_the_judges(made: [Ring], ordered: [Ring], other: [Line]) {
   require is_lineup(other, made, ordered)
   claim total(other) <= total(line_up(made, ordered))
@@ -17,72 +20,9 @@ pub proof fn no_lineup_beats_the_judges(made: [Ring], ordered: [Ring], other: [L
   best_is_a_bound(other)
 }
 
-// So no stone is worse off than if rings were only matched one to one.
-pub proof fn joining_never_costs_a_point(made: [Ring], ordered: [Ring]) {
-  claim total(line_up(made, ordered)) >= best_unjoined(made, ordered)
-  claim if ordered.size > 0 {
-    score(line_up(made, ordered)) >= best_unjoined(made, ordered) / ordered.size
-  }
-
-  best_is_at_least_unjoined(made, ordered)
-}
-
-// The ice on both sides of a slip counts. If the ordered ring `at` grew as a run of `length` rings,
-// and the rest are right, the stone loses at most its flaws' fines and what the pieces' sum is out
-// by.
-pub proof fn a_split_ring_counts_in_full(made: [Ring], ordered: [Ring], at: Size, length: Size) {
-  require at < ordered.size and made.size == ordered.size - 1 + length
-  require is_run(made[at..at + length], ordered[at].ice)
-  require are_right(made[..at], ordered[..at]) and are_right(made[at + length..], ordered[at + 1..])
-
-  spec earned = joined_mark(made[at..at + length], ordered[at]) - 40 * (length / 2)
-  claim total(line_up(made, ordered)) >= 100 * (ordered.size - 1) + earned
-
-  right_rings_add_100_each(made[..at], ordered[..at], at)
-  no_run_beats_the_best(made[..at + length], ordered[..at + 1], at)
-  right_rings_add_100_each(made, ordered, ordered.size - at - 1)
-}
-
-// The extra ring may be anywhere, and of any ice and thickness.
-pub proof fn an_extra_ring_costs_at_most_its_fine(made: [Ring], extra_at: Size, ordered: [Ring]) {
-  require extra_at < made.size
-  claim total(line_up(made, ordered)) >= best_unjoined(without(made, extra_at), ordered) - 20
-
-  // The other rings may be joined too, though not across the gap, where it would be a flaw.
-  claim if has_like_neighbors(made, extra_at) {
-    total(line_up(made, ordered)) >= best_total(without(made, extra_at), ordered) - 20
-  }
-
-  best_is_at_least_unjoined(made, ordered)
-  unjoined_survives_an_extra(made, extra_at, ordered)
-  if has_like_neighbors(made, extra_at) { best_survives_an_extra(made, extra_at, ordered) }
-}
-
-// If a stone is right but for one extra ring, every ordered ring is matched and gets full marks.
-// Such a stone is bigger than its order, so see `a_slip_spoils_only_its_own_ring` for a real one.
-pub proof fn an_extra_ring_spoils_no_other(made: [Ring], extra_at: Size, ordered: [Ring]) {
-  require extra_at < made.size and without(made, extra_at) == ordered
-  claim is_flawless_but_for_extras(line_up(made, ordered))
-
-  best_is_at_least_unjoined(made, ordered)
-  unjoined_survives_an_extra(made, extra_at, ordered)
-  a_copy_gets_full_marks(ordered)
-  only_flawless_lineups_reach_the_limit(line_up(made, ordered))
-}
-
-// Whatever went wrong nearer the seed, each later ring adds at least the mark that it would get
-// beside its own ordered ring. So a lineup that shows it elsewhere never costs the player a point.
-pub proof fn later_rings_count_in_full(made: [Ring], ordered: [Ring], later: Size) {
-  require later <= made.size and later <= ordered.size
-
-  spec earlier = best_total(made[..made.size - later], ordered[..ordered.size - later])
-  claim total(line_up(made, ordered)) >= earlier + outer_marks(made, ordered, later)
-
-  best_gains_each_later_ring(made, ordered, later)
-}
-
-// Every stone that drops is the order's size. Whatever went wrong nearer its seed, the verdict ends
-// with a line for each later ring that's right.
+// "…so one extra ring never makes all the later ones wrong." Every stone that drops is the order's
+// size. Whatever went wrong nearer its seed, each later ring that's right is shown beside its own
+// ordered ring, and marked 100.
 pub proof fn later_rings_are_shown_right(made: [Ring], ordered: [Ring], later: Size) {
   require ice_in(made) == ice_in(ordered) and later <= made.size and later <= ordered.size
   require are_right(made[made.size - later..], ordered[ordered.size - later..])
@@ -95,7 +35,20 @@ pub proof fn later_rings_are_shown_right(made: [Ring], ordered: [Ring], later: S
   kept_outer_rings_are_shown(line_up(made, ordered), made, ordered, later)
 }
 
-// Nor does a mistake reach inward, to the rings that were right before it.
+// What the other promises add
+
+// The later rings needn't be right. Each adds at least the mark that it would get beside its own
+// ordered ring, so a lineup that shows it elsewhere never costs the player a point.
+pub proof fn later_rings_count_in_full(made: [Ring], ordered: [Ring], later: Size) {
+  require later <= made.size and later <= ordered.size
+
+  spec earlier = best_total(made[..made.size - later], ordered[..ordered.size - later])
+  claim total(line_up(made, ordered)) >= earlier + outer_marks(made, ordered, later)
+
+  best_gains_each_later_ring(made, ordered, later)
+}
+
+// A mistake doesn't reach inward either, to the rings that were right before it.
 pub proof fn earlier_rings_are_shown_right(made: [Ring], order: Order, earlier: Size) {
   require ice_in(made) == ice_in(order.rings)
     and earlier <= made.size
@@ -106,8 +59,8 @@ pub proof fn earlier_rings_are_shown_right(made: [Ring], order: Order, earlier: 
   }
 }
 
-// This is the extra ring that a player can really make. It takes its ice out of the ordered ring
-// `at`, and so leaves `length` rings in its place: three, if it's one slip in the middle.
+// This puts the earlier and later rings together, for the usual mistake. A slip takes its ice out
+// of the ordered ring `at`, and leaves `length` rings in its place: three, if it's in the middle.
 pub proof fn a_slip_spoils_only_its_own_ring(made: [Ring], order: Order, at: Size, length: Size) {
   require ice_in(made) == ice_in(order.rings)
   require at < order.rings.size and made.size == order.rings.size - 1 + length
@@ -122,6 +75,61 @@ pub proof fn a_slip_spoils_only_its_own_ring(made: [Ring], order: Order, at: Siz
   earlier_rings_are_shown_right(made, order, at)
   later_rings_are_shown_right(made, order.rings, order.rings.size - at - 1)
 }
+
+// That says nothing of the ring that slipped, and this adds what it earns. If it grew as a run of
+// `length` rings, the stone loses at most its flaws' fines and what the pieces' sum is out by.
+pub proof fn a_split_ring_counts_in_full(made: [Ring], ordered: [Ring], at: Size, length: Size) {
+  require at < ordered.size and made.size == ordered.size - 1 + length
+  require is_run(made[at..at + length], ordered[at].ice)
+  require are_right(made[..at], ordered[..at]) and are_right(made[at + length..], ordered[at + 1..])
+
+  spec earned = joined_mark(made[at..at + length], ordered[at]) - 40 * (length / 2)
+  claim total(line_up(made, ordered)) >= 100 * (ordered.size - 1) + earned
+
+  right_rings_add_100_each(made[..at], ordered[..at], at)
+  no_run_beats_the_best(made[..at + length], ordered[..at + 1], at)
+  right_rings_add_100_each(made, ordered, ordered.size - at - 1)
+}
+
+// Nor need any ring suffer for an extra one. If all the others are right, as they can be beside a
+// hairline at the seed or the rim, every ordered ring is matched and marked 100.
+pub proof fn an_extra_ring_spoils_no_other(made: [Ring], extra_at: Size, ordered: [Ring]) {
+  require extra_at < made.size and are_right(without(made, extra_at), ordered)
+  claim every line in line_up(made, ordered) { line is :extra(_) or line.points() == 100 }
+
+  right_rings_add_100_each(made[..extra_at], ordered[..extra_at], extra_at)
+  no_plain_line_beats_the_best(made[..extra_at + 1], ordered[..extra_at])
+  right_rings_add_100_each(made, ordered, ordered.size - extra_at)
+  only_flawless_lineups_reach_the_limit(line_up(made, ordered))
+}
+
+// Those three need the other rings to be right. This limits what an extra ring costs in any stone,
+// wherever it is and whatever its ice and thickness.
+pub proof fn an_extra_ring_costs_at_most_its_fine(made: [Ring], extra_at: Size, ordered: [Ring]) {
+  require extra_at < made.size
+  claim total(line_up(made, ordered)) >= best_unjoined(without(made, extra_at), ordered) - 20
+
+  // The other rings may be joined too, though not across the gap, where it would be a flaw.
+  claim if has_like_neighbors(made, extra_at) {
+    total(line_up(made, ordered)) >= best_total(without(made, extra_at), ordered) - 20
+  }
+
+  best_is_at_least_unjoined(made, ordered)
+  unjoined_survives_an_extra(made, extra_at, ordered)
+  if has_like_neighbors(made, extra_at) { best_survives_an_extra(made, extra_at, ordered) }
+}
+
+// No stone is worse off than if rings were only matched one to one.
+pub proof fn joining_never_costs_a_point(made: [Ring], ordered: [Ring]) {
+  claim total(line_up(made, ordered)) >= best_unjoined(made, ordered)
+  claim if ordered.size > 0 {
+    score(line_up(made, ordered)) >= best_unjoined(made, ordered) / ordered.size
+  }
+
+  best_is_at_least_unjoined(made, ordered)
+}
+
+// The terms that the promises use
 
 // This is true of every ring in a real stone.
 spec fn has_like_neighbors(rings: [Ring], at: Int) -> Bool {
@@ -156,9 +164,7 @@ spec fn ends_by_showing(lines: [Line], made: [Ring], ordered: [Ring]) -> Bool {
 
 spec fn without(rings: [Ring], at: Int) -> [Ring] { rings[..at] + rings[at + 1..] }
 
-spec fn is_flawless_but_for_extras(lines: [Line]) -> Bool {
-  every line in lines { line is :extra(_) or line.points() == 100 }
-}
+// The steps that prove them
 
 proof fn best_is_a_bound(lines: [Line]) {
   claim total(lines) <= best_total(made_in(lines), ordered_in(lines))
@@ -176,7 +182,7 @@ proof fn best_is_a_bound(lines: [Line]) {
 
 proof fn unjoined_survives_an_extra(made: [Ring], at: Size, ordered: [Ring]) {
   require at < made.size
-  claim best_unjoined(made, ordered) >= best_unjoined(without(made, at), ordered) - extra_ring_fine
+  claim best_unjoined(made, ordered) >= best_unjoined(without(made, at), ordered) - 20
 
   if at < made.size - 1 and ordered.size > 0 {
     (inner_made, inner_ordered) = (made[..made.size - 1], ordered[..ordered.size - 1])
@@ -191,7 +197,7 @@ proof fn best_survives_an_extra(made: [Ring], at: Size, ordered: [Ring]) {
   decreases made.size + ordered.size
 
   spec others = without(made, at)
-  claim best_total(made, ordered) >= best_total(others, ordered) - extra_ring_fine
+  claim best_total(made, ordered) >= best_total(others, ordered) - 20
 
   no_plain_line_beats_the_best(made, ordered)
   if at < made.size - 1 and ordered.size > 0 {
@@ -201,7 +207,7 @@ proof fn best_survives_an_extra(made: [Ring], at: Size, ordered: [Ring]) {
     best_survives_an_extra(made, at, inner_ordered)
     prove every start in 0..others.size {
       if starts_best_run(others, ordered, start) {
-        best_total(made, ordered) >= best_total(others, ordered) - extra_ring_fine
+        best_total(made, ordered) >= best_total(others, ordered) - 20
       }
     } by {
       // No run crosses the gap, since the rings on both sides of it are of the same ice.
@@ -238,24 +244,16 @@ proof fn right_rings_add_100_each(made: [Ring], ordered: [Ring], later: Int) {
   }
 }
 
-proof fn a_copy_gets_full_marks(rings: [Ring]) {
-  claim best_unjoined(rings, rings) >= full_mark * rings.size
-
-  if rings.size > 0 { a_copy_gets_full_marks(rings[..rings.size - 1]) }
-}
-
-// At best, each ordered ring gets a full mark, and saves one made ring from its fine.
-spec fn limit(lines: [Line]) -> Int {
-  (full_mark + extra_ring_fine) * ordered_in(lines).size - extra_ring_fine * made_in(lines).size
-}
-
+// At best, each ordered ring is marked 100, and saves one made ring from its fine.
 proof fn only_flawless_lineups_reach_the_limit(lines: [Line]) {
-  claim total(lines) <= limit(lines)
+  spec limit = 120 * ordered_in(lines).size - 20 * made_in(lines).size
+  claim total(lines) <= limit
 
   // A flaw takes two rings more than were ordered.
   spec spare = made_in(lines).size - ordered_in(lines).size
-  claim if total(lines) == limit(lines) {
-    spare >= if is_flawless_but_for_extras(lines) { 0 } else { 2 }
+  spec is_flawless = every line in lines { line is :extra(_) or line.points() == 100 }
+  claim if total(lines) == limit {
+    spare >= if is_flawless { 0 } else { 2 }
   }
 
   if lines.size > 0 {

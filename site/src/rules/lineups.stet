@@ -1,5 +1,7 @@
 // What "the best match" means. Nothing here runs: it's what the judge is proved against.
-import ./marks { Line, extra_ring_fine, flaw_fine, mark }
+// Like every proof, it gives the fines as figures, 20 for an extra ring and 40 for a flaw, so that
+// a slip in marks.stet's constants can't change the judge and its promises together.
+import ./marks { Line, mark }
 import ./rings { Ring }
 import ./runs { ice_in_pieces, is_run }
 
@@ -26,7 +28,7 @@ pub spec fn total(lines: [Line]) -> Int { lines.sum(line => line.points()) }
 pub spec fn best_total(made: [Ring], ordered: [Ring]) -> Int {
   decreases (made.size + ordered.size, made.size + 2)
 
-  if made.is_empty() or ordered.is_empty() { return -extra_ring_fine * made.size }
+  if made.is_empty() or ordered.is_empty() { return -20 * made.size }
   best_trying(made, ordered, made.size)
 }
 
@@ -39,7 +41,7 @@ spec fn best_trying(made: [Ring], ordered: [Ring], count: Int) -> Int {
 
   if count == 0 {
     return max(
-      best_total(made[..made.size - 1], ordered) - extra_ring_fine,
+      best_total(made[..made.size - 1], ordered) - 20,
       best_total(made, ordered[..ordered.size - 1]),
     )
   }
@@ -66,7 +68,7 @@ pub spec fn total_with_run(made: [Ring], ordered: [Ring], start: Int) -> Int {
 
   best_total(made[..start], ordered[..ordered.size - 1])
     + joined_mark(made[start..], ordered[ordered.size - 1])
-    - flaw_fine * ((made.size - start) / 2)
+    - 40 * ((made.size - start) / 2)
 }
 
 pub spec fn starts_best_run(made: [Ring], ordered: [Ring], start: Int) -> Bool {
@@ -114,7 +116,7 @@ pub spec fn best_unmatched(made: [Ring], ordered: [Ring]) -> Int {
   require made.size > 0 and ordered.size > 0
 
   max(
-    best_total(made[..made.size - 1], ordered) - extra_ring_fine,
+    best_total(made[..made.size - 1], ordered) - 20,
     best_total(made, ordered[..ordered.size - 1]),
   )
 }

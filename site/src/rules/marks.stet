@@ -3,6 +3,8 @@ import ./lineups { gains_by_joining, ordered_in, total }
 import ./rings { Ring, Thickness }
 import ./runs { ice_in_pieces, is_run }
 
+// Only code that runs uses these names. Claims and proofs write the figures, on purpose, so that
+// they check them.
 pub const full_mark = 100
 pub const extra_ring_fine = 20
 pub const flaw_fine = 40

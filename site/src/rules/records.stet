@@ -42,13 +42,15 @@ pub fn read_records(text: Str) -> Records? {
   if sheaf.runner_up.take() is some(packed) { sheaf.best.push(packed) }
   var records = Records()
   for packed in sheaf.best {
-    if json.try_decode<Record>(packed.text()) is some(record) { records.offer(record) }
+    if json.try_decode<Record>(packed.text()) is some(record) { records.add(record) }
   }
 
   records
 }
 
-pub fn Records.offer(edit self, record: Record) {
+// This ranks a shift that isn't listed yet. The game's way in is `enter`, which first takes out any
+// earlier ending, so only a damaged save can bring a shift here twice.
+fn Records.add(edit self, record: Record) {
   spec before = old @best
   spec rank = before.find_where(kept => kept.crowns < record.crowns) else before.size
   spec is_kept = record.crowns > 0 and rank < 5 and every kept in before { kept.id != record.id }
@@ -87,26 +89,26 @@ pub fn Records.without(self, id: Str) -> Records {
   Records { best, runner_up: if runner_up?.id == id { none } else { runner_up } }
 }
 
-spec fn after_offer(records: Records, record: Record) -> Records {
+spec fn after_adding(records: Records, record: Record) -> Records {
   var next = records
-  next.offer(record)
+  next.add(record)
   next
 }
 
-// A shift that went back to work ends again, and that replaces its earlier ending. Its total can
-// be lower only if saves were lost meanwhile.
+// Records a shift that has ended. If it went back to work, this replaces its earlier ending. Its
+// total can be lower only if saves were lost meanwhile.
 pub fn Records.enter(edit self, record: Record) {
   // It's ranked as any new total is, among the other shifts.
   spec had_more = any kept in old @best { kept.id == record.id and kept.crowns > record.crowns }
   claim @best
-    == if had_more { old @best } else { after_offer((old self).without(record.id), record).best }
+    == if had_more { old @best } else { after_adding((old self).without(record.id), record).best }
 
   // A shift is never listed with less than it has ended with.
   claim every kept in @best { kept.id != record.id or kept.crowns >= record.crowns }
 
   if @best.any(kept => kept.id == record.id and kept.crowns > record.crowns) { return }
   self = @without(record.id)
-  @offer(record)
+  @add(record)
 }
 
 spec fn after_ending(records: Records, record: Record) -> Records {

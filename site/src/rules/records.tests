@@ -3,10 +3,21 @@ fn record(number: ShiftNumber, crowns: Int) -> Record {
 }
 
 // The shifts are numbered from 1, in the order that they end.
+fn endings_with(totals: [Int]) -> List<Record> {
+  List.filled_by(totals.size, i => record(i + 1, totals[i]))
+}
+
 fn after_shifts(totals: [Int]) -> Records {
   var records = Records()
-  for i, crowns in totals { records.offer(record(i + 1, crowns)) }
+  for ending in endings_with(totals) { records.enter(ending) }
   records
+}
+
+// This is the model. It's given every shift's last ending, in the order that they came.
+fn five_best(endings: [Record]) -> List<Record> {
+  var ranked = endings.filter(one => one.crowns > 0).sorted_by(one => -one.crowns)
+  ranked.truncate(5)
+  ranked
 }
 
 fn Records.listed(self) -> Text {
@@ -20,17 +31,9 @@ test "a tie goes below the earlier total, and a sixth isn't kept" {
 
 expect after_shifts([0]).best.is_empty()
 
-test "a shift that's offered again isn't recorded again" {
-  var records = after_shifts([240])
-  records.offer(record(1, 960))
-  expect records.listed() == "240 by 1"
-}
-
 test "the records are the first five of a stable sort, and read back the same" (draws: List<u8>) {
   totals = draws.map(draw => Int(draw) % 8)
-  all = List.filled_by(totals.size, i => record(i + 1, totals[i]))
-  var expected = all.filter(one => one.crowns > 0).sorted_by(one => -one.crowns)
-  expected.truncate(5)
+  expected = five_best(endings_with(totals))
   expect after_shifts(totals).best == expected
   expect read_records(json.encode(after_shifts(totals)))?.best == expected
 }
@@ -38,6 +41,12 @@ test "the records are the first five of a stable sort, and read back the same" (
 test "a damaged record costs none of the others" {
   saved = json.encode(after_shifts([900, 800, 780]))
   expect read_records(saved.replace("800", each("-800", "null")))?.listed() == "900 by 1, 780 by 3"
+}
+
+test "a damaged save that lists a shift twice is read with just the first of them" {
+  twice: List<Record> = [record(1, 240), record(1, 960)]
+  saved = "\{\"best\": {json.encode(twice)}}"
+  expect read_records(saved)?.listed() == "240 by 1"
 }
 
 test "without one of the five, the total that it pushed out is back, even from a save" {
@@ -65,13 +74,6 @@ test "a damaged runner-up costs none of the five" {
     == "800 by 2, 700 by 3, 600 by 4, 500 by 5"
 }
 
-// The model keeps every shift's last ending, in the order that they came.
-fn five_best(endings: [Record]) -> List<Record> {
-  var ranked = endings.filter(one => one.crowns > 0).sorted_by(one => -one.crowns)
-  ranked.truncate(5)
-  ranked
-}
-
 test "each shift counts by its last ending, however often it goes back" (shifts: List<List<u8>>) {
   var records = Records(), endings = List<Record>()
   for i, stints in shifts {
@@ -91,7 +93,7 @@ test "each shift counts by its last ending, however often it goes back" (shifts:
 
 test "a shift can go back after others have ended" (draws: List<u8>, which: u8) {
   totals = draws.map(draw => Int(draw) % 8)
-  all = List.filled_by(totals.size, i => record(i + 1, totals[i]))
   id = "{which % 8}"
-  expect after_shifts(totals).without(id).best == five_best(all.filter(one => one.id != id))
+  expect after_shifts(totals).without(id).best
+    == five_best(endings_with(totals).filter(one => one.id != id))
 }

@@ -121,7 +121,7 @@ pub fn totals_by_run(best: Totals, made: [Ring], ordered: [Ring]) -> List<Int?> 
     }
 
     invariant thickness == ice_in_pieces(made[start..], wanted.ice)
-    invariant fines == flaw_fine * ((made.size - start) / 2)
+    invariant fines == 40 * ((made.size - start) / 2)
 
     is_piece = (made.size - start) % 2 == 1
     if (made[start].ice == wanted.ice) != is_piece { break }
