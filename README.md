@@ -123,7 +123,7 @@ The tests play the page by key, mouse and touch, with interrupted presses, reloa
 
     stet test --scripts  # needs Chromium, and takes about ten minutes
     stet prove
-    stet build slow/every_job.stet && tmp/every_job  # takes five to twelve minutes
+    stet build slow/every_job.stet && tmp/every_job  # takes five to fifteen minutes
     stet release         # writes the site to site/dist
 
 - site/src/rules has the rules, with no vars or views.
